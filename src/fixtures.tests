@@ -1,0 +1,27 @@
+// Values that the tests of several modules share.
+
+import ./fading { Curve }
+
+// Durango apatite, from Laslett and others (1987).
+pub const durango = Curve {
+  fan: :straight,
+  c0: -4.87,
+  c1: 0.000168,
+  c2: -28.12,
+  c3: 0.0,
+  alpha: 0.35,
+  beta: 2.7,
+}
+
+// The most resistant apatite of Ketcham and others (1999), scaled to a common fluorapatite.
+pub const fluorapatite = Curve {
+  fan: :curved,
+  c0: -19.844,
+  c1: 0.38951,
+  c2: -51.253,
+  c3: -7.6423,
+  alpha: -0.12327,
+  beta: -11.988,
+  rmr0: 0.79,
+  kappa: 0.21,
+}

@@ -1,0 +1,15 @@
+// The quantities that callers pass in. Each range is far wider than anything in real rock, and
+// keeps NaN, infinities and overflow out of the arithmetic.
+
+// This is longer than the Earth has existed.
+pub const max_years = 5_000_000_000
+
+// The time since something began.
+pub type Years = Int where 0 <= it <= max_years
+
+// How long something lasts.
+pub type Span = Int where 1 <= it <= max_years
+
+pub const years_per_myr = 1_000_000
+pub const seconds_per_year = 31_557_600.0
+pub const kelvin_at_zero_celsius = 273.15
