@@ -1,5 +1,6 @@
 // Values that the tests of several modules share.
 
+import ./crystal { Mineral }
 import ./fading { Curve }
 
 // Durango apatite, from Laslett and others (1987).
@@ -24,4 +25,11 @@ pub const fluorapatite = Curve {
   beta: -11.988,
   rmr0: 0.79,
   kappa: 0.21,
+}
+
+pub const apatite = Mineral {
+  curve: durango,
+  fresh_lengths: [16_000, 15_000, 17_000],
+  detection_limit: 7_000,
+  standard_length: 14_800,
 }

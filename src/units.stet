@@ -13,3 +13,9 @@ pub type Span = Int where 1 <= it <= max_years
 pub const years_per_myr = 1_000_000
 pub const seconds_per_year = 31_557_600.0
 pub const kelvin_at_zero_celsius = 273.15
+
+// A track's length. Those in real minerals are under 20,000.
+pub type Nanometers = Int where 1 <= it <= 1_000_000
+
+// How many tracks a grain forms in a million years.
+pub type TracksPerMyr = Int where 1 <= it <= 1_000_000_000

@@ -1,0 +1,159 @@
+// The tracks in one grain: how they form, how they shorten, and which of them can still be seen.
+
+import ./fading { Annealing, Curve, Exposure, Fade, whole }
+import ./units { Nanometers, TracksPerMyr, Years, years_per_myr }
+
+pub type FreshLengths = List<Nanometers> where it.size > 0
+
+pub data Mineral {
+  curve: Curve,
+
+  // New tracks take these lengths in turn, so repeat a length to make it more common.
+  fresh_lengths: FreshLengths,
+
+  // A track that's shorter than this can't be seen, and counts as erased.
+  detection_limit: Nanometers,
+
+  // The mean track length in the laboratory's age standard. A grain whose tracks are all this long
+  // gives its true age.
+  standard_length: Nanometers,
+}
+
+// A mineral with its curve made ready, which all of its grains share.
+pub data Kinetics { mineral: Mineral, annealing: Annealing }
+
+pub fn Kinetics.new(mineral: Mineral) -> Kinetics {
+  Kinetics { mineral, annealing: Annealing.new(mineral.curve) }
+}
+
+// The tracks of one time step. A grain's tracks are numbered as they form, and these are the
+// `count` that start at `first`. `formed_at` is the grain's age when the step began.
+pub data Generation { period: Size, formed_at: Years, first: Size, count: Size, fade: Fade }
+
+// The tracks of one generation that have the same length, in nanometers.
+pub data Tracks { period: Size, formed_at: Years, length: Size, count: Int }
+
+pub type Crystal {
+  pub readonly kinetics: Frozen<Kinetics>,
+  pub readonly rate: TracksPerMyr,
+  pub readonly age: Years = 0,
+  pub readonly generations: List<Generation> = [],
+}
+  // **Steady rate.** The generations add up to the rate times the age, to the nearest track.
+  claim -500_000 < @generations.sum(each => each.count) * 1_000_000 - @rate * @age <= 500_000
+
+pub fn Crystal.new(take kinetics: Frozen<Kinetics>, rate: TracksPerMyr) -> Crystal {
+  Crystal { kinetics, rate }
+}
+
+// **No track lengthens.** Each generation that the grain had is still there, with the same tracks,
+// and has kept no more of their length.
+pub spec fn Crystal.has_only_faded_since(self, before: Crystal) -> Bool {
+  identical(@kinetics, before.kinetics)
+    and @age >= before.age
+    and @generations.size >= before.generations.size
+    and every i, was in before.generations { has_only_faded(was, @generations[i]) }
+    and every i in before.generations.size..@generations.size {
+      @generations[i].formed_at >= before.age
+    }
+}
+
+pub spec fn has_only_faded(was: Generation, now: Generation) -> Bool {
+  now.period == was.period
+    and now.formed_at == was.formed_at
+    and now.first == was.first
+    and now.count == was.count
+    and now.fade.retained <= was.fade.retained
+}
+
+// Holds the grain at one temperature until it reaches a new age. Its tracks shorten, and it gains a
+// generation that belongs to `period`.
+pub fn Crystal.grow_to(edit self, age: Years, celsius: F64, period: Size) {
+  require age > @age
+
+  claim @has_only_faded_since(old self)
+  claim @age == age and @rate == old @rate
+  claim every i in (old @generations).size..@generations.size { @generations[i].period == period }
+
+  annealing = @kinetics.annealing
+  years = F64(age - @age)
+  fade_all(edit @generations, annealing, annealing.exposure(celsius, years))
+
+  first = tracks_formed(@rate, @age)
+  count = tracks_formed(@rate, age) - first
+  if count > 0 {
+    // New tracks form throughout the step, so on average they see half of it.
+    fade = annealing.first_fade(annealing.exposure(celsius, years / 2.0))
+    @generations.push(Generation { period, formed_at: @age, first, count, fade })
+  }
+
+  @age = age
+}
+
+fn fade_all(edit generations: [Generation], annealing: Annealing, exposure: Exposure) {
+  claim every i, was in old generations { has_only_faded(was, generations[i]) }
+  claim generations.sum(each => each.count) == (old generations).sum(each => each.count)
+
+  for edit generation in generations {
+    generation.fade = annealing.fade_further(generation.fade, exposure)
+  }
+}
+
+// Rounding the total, and not each step's share, keeps short steps from losing tracks.
+fn tracks_formed(rate: TracksPerMyr, age: Years) -> Size {
+  (rate * age + years_per_myr / 2) / years_per_myr
+}
+
+// Returns a generation's tracks that began with the fresh length at index `kind`.
+pub fn tracks_of_kind(generation: Generation, fresh_lengths: [Nanometers], kind: Size) -> Tracks {
+  require kind < fresh_lengths.size
+
+  // Track n is of kind n % kinds, so (n + later_kinds) / kinds of the tracks before it are of this
+  // one.
+  kinds = fresh_lengths.size
+  later_kinds = kinds - 1 - kind
+  end = generation.first + generation.count
+  Tracks {
+    period: generation.period,
+    formed_at: generation.formed_at,
+    length: fresh_lengths[kind] * generation.fade.retained / whole,
+    count: (end + later_kinds) / kinds - (generation.first + later_kinds) / kinds,
+  }
+}
+
+// Whether the grain has any of these tracks, and they're long enough to see.
+pub spec fn Crystal.shows(self, tracks: Tracks) -> Bool {
+  tracks.count > 0 and tracks.length >= @kinetics.mineral.detection_limit
+}
+
+// Lists the tracks that a microscope would show, oldest first.
+pub fn Crystal.detectable_tracks(self) -> List<Tracks> {
+  spec fresh = @kinetics.mineral.fresh_lengths
+
+  // Only the grain's own detectable tracks are listed.
+  claim every tracks in result {
+    @shows(tracks) and any generation in @generations {
+      any kind in 0..fresh.size { tracks == tracks_of_kind(generation, fresh, kind) }
+    }
+  }
+
+  // All of them are.
+  claim every generation in @generations {
+    every kind in 0..fresh.size {
+      if @shows(tracks_of_kind(generation, fresh, kind)) {
+        result.has(tracks_of_kind(generation, fresh, kind))
+      }
+    }
+  }
+
+  mineral = @kinetics.mineral
+  var found = List<Tracks>()
+  for generation in @generations {
+    for kind in 0..mineral.fresh_lengths.size {
+      tracks = tracks_of_kind(generation, mineral.fresh_lengths, kind)
+      if tracks.count > 0 and tracks.length >= mineral.detection_limit { found.push(tracks) }
+    }
+  }
+
+  found
+}

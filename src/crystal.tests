@@ -1,0 +1,58 @@
+import ./fixtures { apatite }
+
+fn blank(rate: TracksPerMyr) -> Crystal { Crystal.new(Frozen.of(Kinetics.new(apatite)), rate) }
+
+fn Crystal.count(self) -> Int { @detectable_tracks().sum(tracks => tracks.count) }
+
+test "new tracks take the fresh lengths in turn, and fade for half of their first step" {
+  var crystal = blank(2)
+  crystal.grow_to(2_000_000, 60.0, 7)
+
+  // A million years at 60 degrees leave 883 thousandths.
+  expect crystal.detectable_tracks() == [
+    Tracks { period: 7, formed_at: 0, length: 16 * 883, count: 2 },
+    Tracks { period: 7, formed_at: 0, length: 15 * 883, count: 1 },
+    Tracks { period: 7, formed_at: 0, length: 17 * 883, count: 1 },
+  ]
+}
+
+test "steps that are too short for a whole track still add up" {
+  var crystal = blank(3)
+  for step in 1..=1000 { crystal.grow_to(step * 10_000, 10.0, 0) }
+  expect crystal.count() == 30
+}
+
+test "the highest rate over the longest time fits" {
+  var crystal = blank(1_000_000_000)
+  crystal.grow_to(5_000_000_000, 0.0, 0)
+  expect crystal.count() == 5_000_000_000_000
+}
+
+test "a track at the detection limit is seen, and one just under it isn't" {
+  (detection_limit, count) = each((16 * 883, 3), (16 * 883 + 1, 1))
+  var crystal = Crystal.new(Frozen.of(Kinetics.new(Mineral { ..apatite, detection_limit })), 2)
+  crystal.grow_to(2_000_000, 60.0, 0)
+  expect crystal.count() == count
+}
+
+test "erased tracks don't return when the grain cools" {
+  var crystal = blank(100)
+  crystal.grow_to(10_000_000, 20.0, 0)
+  crystal.grow_to(11_000_000, 180.0, 1)
+  expect crystal.count() == 0
+
+  crystal.grow_to(50_000_000, -20.0, 2)
+  expect crystal.count() == 3900
+  expect crystal.detectable_tracks().all(tracks => tracks.period == 2)
+}
+
+test "a generation's kinds are those of its tracks, one by one" (first: u8, count: u8, more: u8) {
+  lengths: List<Nanometers> = List.filled(1 + Int(more), 16_000)
+  fade = Fade { dose: 0.0, retained: whole }
+  generation = Generation { period: 0, formed_at: 0, first, count, fade }
+  var expected = List.filled(lengths.size, 0)
+  for track in Int(first)..Int(first) + count { expected[track % lengths.size] += 1 }
+  for kind, each in expected {
+    expect tracks_of_kind(generation, lengths, kind).count == each
+  }
+}
