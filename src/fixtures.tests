@@ -1,5 +1,6 @@
 // Values that the tests of several modules share.
 
+import ./column { Boundary, Rock }
 import ./crystal { Mineral }
 import ./fading { Curve }
 
@@ -33,3 +34,7 @@ pub const apatite = Mineral {
   detection_limit: 7_000,
   standard_length: 14_800,
 }
+
+// With `mild`, this warms by 25 degrees in each kilometer. Its diffusivity is 1e-6 m^2/s.
+pub const sandstone = Rock { conductivity: 2.4, heat_capacity: 2.4e6, heat_production: 0.0 }
+pub const mild = Boundary { surface_temperature: 10.0, heat_flow: 0.06 }

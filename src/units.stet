@@ -19,3 +19,18 @@ pub type Nanometers = Int where 1 <= it <= 1_000_000
 
 // How many tracks a grain forms in a million years.
 pub type TracksPerMyr = Int where 1 <= it <= 1_000_000_000
+
+// How thick some rock is.
+pub type Meters = Int where 1 <= it <= 1_000_000
+
+// A height above the column's base, in millimeters. Whole numbers keep it exact whether the surface
+// has reached a sample.
+pub type Height = Size
+
+pub const millimeters_per_meter = 1000
+
+// In degrees Celsius.
+pub type SurfaceTemperature = F64 where -273.0 <= it <= 2000.0
+
+// In watts per square meter. A typical continent has 0.06.
+pub type HeatFlow = F64 where 0.0 <= it <= 1000.0

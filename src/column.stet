@@ -1,0 +1,135 @@
+// Conducts heat through a column of rock. The grid is fixed to the rock, and only the surface
+// moves, so buried or uplifted rock carries its heat with it.
+
+import ./units { HeatFlow, Height, Meters, Span, SurfaceTemperature }
+import ./units { millimeters_per_meter, seconds_per_year }
+
+// In W/(m K). Granite has about 3.
+pub type Conductivity = F64 where 1e-3 <= it <= 1e3
+
+// In J/(m^3 K), which is density times specific heat. Granite has about 2.3e6.
+pub type HeatCapacity = F64 where 1e3 <= it <= 1e9
+
+// In W/m^3. Granite has about 2.5e-6.
+pub type HeatProduction = F64 where 0.0 <= it <= 1.0
+
+pub data Rock {
+  conductivity: Conductivity,
+  heat_capacity: HeatCapacity,
+  heat_production: HeatProduction,
+}
+
+pub data Layer { thickness: Meters, rock: Rock }
+
+// What holds at the column's two ends.
+pub data Boundary {
+  surface_temperature: SurfaceTemperature,
+
+  // The heat that enters through the base.
+  heat_flow: HeatFlow,
+}
+
+// A cell reaches from its base to the next one's, or to the surface. `celsius` is at its base.
+data Cell { base: Height, rock: Rock, celsius: F64 }
+
+// The cells are in order from the bottom up.
+pub type Column {
+  cells: List<Cell>,
+  cell_size: Meters,
+  pub readonly surface: Height,
+  surface_celsius: F64,
+}
+
+// Makes a column that has had this boundary forever. The layers are in order from the top down.
+pub fn Column.new(layers: [Layer], cell_size: Meters, boundary: Boundary) -> Column {
+  require layers.size > 0
+
+  var column = Column { cells: [], cell_size, surface: 0, surface_celsius: 0.0 }
+  for layer in reverse layers {
+    column.bury_to(column.surface + layer.thickness * millimeters_per_meter, layer.rock)
+  }
+
+  column.solve(boundary, per_second: 0.0)
+  column
+}
+
+// Lays down rock at the surface's temperature, until the surface is at a new height.
+pub fn Column.bury_to(edit self, height: Height, rock: Rock) {
+  require height >= @surface
+
+  // The top cell fills up before another starts, so that short steps don't make many thin cells.
+  size = @cell_size * millimeters_per_meter
+  var base = @surface
+  if @cells.last() is some(top) and top.rock == rock { base = top.base + size }
+  while base < height {
+    @cells.push(Cell { base, rock, celsius: @surface_celsius })
+    base += size
+  }
+
+  @surface = height
+}
+
+// Removes the rock above a height.
+pub fn Column.erode_to(edit self, height: Height) {
+  require 0 < height <= @surface
+
+  @surface_celsius = @temperature_at(height)
+  @cells.truncate(@cells.partition_point(cell => cell.base < height))
+  @surface = height
+}
+
+pub fn Column.conduct(edit self, boundary: Boundary, years: Span) {
+  @solve(boundary, per_second: 1.0 / (F64(years) * seconds_per_year))
+}
+
+// Takes one backward Euler step, which is stable however long it is. `per_second` is one over its
+// length, so zero gives the steady state. Half of each cell's capacity and production go to each of
+// its ends.
+fn Column.solve(edit self, boundary: Boundary, per_second: F64) {
+  // On the way up, the heat that arrives at a cell's base from below is `supply - drain * T`, where
+  // T is the new temperature there. This form of elimination never subtracts two large
+  // conductances, so a very thin cell costs no accuracy.
+  var supply: F64 = boundary.heat_flow, drain = 0.0
+  var shares_of_above = List.filled(@cells.size, 0.0)
+  for i in 0..@cells.size {
+    (top, top_celsius) = @top_of(i)
+    edit cell = @cells[i]
+    meters = F64(top - cell.base) / F64(millimeters_per_meter)
+    conductance = cell.rock.conductivity / meters
+    storage = cell.rock.heat_capacity * meters / 2.0 * per_second
+    production = cell.rock.heat_production * meters / 2.0
+
+    supply += production + storage * cell.celsius
+    drain += storage
+    share = conductance / (conductance + drain)
+    shares_of_above[i] = share
+    cell.celsius = supply / (conductance + drain)
+
+    supply = share * supply + production + storage * top_celsius
+    drain = share * drain + storage
+  }
+
+  // On the way down, each base adds its share of the temperature above it.
+  @surface_celsius = boundary.surface_temperature
+  var above = @surface_celsius
+  for i in reverse 0..@cells.size {
+    @cells[i].celsius += shares_of_above[i] * above
+    above = @cells[i].celsius
+  }
+}
+
+// Returns the height and the temperature of a cell's top.
+fn Column.top_of(self, index: Size) -> (Height, F64) {
+  above = @cells.get(index + 1) else return (@surface, @surface_celsius)
+  (above.base, above.celsius)
+}
+
+// Returns the temperature in degrees Celsius.
+pub fn Column.temperature_at(self, height: Height) -> F64 {
+  require height <= @surface
+
+  index = @cells.partition_point(cell => cell.base <= height) - 1
+  cell = @cells[index]
+  (top, top_celsius) = @top_of(index)
+  cell.celsius + (top_celsius - cell.celsius) * F64(height - cell.base) / F64(top - cell.base)
+}

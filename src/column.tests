@@ -1,0 +1,99 @@
+// The expected temperatures are exact solutions of the heat equation.
+
+import ./fixtures { mild, sandstone }
+
+const diffusivity = 1e-6
+
+fn Column.at_depth(self, meters: Int) -> F64 { @temperature_at(@surface - meters * 1000) }
+
+fn thick_sandstone() -> Column {
+  Column.new([Layer { thickness: 40_000, rock: sandstone }], 100, mild)
+}
+
+test "a new column has the steady gradient of each layer, and keeps it" {
+  shale = Rock { ..sandstone, conductivity: 1.2 }
+  layers = [Layer { thickness: 1050, rock: shale }, Layer { thickness: 3000, rock: sandstone }]
+  var column = Column.new(layers, each(7, 100, 1_000_000), mild)
+  if each(false, true) { column.conduct(mild, 1000) }
+
+  for (depth, celsius) in [(0, 10.0), (333, 26.65), (1050, 62.5), (2050, 87.5), (4050, 137.5)] {
+    expect column.at_depth(depth).is_near(celsius, 1e-9)
+  }
+}
+
+test "radioactive rock bends the gradient" {
+  granite = Rock { conductivity: 3.0, heat_capacity: 2.3e6, heat_production: 3e-6 }
+  column = Column.new([Layer { thickness: 10_000, rock: granite }], 100, mild)
+  depth = each(500, 5000, 10_000)
+  z = F64(depth)
+  expect column.at_depth(depth).is_near(10.0 + (0.09 * z - 1.5e-6 * z * z) / 3.0, 1e-9)
+}
+
+test "a warmer surface spreads downward as an error function" {
+  var column = thick_sandstone()
+  for _ in 0..200 {
+    column.conduct(Boundary { ..mild, surface_temperature: 30.0 }, 500)
+  }
+
+  reach = 2.0 * (diffusivity * 100_000.0 * seconds_per_year).sqrt()
+  for depth in [200, 1000, 3000, 10_000] {
+    z = F64(depth)
+    expect column.at_depth(depth).is_near(10.0 + 0.025 * z + 20.0 * (z / reach).erfc(), 0.03)
+  }
+}
+
+// The temperature in a half-space whose rock has moved down at a steady speed, in m/s. This is from
+// Carslaw and Jaeger, Conduction of Heat in Solids, section 15.2.
+fn under_moving_surface(z: F64, speed: F64, seconds: F64) -> F64 {
+  moved = speed * seconds
+  reach = 2.0 * (diffusivity * seconds).sqrt()
+  mirrored = (z + moved) * (speed * z / diffusivity).exp() * ((z + moved) / reach).erfc()
+  10.0 + 0.025 * (z - moved + (mirrored - (z - moved) * ((z - moved) / reach).erfc()) / 2.0)
+}
+
+test "fast burial carries cold rock down, and fast erosion brings hot rock up" {
+  millimeters_a_step = each(15_000, -15_000)
+  var column = thick_sandstone()
+  for _ in 0..200 {
+    height = column.surface + millimeters_a_step
+    if millimeters_a_step > 0 { column.bury_to(height, sandstone) } else { column.erode_to(height) }
+    column.conduct(mild, 5000)
+  }
+
+  seconds = 1e6 * seconds_per_year
+  for depth in [50, 1000, 3000, 8000] {
+    exact = under_moving_surface(F64(depth), F64(millimeters_a_step) * 0.2 / seconds, seconds)
+    expect column.at_depth(depth).is_near(exact, 0.15)
+  }
+
+  expect (column.at_depth(3000) - 85.0).abs() > 20.0
+}
+
+test "erosion uncovers the older rock, with its own conductivity" {
+  var column = Column.new([Layer { thickness: 1000, rock: sandstone }], 100, mild)
+  column.bury_to(1_250_000, Rock { ..sandstone, conductivity: 0.6 })
+  column.erode_to(each(1_000_000, 950_000, 100_001))
+  column.conduct(mild, 5_000_000_000)
+  expect column.at_depth(100).is_near(12.5, 1e-3)
+}
+
+test "many thin deposits make few cells" {
+  var column = Column.new([Layer { thickness: 1000, rock: sandstone }], 100, mild)
+  for _ in 0..1000 { column.bury_to(column.surface + 500, sandstone) }
+  expect column.cells.size == 15
+}
+
+test "no rock gets colder than the coldest surface, or overflows" (
+  first: Layer,
+  second: Layer,
+  before: Boundary,
+  after: Boundary,
+  years: Span,
+  film: u8,
+) {
+  var column = Column.new([first, second], 50_000, before)
+  column.bury_to(column.surface + film, second.rock)
+  column.conduct(after, years)
+  coldest = min(before.surface_temperature, after.surface_temperature)
+  expect column.cells.all(cell => cell.celsius.is_finite() and cell.celsius >= coldest - 1e-9)
+}
