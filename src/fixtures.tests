@@ -1,8 +1,9 @@
 // Values that the tests of several modules share.
 
-import ./column { Boundary, Rock }
+import ./column { Boundary, Layer, Rock }
 import ./crystal { Mineral }
 import ./fading { Curve }
+import ./history { Event }
 
 // Durango apatite, from Laslett and others (1987).
 pub const durango = Curve {
@@ -38,3 +39,15 @@ pub const apatite = Mineral {
 // With `mild`, this warms by 25 degrees in each kilometer. Its diffusivity is 1e-6 m^2/s.
 pub const sandstone = Rock { conductivity: 2.4, heat_capacity: 2.4e6, heat_production: 0.0 }
 pub const mild = Boundary { surface_temperature: 10.0, heat_flow: 0.06 }
+
+pub const myr = 1_000_000
+
+pub fn rest(duration: Int) -> Event { Event { duration, motion: :rest, boundary: mild } }
+
+pub fn bury(thickness: Int, duration: Int) -> Event {
+  Event { duration, motion: :bury(Layer { thickness, rock: sandstone }), boundary: mild }
+}
+
+pub fn erode(thickness: Int, duration: Int) -> Event {
+  Event { duration, motion: :erode(thickness), boundary: mild }
+}

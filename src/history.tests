@@ -1,0 +1,75 @@
+import ./fixtures { bury, erode, myr, rest }
+
+test "a history that can't happen is refused, and the event is named" {
+  expect lay_out([], 1000) fails :no_events
+  expect lay_out([rest(5_000_000_000)], 1000) succeeds
+  expect lay_out([rest(5_000_000_000), rest(1)], 1000) fails :too_long(1)
+  expect lay_out([bury(5, 1), erode(5, 1)], 1000) succeeds
+  expect lay_out([bury(5, 1), erode(6, 1), bury(9, 1)], 1000) fails :erodes_whole_column(1)
+}
+
+test "the surface moves steadily, even in the largest event" {
+  periods = lay_out([bury(1_000_000, 5_000_000_000)], 1000)
+  expect periods[0].surface_at(1_000_000_000) == 200_001_000
+  expect periods[0].surface_at(5_000_000_000) == 1_000_001_000
+  expect time_of_deposit(periods, 1_000_001_000) == 5_000_000_000
+}
+
+fn first_step(event: Event) -> Int {
+  periods = lay_out([event], 9_000_000) catch _ { panic("the test's event is valid") }
+  periods[0].end_of_step(0, Resolution { step: myr, cell: 100 })
+}
+
+test first_step {
+  rest(10 * myr)        => 1_000_000
+  rest(7)               => 7
+  bury(100, 10 * myr)   => 1_000_000
+  erode(5000, 10 * myr) => 200_000
+  bury(5000, 2)         => 1
+}
+
+// A column of 1000 m gains 400, loses 300 and gains 200, in a thousand years each.
+fn deposit_at(meters: Int) -> Int {
+  events = [bury(400, 1000), erode(300, 1000), bury(200, 1000)]
+  periods = lay_out(events, 1_000_000) catch _ { panic("the test's events are valid") }
+  time_of_deposit(periods, meters * 1000)
+}
+
+test deposit_at {
+  0    => 0
+  1000 => 0
+  1001 => 3
+  1100 => 250
+  1101 => 2005
+  1300 => 3000
+}
+
+test "rock is in the column from its deposit on, and not the year before" (
+  moves: List<(i8, u8)>,
+  depth: u8,
+) {
+  var events: List<Event> = [rest(1)], surface = 300
+  for (change, years) in moves {
+    (meters, duration) = (Int(change), 1 + Int(years))
+    if meters > 0 {
+      events.push(bury(meters, duration))
+      surface += meters
+    }
+
+    if 0 < -meters < surface {
+      events.push(erode(-meters, duration))
+      surface += meters
+    }
+  }
+
+  periods = lay_out(events, 300_000)
+  height = max(0, surface - depth) * 1000
+  deposit = time_of_deposit(periods, height)
+  for period in periods {
+    for time in period.start..=period.end {
+      if time >= deposit - 1 {
+        expect (period.surface_at(time) >= height) == (time >= deposit)
+      }
+    }
+  }
+}
