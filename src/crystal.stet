@@ -122,17 +122,18 @@ pub fn tracks_of_kind(generation: Generation, fresh_lengths: [Nanometers], kind:
 }
 
 // Whether the grain has any of these tracks, and they're long enough to see.
-pub spec fn Crystal.shows(self, tracks: Tracks) -> Bool {
+pub fn Crystal.shows(self, tracks: Tracks) -> Bool {
   tracks.count > 0 and tracks.length >= @kinetics.mineral.detection_limit
 }
 
 // Lists the tracks that a microscope would show, oldest first.
 pub fn Crystal.detectable_tracks(self) -> List<Tracks> {
   spec fresh = @kinetics.mineral.fresh_lengths
+  spec limit = @kinetics.mineral.detection_limit
 
   // Only the grain's own detectable tracks are listed.
   claim every tracks in result {
-    @shows(tracks) and any generation in @generations {
+    tracks.count > 0 and tracks.length >= limit and any generation in @generations {
       any kind in 0..fresh.size { tracks == tracks_of_kind(generation, fresh, kind) }
     }
   }
@@ -140,9 +141,8 @@ pub fn Crystal.detectable_tracks(self) -> List<Tracks> {
   // All of them are.
   claim every generation in @generations {
     every kind in 0..fresh.size {
-      if @shows(tracks_of_kind(generation, fresh, kind)) {
-        result.has(tracks_of_kind(generation, fresh, kind))
-      }
+      tracks = tracks_of_kind(generation, fresh, kind)
+      if tracks.count > 0 and tracks.length >= limit { result.has(tracks) }
     }
   }
 
@@ -151,7 +151,7 @@ pub fn Crystal.detectable_tracks(self) -> List<Tracks> {
   for generation in @generations {
     for kind in 0..mineral.fresh_lengths.size {
       tracks = tracks_of_kind(generation, mineral.fresh_lengths, kind)
-      if tracks.count > 0 and tracks.length >= mineral.detection_limit { found.push(tracks) }
+      if @shows(tracks) { found.push(tracks) }
     }
   }
 

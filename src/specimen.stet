@@ -1,0 +1,88 @@
+// One rock sample: when its grains start to record, and when heat has reset them.
+
+import ./crystal { Crystal, tracks_of_kind }
+import ./units { Height, Years }
+
+pub type Specimen {
+  pub readonly height: Height,
+
+  // When its rock is laid down, in years since the history began.
+  pub readonly deposit: Years,
+  pub readonly crystals: List<Crystal>,
+
+  // The index of the period that new tracks belong to.
+  pub readonly period: Size = 0,
+
+  // The last period that ended with none of the earlier tracks detectable.
+  pub readonly reset_in: Size? = none,
+}
+  // **Reset.** No track from before a reset is detectable, then or ever after.
+  claim if @reset_in is some(reset) {
+    reset < @period and every crystal in @crystals { has_forgotten(crystal, reset) }
+  }
+
+// No track that the grain formed before this period is detectable.
+pub spec fn has_forgotten(crystal: Crystal, period: Int) -> Bool {
+  fresh = crystal.kinetics.mineral.fresh_lengths
+  every generation in crystal.generations {
+    every kind in 0..fresh.size {
+      generation.period >= period or not crystal.shows(tracks_of_kind(generation, fresh, kind))
+    }
+  }
+}
+
+pub fn Specimen.new(height: Height, deposit: Years, take crystals: List<Crystal>) -> Specimen {
+  Specimen { height, deposit, crystals }
+}
+
+pub spec fn Specimen.has_only_faded_since(self, before: Specimen) -> Bool {
+  @crystals.size == before.crystals.size
+    and every i, was in before.crystals { @crystals[i].has_only_faded_since(was) }
+}
+
+// Holds the sample at one temperature until `time`. Nothing happens to it before it's laid down.
+pub fn Specimen.hold_until(edit self, time: Years, celsius: F64) {
+  claim @has_only_faded_since(old self)
+  claim if time <= @deposit { identical(self, old self) }
+  claim if time > @deposit {
+    every crystal in @crystals { crystal.age == time - @deposit }
+  }
+
+  if time <= @deposit { return }
+  for edit crystal in @crystals { crystal.grow_to(time - @deposit, celsius, @period) }
+}
+
+// Ends the current period, and notes whether it reset the sample.
+pub fn Specimen.end_period(edit self) {
+  spec ending = old @period
+  spec had_tracks = any crystal in old @crystals {
+    any generation in crystal.generations { generation.period < ending }
+  }
+
+  spec has_lost_them = every crystal in old @crystals { has_forgotten(crystal, ending) }
+
+  claim @reset_in == if had_tracks and has_lost_them { some(ending) } else { old @reset_in }
+  claim identical(@crystals, old @crystals) and @period == ending + 1
+
+  period = @period
+  if @crystals.any(crystal => crystal.generations.any(each => each.period < period))
+      and not @crystals.any(crystal => remembers_before(crystal, period)) {
+    @reset_in = period
+  }
+
+  @period += 1
+}
+
+fn remembers_before(crystal: Crystal, period: Size) -> Bool {
+  claim result == not has_forgotten(crystal, period)
+
+  fresh = crystal.kinetics.mineral.fresh_lengths
+  for generation in crystal.generations {
+    if generation.period >= period { continue }
+    for kind in 0..fresh.size {
+      if crystal.shows(tracks_of_kind(generation, fresh, kind)) { return true }
+    }
+  }
+
+  false
+}
