@@ -1,6 +1,6 @@
 // One rock sample: when its grains start to record, and when heat has reset them.
 
-import ./crystal { Crystal, tracks_of_kind }
+import ./crystal { Crystal, Tracks, tracks_of_kind }
 import ./units { Height, Years }
 
 pub type Specimen {
@@ -85,4 +85,13 @@ fn remembers_before(crystal: Crystal, period: Size) -> Bool {
   }
 
   false
+}
+
+// Lists the detectable tracks of all the grains.
+pub fn Specimen.detectable_tracks(self) -> List<Tracks> {
+  claim if @reset_in is some(reset) {
+    every tracks in result { tracks.period >= reset }
+  }
+
+  @crystals.flat_map(crystal => crystal.detectable_tracks())
 }

@@ -1,0 +1,122 @@
+// What a laboratory would measure in a sample. A longer track is likelier to cross a polished
+// surface or be reached by the etchant, so each measurement weighs a track by its length.
+
+import math
+import ./crystal { Crystal, Tracks }
+import ./histogram { Histogram, tally }
+import ./specimen { Specimen }
+import ./units { Nanometers, Years }
+
+// How far back a sample's detectable tracks go.
+pub data Memory {
+  // The index of the oldest event that still has a detectable track.
+  period: Size,
+
+  // How many years ago the oldest one's time step began.
+  years: Years,
+}
+
+// The track lengths that a laboratory would measure, in nanometers.
+pub data Lengths { mean: F64, deviation: F64 }
+
+pub data Reading {
+  // The apparent age of all the grains pooled, in millions of years.
+  age: F64,
+
+  // The apparent age of each grain, in the order that they were given.
+  grain_ages: List<F64>,
+
+  // How many tracks are detectable. If none is, there are no lengths and no memory.
+  track_count: Int,
+  lengths: Lengths?,
+  memory: Memory?,
+
+  // The index of the last event that ended with none of the sample's earlier tracks detectable.
+  // It's none if the sample was never reset.
+  reset_in: Size?,
+
+  // The detectable tracks, each counted once.
+  histogram: Histogram,
+
+  // For each bin, the fraction of a laboratory's length measurements that would fall in it.
+  measured_shares: List<F64>,
+}
+
+// Whether this is the right reading of a sample that has these detectable tracks.
+pub spec fn Reading.is_of(self, all: [Tracks]) -> Bool {
+  // **Histogram.**
+  @histogram.is_of(all)
+    and @track_count == all.sum(tracks => tracks.count)
+    // **Reset.**
+    and (if @reset_in is some(reset) {
+      every tracks in all { tracks.period >= reset }
+    })
+    // **Memory.**
+    and match @memory {
+      none => all.size == 0
+      some(memory) => {
+        (any tracks in all { tracks.period == memory.period })
+          and every tracks in all { tracks.period >= memory.period }
+      }
+    }
+}
+
+// Reads a sample, with a row in its histogram for each of the history's periods.
+pub fn measure(specimen: Specimen, periods: Size, bin_width: Nanometers) -> Reading {
+  claim result.is_of(specimen.detectable_tracks())
+  claim result.reset_in == specimen.reset_in
+  claim result.histogram.counts.size == periods and result.histogram.bin_width == bin_width
+
+  all = specimen.detectable_tracks()
+  histogram = tally(all, periods, bin_width)
+  grain_ages = specimen.crystals.map(apparent_age)
+  Reading {
+    age: pooled_age(specimen.crystals, grain_ages),
+    grain_ages,
+    track_count: all.sum(tracks => tracks.count),
+    lengths: measured_lengths(all),
+    memory: memory_of(all, specimen.crystals[0].age),
+    reset_in: specimen.reset_in,
+    measured_shares: measured_shares(all, histogram),
+    histogram,
+  }
+}
+
+fn weight(tracks: Tracks) -> F64 { F64(tracks.count) * F64(tracks.length) }
+
+// Returns how long the grain would take to form as much track, if all were of the standard's
+// length.
+fn apparent_age(crystal: Crystal) -> F64 {
+  per_myr = F64(crystal.rate * crystal.kinetics.mineral.standard_length)
+  math.sum_of(crystal.detectable_tracks(), weight) / per_myr
+}
+
+// Pooling the counts weighs each grain by how fast it forms tracks.
+fn pooled_age(crystals: [Crystal], ages: [F64]) -> F64 {
+  rates = crystals.map(crystal => F64(crystal.rate))
+  math.dot(rates, ages) / math.sum(rates)
+}
+
+fn measured_lengths(all: [Tracks]) -> Lengths? {
+  if all.is_empty() { return none }
+
+  total = math.sum_of(all, weight)
+  mean = math.sum_of(all, tracks => weight(tracks) * F64(tracks.length)) / total
+  squares = math.sum_of(all, tracks => weight(tracks) * (F64(tracks.length) - mean).powi(2))
+  Lengths { mean, deviation: (squares / total).sqrt() }
+}
+
+fn measured_shares(all: [Tracks], histogram: Histogram) -> List<F64> {
+  total = math.sum_of(all, weight)
+  var shares = List.filled(histogram.bins, 0.0)
+  for tracks in all {
+    shares[tracks.length / histogram.bin_width] += weight(tracks) / total
+  }
+
+  shares
+}
+
+fn memory_of(all: [Tracks], sample_age: Years) -> Memory? {
+  oldest = try all.min_by(tracks => (tracks.period, tracks.formed_at))
+  Memory { period: oldest.period, years: sample_age - oldest.formed_at }
+}

@@ -1,0 +1,61 @@
+import ./crystal { Kinetics, Mineral }
+import ./fading { Curve }
+import ./fixtures { apatite, durango, myr }
+
+// A mineral whose tracks never fade, so that its readings can be worked out by hand.
+fn unfading(fresh_lengths: List<Nanometers>, rate: Int) -> Crystal {
+  curve = Curve { ..durango, c0: -1000.0 }
+  mineral = Mineral { curve, fresh_lengths, detection_limit: 7000, standard_length: 10_000 }
+  Crystal.new(Frozen.of(Kinetics.new(mineral)), rate)
+}
+
+// Takes grains through a period of ten million years at each temperature, in ten steps each.
+fn reading_after(crystals: [Crystal], temperatures: [F64]) -> Reading {
+  var specimen = Specimen.new(0, 0, crystals)
+  for period, celsius in temperatures {
+    for step in 1..=10 { specimen.hold_until((period * 10 + step) * myr, celsius) }
+    specimen.end_period()
+  }
+
+  measure(specimen, temperatures.size, 10_000)
+}
+
+fn apatite_after(temperatures: [F64]) -> Reading {
+  reading_after([Crystal.new(Frozen.of(Kinetics.new(apatite)), 300)], temperatures)
+}
+
+test "tracks of the standard's length give the true age, and shorter ones a younger age" {
+  reading = reading_after([unfading([10_000], 10), unfading([8000], 30)], [20.0, 20.0])
+  expect reading.grain_ages == [20.0, 16.0]
+  expect reading.age == 17.0
+  expect reading.track_count == 800
+}
+
+test "a track that's three times as long is measured three times as often, and counted once" {
+  reading = reading_after([unfading([8000, 24_000, 6999], 30)], [20.0])
+  expect reading.histogram.counts == [[100, 0, 100]]
+  expect reading.measured_shares.map(share => share.round_to(9)) == [0.25, 0.0, 0.75]
+
+  lengths = reading.lengths else panic("it has tracks")
+  expect lengths.mean == 20_000.0
+  expect lengths.deviation.is_near(4000.0 * 3.0.sqrt(), 1e-6)
+}
+
+test "a sample that stayed cool remembers its first period" {
+  reading = apatite_after([20.0, 90.0, 20.0])
+  expect reading.memory == Memory { period: 0, years: 30 * myr }
+  expect reading.reset_in is none
+}
+
+test "a reset sample remembers only what came after the heat" {
+  reading = apatite_after([20.0, 150.0, 20.0, 20.0])
+  expect reading.memory == Memory { period: 2, years: 20 * myr }
+  expect reading.reset_in is some(2)
+  expect reading.histogram.counts == [[0, 0], [0, 0], [0, 3000], [0, 3000]]
+}
+
+test "a sample that's still hot has an age of zero, and nothing to measure" {
+  reading = apatite_after([20.0, 200.0])
+  expect reading.age == 0.0 and reading.track_count == 0 and reading.measured_shares.is_empty()
+  expect reading.lengths is none and reading.memory is none and reading.reset_in is some(1)
+}
