@@ -1,1 +1,141 @@
 // Predicts the fission-track ages and track lengths of rock samples that are buried and uplifted.
+// Build a Model from a Study, run it, and read each sample.
+
+import ./src/column { Column, Layer }
+import ./src/crystal { Crystal, Kinetics, Mineral }
+import ./src/history { Event, Period, Resolution, lay_out, time_of_deposit }
+import ./src/problem { Problem }
+import ./src/reading { Reading, measure }
+import ./src/specimen { Specimen }
+import ./src/units { Height, Nanometers, TracksPerMyr, Years, millimeters_per_meter }
+
+// `mineral` is an index into the study's minerals. `rate` is how many tracks form in a million
+// years.
+pub data Grain { mineral: Size, rate: TracksPerMyr }
+
+// In meters below the surface.
+pub type Depth = Int where 0 <= it <= 1_000_000_000
+
+// `depth` is where the sample is collected, in meters, when the history is over.
+pub data Sample { depth: Depth, grains: List<Grain> }
+
+pub data Study {
+  // The column when the history begins, from the top down.
+  layers: List<Layer>,
+
+  // The history, oldest event first. The last one ends today.
+  events: List<Event>,
+  minerals: List<Mineral>,
+  samples: List<Sample>,
+  resolution: Resolution,
+}
+
+// Where a sample is at one moment, in meters below the surface, and how hot.
+pub data Position { depth: F64, celsius: F64 }
+
+// A study, at some moment of its history.
+pub type Model {
+  periods: List<Period>,
+  resolution: Resolution,
+  column: Column,
+  specimens: List<Specimen>,
+
+  // How many periods are over, and how many years.
+  periods_done: Size = 0,
+  time: Years = 0,
+}
+  // **No track lengthens,** whatever is called.
+  claim every pub method { @has_only_faded_since(old self) }
+
+spec fn Model.has_only_faded_since(self, before: Model) -> Bool {
+  @specimens.size == before.specimens.size
+    and every i, was in before.specimens { @specimens[i].has_only_faded_since(was) }
+}
+
+// Starts a study's history, with no tracks, and with the column in balance with the first event's
+// boundary. The model keeps nothing that the study points to.
+export fn Model.new(study: Study) -> Model fails Problem {
+  if study.layers.is_empty() { fail :no_layers }
+  surface = study.layers.sum(layer => layer.thickness) * millimeters_per_meter
+  periods = lay_out(study.events, surface)
+
+  kinetics = study.minerals.map(mineral => Frozen.of(Kinetics.new(mineral)))
+  last_surface = periods[periods.size - 1].last_surface
+  var specimens = List<Specimen>()
+  for index, sample in study.samples {
+    height =
+      Height.of(last_surface - sample.depth * millimeters_per_meter) else fail :below_column(index)
+    if sample.grains.is_empty() { fail :no_grains(index) }
+    if sample.grains.any(grain => grain.mineral >= kinetics.size) { fail :unknown_mineral(index) }
+    crystals = sample.grains.map(grain => Crystal.new(kinetics[grain.mineral], grain.rate))
+    specimens.push(Specimen.new(height, time_of_deposit(periods, height), crystals))
+  }
+
+  column = Column.new(study.layers, study.resolution.cell, study.events[0].boundary)
+  Model { periods, resolution: study.resolution, column, specimens }
+}
+
+// Takes one time step. Returns false, and does nothing, if the history was already over.
+export fn Model.step(edit self) -> Bool {
+  period = @periods.get(@periods_done) else return false
+  end = period.end_of_step(@time, @resolution)
+
+  // The tracks spend the whole step at the temperature of its middle.
+  middle = @time + (end - @time).ceil_div(2)
+  advance(edit @column, period, @time, middle)
+  for edit specimen in @specimens {
+    // Rock that's laid down later in the step is at the surface.
+    specimen.hold_until(end, @column.temperature_at(min(specimen.height, @column.surface)))
+    if end == period.end { specimen.end_period() }
+  }
+
+  if middle < end { advance(edit @column, period, middle, end) }
+  @time = end
+  if end == period.end { @periods_done += 1 }
+  true
+}
+
+fn advance(edit column: Column, period: Period, from: Years, to: Years) {
+  match period.event.motion {
+    :rest => {}
+    :bury(layer) => column.bury_to(period.surface_at(to), layer.rock)
+    :erode(_) => column.erode_to(period.surface_at(to))
+  }
+
+  column.conduct(period.event.boundary, to - from)
+}
+
+// Takes all the steps that are left.
+export fn Model.run(edit self) {
+  while @step() {}
+}
+
+// Returns how many years before today the model has got to.
+export fn Model.years_left(self) -> Years { @periods[@periods.size - 1].end - @time }
+
+// Returns where a sample is now, or none if its rock hasn't been laid down yet.
+export fn Model.position(self, sample: Size) -> Position? fails Problem {
+  specimen = @specimens.get(sample) else fail :unknown_sample(sample)
+  if @time < specimen.deposit { return none }
+  Position {
+    depth: F64(@column.surface - specimen.height) / F64(millimeters_per_meter),
+    celsius: @column.temperature_at(specimen.height),
+  }
+}
+
+// Returns what a laboratory would measure if it collected a sample now. Bins are in nanometers.
+export fn Model.read(self, sample: Size, bin_width: Nanometers) -> Reading fails Problem {
+  claim fails == (sample >= @specimens.size)
+  claim if succeeds {
+    result.is_of(@specimens[sample].detectable_tracks())
+      and result.reset_in == @specimens[sample].reset_in
+      and result.histogram.counts.size == @periods.size
+      and result.histogram.bin_width == bin_width
+  }
+
+  specimen = @specimens.get(sample) else fail :unknown_sample(sample)
+  measure(specimen, @periods.size, bin_width)
+}
+
+// Returns a problem in words.
+export fn describe(problem: Problem) -> Text { "{problem}" }

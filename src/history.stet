@@ -2,6 +2,7 @@
 // moment.
 
 import ./column { Boundary, Layer }
+import ./problem { Problem }
 import ./units { Height, Meters, Span, Years, millimeters_per_meter }
 
 // What happens at the surface, at a steady speed.
@@ -15,9 +16,6 @@ pub data Event { duration: Span, motion: Motion, boundary: Boundary }
 // a year.
 pub data Resolution { step: Span, cell: Meters }
 
-// A case's number is the index of the event that's at fault.
-pub type BadHistory = no_events | too_long(Size) | erodes_whole_column(Size)
-
 // An event in its place. Times are in years since the history began.
 pub data Period {
   event: Event,
@@ -28,7 +26,7 @@ pub data Period {
 } where start < end
 
 // Returns a period for each event, for a column whose surface starts at the given height.
-pub fn lay_out(events: [Event], surface: Height) -> List<Period> fails BadHistory {
+pub fn lay_out(events: [Event], surface: Height) -> List<Period> fails Problem {
   claim if succeeds { result.size == events.size and result.size > 0 }
 
   if events.is_empty() { fail :no_events }

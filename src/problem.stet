@@ -1,0 +1,25 @@
+// Why a call was refused. A case's number is the index of the event or the sample that's at fault.
+pub type Problem =
+  | no_layers
+  | no_events
+  | too_long(Size)
+  | erodes_whole_column(Size)
+  | below_column(Size)
+  | no_grains(Size)
+  | unknown_mineral(Size)
+  | unknown_sample(Size)
+
+pub Problem is Shown {
+  fn text(self) -> Text {
+    match self {
+      :no_layers => "the column has no layers"
+      :no_events => "the history has no events"
+      :too_long(event) => "events[{event}] takes the history past 5 billion years"
+      :erodes_whole_column(event) => "events[{event}] erodes the whole column"
+      :below_column(sample) => "samples[{sample}] is below the base of the column"
+      :no_grains(sample) => "samples[{sample}] has no grains"
+      :unknown_mineral(sample) => "samples[{sample}] has a grain whose mineral isn't in the list"
+      :unknown_sample(sample) => "there's no samples[{sample}]"
+    }
+  }
+}
