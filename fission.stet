@@ -7,7 +7,7 @@ import ./src/history { Event, Period, Resolution, lay_out, time_of_deposit }
 import ./src/problem { Problem }
 import ./src/reading { Reading, measure }
 import ./src/specimen { Specimen }
-import ./src/units { Height, Nanometers, TracksPerMyr, Years, millimeters_per_meter }
+import ./src/units { Height, Nanometers, Span, TracksPerMyr, Years, millimeters_per_meter }
 
 // `mineral` is an index into the study's minerals. `rate` is how many tracks form in a million
 // years.
@@ -43,6 +43,7 @@ pub type Model {
   // How many periods are over, and how many years.
   periods_done: Size = 0,
   time: Years = 0,
+  last_step: Span,
 }
   // **No track lengthens,** whatever is called.
   claim every pub method { @has_only_faded_since(old self) }
@@ -72,13 +73,19 @@ export fn Model.new(study: Study) -> Model fails Problem {
   }
 
   column = Column.new(study.layers, study.resolution.cell, study.events[0].boundary)
-  Model { periods, resolution: study.resolution, column, specimens }
+  Model {
+    periods,
+    resolution: study.resolution,
+    column,
+    specimens,
+    last_step: study.resolution.step,
+  }
 }
 
 // Takes one time step. Returns false, and does nothing, if the history was already over.
 export fn Model.step(edit self) -> Bool {
   period = @periods.get(@periods_done) else return false
-  end = period.end_of_step(@time, @resolution)
+  end = period.end_of_step(@time, @last_step, @resolution)
 
   // The tracks spend the whole step at the temperature of its middle.
   middle = @time + (end - @time).ceil_div(2)
@@ -90,7 +97,7 @@ export fn Model.step(edit self) -> Bool {
   }
 
   if middle < end { advance(edit @column, period, middle, end) }
-  @time = end
+  (@time, @last_step) = (end, end - @time)
   if end == period.end { @periods_done += 1 }
   true
 }

@@ -1,4 +1,5 @@
-import ./src/fixtures { apatite, bury, erode, myr, rest, sandstone }
+import ./src/column { Boundary }
+import ./src/fixtures { apatite, bury, erode, mild, myr, rest, sandstone }
 
 // A study of 20 km of sandstone, with one grain of apatite in a sample at each depth.
 fn study_of(events: [Event], depths: [Int]) -> Study {
@@ -79,4 +80,25 @@ test "stepping past today changes nothing" {
   model.run()
   before = model.read(0, 1000)
   expect not model.step() and model.years_left() == 0 and model.read(0, 1000) == before
+}
+
+test "long steps don't miss the heat of a lava flow, which arrives after the lava has gone" {
+  lava = Event { ..rest(100), boundary: Boundary { ..mild, surface_temperature: 1000.0 } }
+  study = Study {
+    ..study_of([rest(10 * myr), lava, rest(10 * myr)], [50, 100, 150, 300]),
+    layers: [Layer { thickness: 2000, rock: sandstone }],
+    resolution: Resolution { step: myr, cell: 10 },
+  }
+
+  // The same history, with every year of its first thousand as an event of its own.
+  yearly = [rest(10 * myr)]
+    + List.filled(100, Event { ..lava, duration: 1 })
+    + List.filled(900, rest(1))
+    + [rest(10 * myr - 900)]
+  expected = readings(Study { ..study, events: yearly })
+  found = readings(study)
+  for i, reading in found { expect reading.age.is_near(expected[i].age, 0.1) }
+
+  // The two shallow samples are still hot enough to lose their tracks when the last period begins.
+  expect found.map(reading => reading.reset_in) == [some(2), some(2), none, none]
 }

@@ -3,7 +3,7 @@
 
 import ./column { Boundary, Layer }
 import ./problem { Problem }
-import ./units { Height, Meters, Span, Years, millimeters_per_meter }
+import ./units { Height, Meters, Span, Years, max_years, millimeters_per_meter }
 
 // What happens at the surface, at a steady speed.
 pub type Motion = rest | bury(Layer) | erode(Meters)
@@ -12,8 +12,7 @@ pub type Motion = rest | bury(Layer) | erode(Meters)
 pub data Event { duration: Span, motion: Motion, boundary: Boundary }
 
 // How finely to work. A time step is at most `step` years, and no cell of rock is thicker than
-// `cell` meters. Steps are also kept short enough that the surface moves at most one cell, down to
-// a year.
+// `cell` meters. Steps are shorter during and after a sudden event.
 pub data Resolution { step: Span, cell: Meters }
 
 // An event in its place. Times are in years since the history began.
@@ -23,6 +22,9 @@ pub data Period {
   end: Years,
   first_surface: Height,
   last_surface: Height,
+
+  // How many degrees the surface's temperature changes by, either way, as the period begins.
+  jump: F64,
 } where start < end
 
 // Returns a period for each event, for a column whose surface starts at the given height.
@@ -35,7 +37,9 @@ pub fn lay_out(events: [Event], surface: Height) -> List<Period> fails Problem {
     end = Years.of(start + event.duration) else fail :too_long(index)
     last_surface = first_surface + rise(event.motion) * millimeters_per_meter
     if last_surface <= 0 { fail :erodes_whole_column(index) }
-    periods.push(Period { event, start, end, first_surface, last_surface })
+    before = periods.last()?.event else event
+    jump = (event.boundary.surface_temperature - before.boundary.surface_temperature).abs()
+    periods.push(Period { event, start, end, first_surface, last_surface, jump })
     (start, first_surface) = (end, last_surface)
   }
 
@@ -57,19 +61,30 @@ pub fn Period.surface_at(self, time: Years) -> Height {
   @first_surface + (@last_surface - @first_surface) * (time - @start) / (@end - @start)
 }
 
+// A period gets a step for each this many degrees of its jump.
+const degrees_per_step = 10.0
+
+// Returns the longest step that follows the period's own changes. It moves the surface by at most
+// one cell, unless a single year moves it further.
+fn Period.longest_step(self, cell: Meters) -> Int {
+  for_jump = @event.duration / (@jump / degrees_per_step).ceil().to_int_clamped(1, max_years)
+  meters = rise(@event.motion).abs()
+  max(1, if meters == 0 { for_jump } else { min(for_jump, @event.duration * cell / meters) })
+}
+
 // Returns when the step that begins at `time` ends. A step never crosses into the next period.
-pub fn Period.end_of_step(self, time: Years, resolution: Resolution) -> Years {
+pub fn Period.end_of_step(self, time: Years, last_step: Span, resolution: Resolution) -> Years {
   require time < @end
 
   claim time < result <= @end and result - time <= resolution.step
 
-  var years: Int = resolution.step
-  meters = rise(@event.motion).abs()
-  if meters > 0 {
-    years = min(years, max(1, @event.duration * resolution.cell / meters))
-  }
+  // Steps grow slowly, because the heat of a short event goes on spreading after it's over.
+  limit =
+    min(resolution.step, min(@longest_step(resolution.cell), last_step + last_step.ceil_div(4)))
 
-  min(time + years, @end)
+  // Even steps leave no sliver at the end, which the next period would have to grow from.
+  left = @end - time
+  time + left.ceil_div(left.ceil_div(limit))
 }
 
 // Returns when the rock that ends up at a height was laid down, or 0 if it's in the first column.

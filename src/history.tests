@@ -1,4 +1,4 @@
-import ./fixtures { bury, erode, myr, rest }
+import ./fixtures { bury, erode, mild, myr, rest }
 
 test "a history that can't happen is refused, and the event is named" {
   expect lay_out([], 1000) fails :no_events
@@ -17,7 +17,7 @@ test "the surface moves steadily, even in the largest event" {
 
 fn first_step(event: Event) -> Int {
   periods = lay_out([event], 9_000_000) catch _ { panic("the test's event is valid") }
-  periods[0].end_of_step(0, Resolution { step: myr, cell: 100 })
+  periods[0].end_of_step(0, myr, Resolution { step: myr, cell: 100 })
 }
 
 test first_step {
@@ -26,6 +26,15 @@ test first_step {
   bury(100, 10 * myr)   => 1_000_000
   erode(5000, 10 * myr) => 200_000
   bury(5000, 2)         => 1
+}
+
+test "steps are even, short after a jump in temperature, and grow by a quarter at most" {
+  hot = Event { ..rest(1000), boundary: Boundary { ..mild, surface_temperature: 210.0 } }
+  periods = lay_out([rest(1001), hot], 1000)
+  resolution = Resolution { step: 1000, cell: 100 }
+  expect periods[0].end_of_step(0, 1000, resolution) == 501
+  expect periods[0].end_of_step(1, 8, resolution) == 11
+  expect periods[1].end_of_step(1001, 1000, resolution) == 1051
 }
 
 // A column of 1000 m gains 400, loses 300 and gains 200, in a thousand years each.
