@@ -13,7 +13,6 @@ import ./src/units { Height, Nanometers, Span, TracksPerMyr, Years, millimeters_
 // years.
 pub data Grain { mineral: Size, rate: TracksPerMyr }
 
-// In meters below the surface.
 pub type Depth = Int where 0 <= it <= 1_000_000_000
 
 // `depth` is where the sample is collected, in meters, when the history is over.

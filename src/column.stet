@@ -4,18 +4,18 @@
 import ./units { HeatFlow, Height, Meters, Span, SurfaceTemperature }
 import ./units { millimeters_per_meter, seconds_per_year }
 
-// In W/(m K). Granite has about 3.
 pub type Conductivity = F64 where 1e-3 <= it <= 1e3
-
-// In J/(m^3 K), which is density times specific heat. Granite has about 2.3e6.
 pub type HeatCapacity = F64 where 1e3 <= it <= 1e9
-
-// In W/m^3. Granite has about 2.5e-6.
 pub type HeatProduction = F64 where 0.0 <= it <= 1.0
 
 pub data Rock {
+  // In W/(m K). Granite has about 3.
   conductivity: Conductivity,
+
+  // In J/(m^3 K), which is density times specific heat. Granite has about 2.3e6.
   heat_capacity: HeatCapacity,
+
+  // In W/m^3. Granite has about 2.5e-6.
   heat_production: HeatProduction,
 }
 
@@ -23,9 +23,10 @@ pub data Layer { thickness: Meters, rock: Rock }
 
 // What holds at the column's two ends.
 pub data Boundary {
+  // In degrees Celsius.
   surface_temperature: SurfaceTemperature,
 
-  // The heat that enters through the base.
+  // The heat that enters through the base, in W/m^2. A typical continent has 0.06.
   heat_flow: HeatFlow,
 }
 

@@ -29,8 +29,5 @@ pub type Height = Size
 
 pub const millimeters_per_meter = 1000
 
-// In degrees Celsius.
 pub type SurfaceTemperature = F64 where -273.0 <= it <= 2000.0
-
-// In watts per square meter. A typical continent has 0.06.
 pub type HeatFlow = F64 where 0.0 <= it <= 1000.0
