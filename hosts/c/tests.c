@@ -1,0 +1,167 @@
+// Tests what only C can show: values crossing the boundary, refusals, ownership and a large study.
+#include <math.h>
+#include <stdio.h>
+#include <stdlib.h>
+#include <string.h>
+#include "fission.h"
+
+#define EXPECT(condition) \
+  ((condition) ? (void)0 : (printf("tests.c:%d: failed: %s\n", __LINE__, #condition), exit(1)))
+
+enum { MYR = 1000000 };
+
+// Everything that a study points to.
+typedef struct {
+  fission_Layer layer;
+  fission_Event events[3];
+  int64_t fresh_length;
+  fission_Mineral mineral;
+  fission_Grain grain;
+  fission_Sample sample;
+  fission_Study study;
+} Inputs;
+
+// An outcrop that was buried under 6 km, and came back up 20 million years ago.
+static void fill(Inputs *in) {
+  fission_Rock rock = {.conductivity = 2.4, .heat_capacity = 2.4e6, .heat_production = 0};
+  fission_Boundary mild = {.surface_temperature = 10, .heat_flow = 0.06};
+  *in = (Inputs){
+    .layer = {20000, rock},
+    .events = {
+      {30 * MYR, {.kind = fission_Motion_bury, .bury = {6000, rock}}, mild},
+      {2 * MYR, {.kind = fission_Motion_erode, .erode = 6000}, mild},
+      {20 * MYR, {.kind = fission_Motion_rest}, mild},
+    },
+    .fresh_length = 16000,
+    .mineral = {
+      .curve = {.fan = fission_Fan_straight, .c0 = -4.87, .c1 = 0.000168, .c2 = -28.12,
+                .alpha = 0.35, .beta = 2.7, .kappa = 1},
+      .fresh_lengths = {&in->fresh_length, 1, 0},
+      .detection_limit = 7000,
+      .standard_length = 14800,
+    },
+    .grain = {.mineral = 0, .rate = 100},
+    .sample = {.depth = 0, .grains = {&in->grain, 1, 0}},
+    .study = {
+      .layers = {&in->layer, 1, 0},
+      .events = {in->events, 3, 0},
+      .minerals = {&in->mineral, 1, 0},
+      .samples = {&in->sample, 1, 0},
+      .resolution = {.step = MYR, .cell = 100},
+    },
+  };
+}
+
+static fission_Model start(const fission_Study *study) {
+  fission_ModelOrProblem made = fission_Model_new(study);
+  EXPECT(made.kind == fission_ModelOrProblem_ok);
+  return made.ok;
+}
+
+// Reads a sample, and checks that its histogram agrees with the rest of the reading.
+static fission_Reading read_sample(const fission_Model *model, int64_t sample, int64_t bin_width) {
+  fission_ReadingOrProblem read = fission_Model_read(model, sample, bin_width);
+  EXPECT(read.kind == fission_ReadingOrProblem_ok);
+  fission_Reading reading = read.ok;
+
+  int64_t total = 0;
+  for (int64_t period = 0; period < (int64_t)reading.histogram.counts.size; period++) {
+    fission_IntList row = reading.histogram.counts.data[period];
+    EXPECT((int64_t)row.size == reading.histogram.bins);
+    for (size_t bin = 0; bin < row.size; bin++) total += row.data[bin];
+    EXPECT((total > 0) == (reading.memory.is_some && period >= reading.memory.value.period));
+    if (reading.reset_in.is_some && period < reading.reset_in.value) EXPECT(total == 0);
+  }
+  EXPECT(total == reading.track_count);
+  return reading;
+}
+
+static void the_model_and_its_readings_own_their_memory(void) {
+  Inputs in;
+  fill(&in);
+  fission_Model model = start(&in.study);
+  memset(&in, 0xff, sizeof in);
+
+  EXPECT(fission_Model_years_left(&model) == 52 * MYR);
+  fission_Model_run(&model);
+  fission_Reading reading = read_sample(&model, 0, 1000);
+  fission_drop_Model(&model);
+
+  EXPECT(reading.reset_in.is_some && reading.reset_in.value == 1);
+  EXPECT(reading.grain_ages.size == 1 && fabs(reading.grain_ages.data[0] - 22.0) < 0.1);
+  fission_drop_Reading(&reading);
+}
+
+static void an_impossible_history_is_refused_in_words(void) {
+  Inputs in;
+  fill(&in);
+  in.events[1].motion.erode = 26000;
+  fission_ModelOrProblem made = fission_Model_new(&in.study);
+  EXPECT(made.kind == fission_ModelOrProblem_failed);
+  EXPECT(made.failed.kind == fission_Problem_erodes_whole_column && made.failed.erodes_whole_column == 1);
+
+  const char *expected = "events[1] erodes the whole column";
+  fission_Text message = fission_describe(&made.failed);
+  EXPECT(message.size == strlen(expected) && memcmp(message.data, expected, message.size) == 0);
+  fission_drop_Text(&message);
+}
+
+static void a_value_out_of_range_stops_only_its_call(void) {
+  Inputs in;
+  fission_ModelOrProblem made;
+  for (int fault = 0; fault < 5; fault++) {
+    fill(&in);
+    if (fault == 0) in.layer.rock.conductivity = NAN;
+    if (fault == 1) in.events[2].duration = 0;
+    if (fault == 2) in.mineral.curve.kappa = 0;
+    if (fault == 3) in.mineral.fresh_lengths.size = 0;
+    if (fault == 4) in.sample.depth = -1;
+    EXPECT(fission_try_Model_new(NULL, &in.study, &made) == fission_PANICKED);
+  }
+
+  fill(&in);
+  fission_Model model = start(&in.study);
+  fission_ReadingOrProblem read;
+  EXPECT(fission_try_Model_read(NULL, &model, 0, 0, &read) == fission_PANICKED);
+  EXPECT(fission_Model_step(&model));
+  fission_drop_Model(&model);
+}
+
+// The longest history and the highest rate, in 500 events and 1000 steps, with 200 grains.
+static void a_large_study_runs(void) {
+  enum { EVENTS = 500, SAMPLES = 20, GRAINS = 10 };
+  static fission_Event events[EVENTS];
+  fission_Sample samples[SAMPLES];
+  fission_Grain grains[GRAINS];
+  Inputs in;
+  fill(&in);
+
+  for (int i = 0; i < EVENTS; i++) {
+    events[i] = in.events[i % 2];
+    events[i].duration = 10 * MYR;
+    if (i % 2 == 0) events[i].motion.bury.thickness = 200;
+    else events[i].motion.erode = 200;
+  }
+  for (int i = 0; i < GRAINS; i++) grains[i] = (fission_Grain){.mineral = 0, .rate = 1000000000};
+  for (int i = 0; i < SAMPLES; i++) samples[i] = (fission_Sample){300 * i, {grains, GRAINS, 0}};
+  in.study.events = (fission_EventList){events, EVENTS, 0};
+  in.study.samples = (fission_SampleList){samples, SAMPLES, 0};
+  in.study.resolution.step = 5 * MYR;
+
+  fission_Model model = start(&in.study);
+  fission_Model_run(&model);
+  for (int i = 0; i < SAMPLES; i++) {
+    fission_Reading reading = read_sample(&model, i, 10);
+    if (i == 0) EXPECT(reading.track_count == GRAINS * 5000000000000 && !reading.reset_in.is_some);
+    if (i == SAMPLES - 1) EXPECT(reading.track_count == 0 && reading.reset_in.value == EVENTS - 1);
+    fission_drop_Reading(&reading);
+  }
+  fission_drop_Model(&model);
+}
+
+int main(void) {
+  the_model_and_its_readings_own_their_memory();
+  an_impossible_history_is_refused_in_words();
+  a_value_out_of_range_stops_only_its_call();
+  a_large_study_runs();
+}
