@@ -104,9 +104,23 @@ fn tracks_formed(rate: TracksPerMyr, age: Years) -> Size {
   (rate * age + years_per_myr / 2) / years_per_myr
 }
 
+// Counts the first `formed` tracks that are of one kind, by dealing the kinds out in turn.
+spec fn numbered_of_kind(formed: Int, kinds: Int, kind: Int) -> Int {
+  claim if formed >= 0 and 0 <= kind < kinds { result == (formed + kinds - 1 - kind) / kinds }
+
+  if formed <= 0 or kinds <= 0 { return 0 }
+  numbered_of_kind(formed - 1, kinds, kind) + Int((formed - 1) % kinds == kind)
+}
+
 // Returns a generation's tracks that began with the fresh length at index `kind`.
 pub fn tracks_of_kind(generation: Generation, fresh_lengths: [Nanometers], kind: Size) -> Tracks {
   require kind < fresh_lengths.size
+
+  claim result.period == generation.period and result.formed_at == generation.formed_at
+  claim result.length == fresh_lengths[kind] * generation.fade.retained / 1000
+  claim result.count
+    == numbered_of_kind(generation.first + generation.count, fresh_lengths.size, kind)
+      - numbered_of_kind(generation.first, fresh_lengths.size, kind)
 
   // Track n is of kind n % kinds, so (n + later_kinds) / kinds of the tracks before it are of this
   // one.
@@ -123,6 +137,8 @@ pub fn tracks_of_kind(generation: Generation, fresh_lengths: [Nanometers], kind:
 
 // Whether the grain has any of these tracks, and they're long enough to see.
 pub fn Crystal.shows(self, tracks: Tracks) -> Bool {
+  claim result == (tracks.count >= 1 and not tracks.length < @kinetics.mineral.detection_limit)
+
   tracks.count > 0 and tracks.length >= @kinetics.mineral.detection_limit
 }
 
@@ -146,6 +162,14 @@ pub fn Crystal.detectable_tracks(self) -> List<Tracks> {
     }
   }
 
+  // None is listed twice.
+  claim result.sum(tracks => tracks.count) == @generations.sum(each => {
+    range_list(0, fresh.size).sum(kind => {
+      tracks = tracks_of_kind(each, fresh, kind)
+      if tracks.count > 0 and tracks.length >= limit { tracks.count } else { 0 }
+    })
+  })
+
   mineral = @kinetics.mineral
   var found = List<Tracks>()
   for generation in @generations {
@@ -156,4 +180,19 @@ pub fn Crystal.detectable_tracks(self) -> List<Tracks> {
   }
 
   found
+}
+
+// **No track lengthens or returns,** as a microscope sees it. Whatever is detectable now is either
+// new, or was detectable before and at least as long.
+pub proof fn no_track_lengthens_or_returns(before: Crystal, after: Crystal) {
+  require after.has_only_faded_since(before)
+
+  claim every now in after.detectable_tracks() {
+    now.formed_at >= before.age or any was in before.detectable_tracks() {
+      was.period == now.period
+        and was.formed_at == now.formed_at
+        and was.count == now.count
+        and was.length >= now.length
+    }
+  }
 }

@@ -93,5 +93,17 @@ pub fn Specimen.detectable_tracks(self) -> List<Tracks> {
     every tracks in result { tracks.period >= reset }
   }
 
+  // They're each grain's tracks, once, and no others.
+  claim every tracks in result {
+    any crystal in @crystals { crystal.detectable_tracks().has(tracks) }
+  }
+
+  claim every crystal in @crystals {
+    every tracks in crystal.detectable_tracks() { result.has(tracks) }
+  }
+
+  claim result.sum(tracks => tracks.count)
+    == @crystals.sum(crystal => crystal.detectable_tracks().sum(tracks => tracks.count))
+
   @crystals.flat_map(crystal => crystal.detectable_tracks())
 }
