@@ -22,3 +22,26 @@
 5. Tracks form at a steady rate, and only once the sample's rock exists.
 6. Ages and lengths follow from heat conduction and my fading curves. A history that can't happen is
    refused, and never given an answer.
+
+## Other rules
+- Heat moves by conduction and with the rock. Rock doesn't compact or melt, and no water flows.
+- Heat flow enters at the base of the first column, which moves with the rock. A thin column settles
+  too quickly after an event, so give it the whole crust.
+- The column starts in balance with the first event's surface temperature and heat flow. Both jump to
+  each later event's values as it begins.
+- Burial and erosion go at a steady speed through their event. Erosion has to leave some of the column.
+- A sample's depth is today's. One that's exactly on a contact belongs to the rock underneath.
+- A step moves the surface by at most one cell, unless a single year moves it further. An event gets a
+  step for each 10 degrees that its surface temperature jumps by, and a step is at most a quarter
+  longer than the one before, rounded up to a year.
+- Tracks spend a step at the temperature of its middle, and new ones fade for half of it.
+- The fraction of its length that a track keeps is rounded to a thousandth.
+- At or above the temperature of a curve's fan origin, every track is erased at once.
+- Uranium isn't used up, so ages are linear in the number of tracks. Real ages of billions of years
+  need a correction for that.
+- Ages, mean lengths and measured shares weigh each detectable track by its length. Its angle to the
+  crystal's axes isn't modeled. A histogram's counts aren't weighted.
+- A reset is noted when its period ends, and the last one is reported. If a sample is still hot when
+  its uplift begins, that's the uplift and not the burial. The first period can't reset a sample, since
+  there are no earlier tracks.
+- A history lasts at most 5 billion years.

@@ -38,6 +38,21 @@ test fluorapatite_after {
   300.0, 1e-4 => 890
 }
 
+test "the fit of Ketcham and others (2007) converts as README.md says" {
+  alpha = 0.04672
+  curve = Curve {
+    fan: :curved,
+    c0: (0.39528 - 1.0) / alpha,
+    c1: 0.01073 / alpha,
+    c2: -65.12969,
+    c3: -7.91715,
+    alpha,
+    beta: -1.0,
+  }
+
+  expect left_after(curve, [(100.0, 1e7)]) == 841
+}
+
 test "ten short spells fade a track as far as one that's ten times as long" {
   curve = each(durango, fluorapatite)
   celsius = each(0.0, 60.0, 100.0)
