@@ -142,6 +142,14 @@ pub fn Crystal.shows(self, tracks: Tracks) -> Bool {
   tracks.count > 0 and tracks.length >= @kinetics.mineral.detection_limit
 }
 
+// Counts a generation's detectable tracks among the first few kinds.
+spec fn Crystal.seen_in(self, generation: Generation, kinds: Int) -> Int {
+  mineral = @kinetics.mineral
+  if not 0 < kinds <= mineral.fresh_lengths.size { return 0 }
+  last = tracks_of_kind(generation, mineral.fresh_lengths, kinds - 1)
+  @seen_in(generation, kinds - 1) + if @shows(last) { last.count } else { 0 }
+}
+
 // Lists the tracks that a microscope would show, oldest first.
 pub fn Crystal.detectable_tracks(self) -> List<Tracks> {
   spec fresh = @kinetics.mineral.fresh_lengths
@@ -163,17 +171,20 @@ pub fn Crystal.detectable_tracks(self) -> List<Tracks> {
   }
 
   // None is listed twice.
-  claim result.sum(tracks => tracks.count) == @generations.sum(each => {
-    range_list(0, fresh.size).sum(kind => {
-      tracks = tracks_of_kind(each, fresh, kind)
-      if tracks.count > 0 and tracks.length >= limit { tracks.count } else { 0 }
-    })
-  })
+  claim result.sum(tracks => tracks.count) == @generations.sum(each => @seen_in(each, fresh.size))
 
   mineral = @kinetics.mineral
   var found = List<Tracks>()
-  for generation in @generations {
+  for at, generation in @generations {
+    // The list holds the earlier generations' tracks,
+    spec earlier = @generations[..at].sum(each => @seen_in(each, fresh.size))
+
+    invariant found.sum(tracks => tracks.count) == earlier
+
     for kind in 0..mineral.fresh_lengths.size {
+      // and this one's earlier kinds.
+      invariant found.sum(tracks => tracks.count) == earlier + @seen_in(generation, kind)
+
       tracks = tracks_of_kind(generation, mineral.fresh_lengths, kind)
       if @shows(tracks) { found.push(tracks) }
     }
