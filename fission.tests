@@ -1,5 +1,8 @@
-import ./src/column { Boundary }
-import ./src/fixtures { apatite, bury, erode, mild, myr, rest, sandstone }
+import math { pi }
+import ./src/column { Boundary, Rock }
+import ./src/fading { Curve }
+import ./src/fixtures { apatite, bury, durango, erode, mild, myr, rest, sandstone }
+import ./src/reading { Memory }
 
 // A study of 20 km of sandstone, with one grain of apatite in a sample at each depth.
 fn study_of(events: [Event], depths: [Int]) -> Study {
@@ -101,4 +104,104 @@ test "long steps don't miss the heat of a lava flow, which arrives after the lav
 
   // The two shallow samples are still hot enough to lose their tracks when the last period begins.
   expect found.map(reading => reading.reset_in) == [some(2), some(2), none, none]
+}
+
+fn Model.celsius(self, sample: Size) -> F64 {
+  (@position(sample) else panic("it has been laid down")).celsius
+}
+
+test "each grain has its own mineral and its own rate" {
+  unfading = Mineral {
+    ..apatite,
+    curve: Curve { ..durango, c0: -1000.0 },
+    fresh_lengths: [10_000],
+    standard_length: 8000,
+  }
+
+  // At 160 degrees, apatite keeps no track.
+  study = Study {
+    ..study_of([rest(10 * myr)], []),
+    minerals: [apatite, unfading, Mineral { ..unfading, fresh_lengths: [20_000] }],
+    samples: [
+      Sample {
+        depth: 6000,
+        grains: [Grain { mineral: 2, rate: 7 }, Grain { mineral: 1, rate: 3 }],
+      },
+      Sample {
+        depth: 6000,
+        grains: [Grain { mineral: 0, rate: 4 }, Grain { mineral: 1, rate: 1 }],
+      },
+    ],
+  }
+
+  found = readings(study)
+  expect found[0].grain_ages == [25.0, 12.5] and found[0].age == 21.25
+  expect found[0].histogram.counts[0][20] == 70 and found[0].histogram.counts[0][10] == 30
+  expect found[1].grain_ages == [0.0, 12.5] and found[1].age == 2.5
+}
+
+// With `mild`, this warms by 50 degrees in each kilometer.
+const shale = Rock { ..sandstone, conductivity: 1.2 }
+
+test "the first layer is the top one" {
+  model = Model.new(Study {
+    ..study_of([rest(myr)], [1000, 3000]),
+    layers: [Layer { thickness: 1000, rock: shale }, Layer { thickness: 5000, rock: sandstone }],
+  })
+
+  expect model.celsius(0).is_near(60.0, 1e-9) and model.celsius(1).is_near(110.0, 1e-9)
+}
+
+test "a burial lays down its own rock" {
+  mud = Event { ..rest(myr), motion: :bury(Layer { thickness: 1000, rock: shale }) }
+  var model = Model.new(study_of([mud, rest(200 * myr)], [1000, 3000]))
+  model.run()
+  expect model.celsius(0).is_near(60.0, 1e-6) and model.celsius(1).is_near(110.0, 1e-6)
+}
+
+test "the column starts in balance with the first boundary, and settles to each one in turn" {
+  // Each is a surface temperature, a heat flow, and the temperature that they give at 1000 m.
+  climates = [(-5.0, 0.024, 5.0), (30.0, 0.12, 80.0), (0.0, 0.0, 0.0), (1900.0, 960.0, 401_900.0)]
+  events = climates.map(((surface_temperature, heat_flow, _)) => {
+    Event { ..rest(300 * myr), boundary: Boundary { surface_temperature, heat_flow } }
+  })
+
+  var model = Model.new(study_of(events, [1000]))
+  expect model.celsius(0).is_near(5.0, 1e-9)
+  for at, (_, _, celsius) in climates {
+    while model.years_left() > (3 - at) * 300 * myr { _ = model.step() }
+    expect model.celsius(0).is_near(celsius, 1e-6)
+  }
+}
+
+// The exact solutions are from Carslaw and Jaeger, Conduction of Heat in Solids, sections 2.4 and
+// 2.9. Neither end of the column has yet felt the other.
+test "a new boundary spreads from both ends of the column at the speed of conduction" {
+  boundary = Boundary { surface_temperature: 30.0, heat_flow: 0.09 }
+  var model = Model.new(Study {
+    ..study_of([rest(500), Event { ..rest(100_000), boundary }], [2000, 20_000]),
+    resolution: Resolution { step: 500, cell: 100 },
+  })
+
+  model.run()
+  reach = 2.0 * (1e-6 * 100_000.0 * 365.25 * 86_400.0).sqrt()
+  expect model.celsius(0).is_near(60.0 + 20.0 * (2000.0 / reach).erfc(), 0.02)
+  expect model.celsius(1).is_near(510.0 + 0.03 / 2.4 * reach / pi.sqrt(), 0.02)
+}
+
+test "a sediment remembers no further back than when it was laid down" {
+  found = readings(study_of([rest(30 * myr), bury(1000, 10 * myr), rest(5 * myr)], [250, 1000]))
+  expect found[0].memory == Memory { period: 1, years: 7_500_000 }
+  expect found[1].memory == Memory { period: 0, years: 45 * myr }
+}
+
+test "each problem is put in words, with the index that's at fault" {
+  expect describe(:no_layers) == "the column has no layers"
+  expect describe(:no_events) == "the history has no events"
+  expect describe(:too_long(1)) == "events[1] takes the history past 5 billion years"
+  expect describe(:erodes_whole_column(2)) == "events[2] erodes the whole column"
+  expect describe(:below_column(3)) == "samples[3] is below the base of the column"
+  expect describe(:no_grains(4)) == "samples[4] has no grains"
+  expect describe(:unknown_mineral(5)) == "samples[5] has a grain whose mineral isn't in the list"
+  expect describe(:unknown_sample(6)) == "there's no samples[6]"
 }
