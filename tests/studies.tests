@@ -1,0 +1,73 @@
+// Studies for the plain model, in which every input varies. They're small enough to follow one
+// track at a time, and their thicknesses and depths are whole hundreds of meters.
+
+import random { Rng }
+import ../fission { Grain, Sample, Study }
+import ../src/column { Boundary, Layer, Rock }
+import ../src/crystal { Mineral }
+import ../src/fading { Curve }
+import ../src/fixtures { apatite, durango, fluorapatite, myr, sandstone }
+import ../src/history { Event, Motion, Resolution }
+
+const rocks = [
+  sandstone,
+  Rock { conductivity: 1.5, heat_capacity: 3e6, heat_production: 1e-6 },
+  Rock { conductivity: 3.2, heat_capacity: 1.8e6, heat_production: 3e-6 },
+]
+
+const minerals: List<Mineral> = [
+  apatite,
+  Mineral {
+    curve: fluorapatite,
+    fresh_lengths: [16_300, 13_900],
+    detection_limit: 9_000,
+    standard_length: 15_200,
+  },
+  Mineral {
+    curve: Curve { ..durango, c1: 0.00014, c3: 0.0002, rmr0: 0.2, kappa: 0.8 },
+    fresh_lengths: [11_000, 4_000, 12_500, 11_000],
+    detection_limit: 5_000,
+    standard_length: 10_500,
+  },
+]
+
+// Returns a valid study. It's drawn from a seed, because Stet's own generated values lean toward
+// the small and the extreme, where tracks either don't fade or don't survive.
+pub fn varied_study(seed: u64) -> Study {
+  var rng = random.new(seed)
+  layers = List.filled_by(3, _ => layer(edit rng, 2600 + 100 * rng.below(10)))
+  events = List.filled_by(1 + rng.below(5), _ => event(edit rng))
+  samples = List.filled_by(3, index => sample(edit rng, 1000 * index + 100 * rng.below(10)))
+  resolution = Resolution { step: 200_000 + rng.below(myr), cell: 60 + rng.below(60) }
+
+  // The last layer leaves room for every event to erode.
+  basement = layer(edit rng, 1200 * events.size)
+  Study { layers: layers + [basement], events, minerals, samples, resolution }
+}
+
+fn layer(edit rng: Rng, thickness: Int) -> Layer {
+  Layer { thickness, rock: rocks[rng.below(rocks.size)] }
+}
+
+fn event(edit rng: Rng) -> Event {
+  motion: Motion = match rng.below(5) {
+    0 => :rest
+    1 | 2 => :bury(layer(edit rng, 100 + 100 * rng.below(25)))
+    else => :erode(100 + 100 * rng.below(20))
+  }
+
+  boundary = Boundary {
+    surface_temperature: 35.0 * rng.float() - 5.0,
+    heat_flow: 0.02 + 0.08 * rng.float(),
+  }
+
+  Event { duration: myr + rng.below(7 * myr), motion, boundary }
+}
+
+fn sample(edit rng: Rng, depth: Int) -> Sample {
+  grains = List.filled_by(1 + rng.below(3), _ => {
+    Grain { mineral: rng.below(minerals.size), rate: 1 + rng.below(6) }
+  })
+
+  Sample { depth, grains }
+}
