@@ -1,12 +1,17 @@
 // Compares whole studies with a plain model, at every step. The plain model is told when each step
 // ends, and works out the rest from the study.
 
+import math
 import ../fission { Model, Study }
+import ../src/reading { Reading }
 import ./plain_heat { PlainColumn, deposit_of, height_of, start_of, surface_at }
-import ./studies { varied_study }
+import ./plain_tracks { PlainSample, Seen }
+import ./studies { deep_basin, varied_study }
 
 // How many degrees the two models may differ by, since their grids do.
 const tolerance = 0.1
+
+const bin_width = 700
 
 fn expect_position(model: Model, study: Study, sample: Size, column: PlainColumn, time: Int) {
   position = model.position(sample) catch _ { panic("the study has this sample") }
@@ -18,15 +23,115 @@ fn expect_position(model: Model, study: Study, sample: Size, column: PlainColumn
   }
 }
 
+// Adds up a power of the tracks' lengths.
+fn total(tracks: [Seen], power: Int) -> F64 { F64(tracks.sum(track => track.length.pow(power))) }
+
+// A small change of temperature can push many tracks past a bin's edge or the detection limit at
+// once. So each answer has to lie between those of a plain sample that was always warmer by the
+// tolerance, and one that was always cooler.
+fn expect_between(low: F64, found: F64, high: F64) {
+  expect low * (1.0 - 1e-12) <= found <= high * (1.0 + 1e-12)
+}
+
+// Returns each grain's age, and last the pooled age.
+fn plain_ages(study: Study, sample: Size, tracks: [Seen]) -> List<F64> {
+  grains = study.samples[sample].grains
+  var ages = List<F64>(), pooled = 0.0
+  for index, grain in grains {
+    length = total(tracks.filter(track => track.grain == index), 1)
+    standard_tracks = length / F64(study.minerals[grain.mineral].standard_length)
+    ages.push(standard_tracks / F64(grain.rate))
+    pooled += standard_tracks / F64(grains.sum(each => each.rate))
+  }
+
+  ages + [pooled]
+}
+
+fn expect_ages(reading: Reading, warm: [F64], cool: [F64]) {
+  ages = reading.grain_ages + [reading.age]
+  expect ages.size == warm.size
+  for i, age in ages { expect_between(warm[i], age, cool[i]) }
+}
+
+// Compares each bin together with the longer ones, since warmth only takes tracks out of those.
+fn expect_bins(reading: Reading, warm: [Seen], cool: [Seen]) {
+  for bin in 0..=reading.histogram.bins {
+    long_warm = warm.filter(track => track.length >= bin * bin_width)
+    long_cool = cool.filter(track => track.length >= bin * bin_width)
+    for period, row in reading.histogram.counts {
+      fewest = long_warm.count(track => track.period == period)
+      expect fewest <= row[bin..].sum() <= long_cool.count(track => track.period == period)
+    }
+
+    if not warm.is_empty() {
+      share = math.sum(reading.measured_shares[bin..])
+      expect_between(
+        total(long_warm, 1) / total(cool, 1),
+        share,
+        total(long_cool, 1) / total(warm, 1),
+      )
+    }
+  }
+}
+
+fn expect_lengths(reading: Reading, warm: [Seen], cool: [Seen]) {
+  expect warm.size <= reading.track_count <= cool.size
+  expect (reading.lengths is none) == (reading.track_count == 0)
+  if reading.lengths is some(lengths) and not warm.is_empty() {
+    mean_square = lengths.mean.powi(2) + lengths.deviation.powi(2)
+    expect_between(total(warm, 2) / total(cool, 1), lengths.mean, total(cool, 2) / total(warm, 1))
+    expect_between(total(warm, 3) / total(cool, 1), mean_square, total(cool, 3) / total(warm, 1))
+  }
+}
+
+// Returns the years and the period that a sample remembers, in a form that's less for less memory.
+fn plain_memory(tracks: [Seen], time: Int) -> (Int, Int) {
+  oldest = tracks.min_by(track => track.since) else return (0, 0)
+  (time - oldest.since, -oldest.period)
+}
+
+fn expect_memory(reading: Reading, warm: [Seen], cool: [Seen], time: Int) {
+  found = reading.memory.map(memory => (Int(memory.years), -memory.period)) else (0, 0)
+  expect plain_memory(warm, time) <= found <= plain_memory(cool, time)
+}
+
+// A sample in the plain model, as it would be a little warmer and a little cooler.
+data Bounds { warmer: PlainSample, cooler: PlainSample }
+
+fn expect_reading(model: Model, study: Study, sample: Size, bounds: Bounds, time: Int) {
+  reading = model.read(sample, bin_width) catch _ { panic("the study has this sample") }
+  (warm, cool) = (bounds.warmer.seen(), bounds.cooler.seen())
+  expect_ages(reading, plain_ages(study, sample, warm), plain_ages(study, sample, cool))
+  expect_bins(reading, warm, cool)
+  expect_lengths(reading, warm, cool)
+  expect_memory(reading, warm, cool, time)
+
+  reset_in = reading.reset_in else -1
+  expect (bounds.cooler.reset_in else -1) <= reset_in <= (bounds.warmer.reset_in else -1)
+}
+
 fn expect_agreement(study: Study) {
   var model = Model.new(study), column = PlainColumn.new(study), time = 0
+  var samples = List.filled_by(study.samples.size, sample => {
+    Bounds { warmer: PlainSample.new(study, sample), cooler: PlainSample.new(study, sample) }
+  })
+
   today = start_of(study, study.events.size)
   loop {
-    for sample in 0..study.samples.size { expect_position(model, study, sample, column, time) }
-    if not model.step() { break }
+    for sample, bounds in samples {
+      expect_position(model, study, sample, column, time)
+      expect_reading(model, study, sample, bounds, time)
+    }
 
+    if not model.step() { break }
     end = today - model.years_left()
     column.go_to(study, (time + end + 1) / 2)
+    for sample, edit bounds in samples {
+      celsius = column.celsius_at(height_of(study, sample))
+      bounds.warmer.hold(study, time, end, celsius + tolerance)
+      bounds.cooler.hold(study, time, end, celsius - tolerance)
+    }
+
     column.go_to(study, end)
     time = end
   }
@@ -35,3 +140,15 @@ fn expect_agreement(study: Study) {
 }
 
 test "a study agrees with the plain model" (seed: u64) { expect_agreement(varied_study(seed)) }
+
+test "a deep basin agrees with the plain model" {
+  study = deep_basin()
+  expect_agreement(study)
+
+  // It's here for its sediments that lose their tracks, which generated studies seldom have.
+  var model = Model.new(study)
+  model.run()
+  readings = List.filled_by(study.samples.size, sample => model.read(sample, bin_width))
+  expect readings.map(reading => reading.reset_in) == [none, some(3), some(4), some(4)]
+  expect readings.map(reading => reading.memory?.period) == [some(2), some(3), none, none]
+}

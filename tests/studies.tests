@@ -31,6 +31,36 @@ const minerals: List<Mineral> = [
   },
 ]
 
+// A basin that's filled with two rocks while its heat flow peaks, and is then uplifted. Its last
+// sample is in the basement, and the others are sediments.
+pub fn deep_basin() -> Study {
+  stages: List<(Motion, F64, F64)> = [
+    (:erode(700), 5.0, 0.04),
+    (:bury(Layer { thickness: 3000, rock: rocks[0] }), 25.0, 0.05),
+    (:bury(Layer { thickness: 3500, rock: rocks[1] }), 15.0, 0.09),
+    (:erode(1000), 0.0, 0.07),
+    (:rest, 10.0, 0.065),
+  ]
+
+  events = stages.map(((motion, surface_temperature, heat_flow)) => {
+    Event { duration: 9 * myr, motion, boundary: Boundary { surface_temperature, heat_flow } }
+  })
+
+  grains = [Grain { mineral: 1, rate: 5 }, Grain { mineral: 0, rate: 3 }]
+  Study {
+    layers: [Layer { thickness: 2000, rock: rocks[1] }, Layer { thickness: 9000, rock: rocks[2] }],
+    events,
+    minerals,
+    samples: [
+      Sample { depth: 200, grains: grains + [Grain { mineral: 2, rate: 2 }] },
+      Sample { depth: 1300, grains },
+      Sample { depth: 2600, grains: [Grain { mineral: 2, rate: 7 }] },
+      Sample { depth: 7000, grains },
+    ],
+    resolution: Resolution { step: myr, cell: 90 },
+  }
+}
+
 // Returns a valid study. It's drawn from a seed, because Stet's own generated values lean toward
 // the small and the extreme, where tracks either don't fade or don't survive.
 pub fn varied_study(seed: u64) -> Study {

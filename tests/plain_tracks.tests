@@ -1,0 +1,87 @@
+// The plain model's tracks, each followed by itself. It calls none of the library's code, and it
+// solves each curve for a length or a time, where the library counts down a table of doses.
+
+import ../fission { Study }
+import ../src/crystal { Mineral }
+import ../src/fading { Curve }
+import ./plain_heat { deposit_of, period_ending, seconds_per_year, start_of }
+
+fn slope(curve: Curve, kelvin: F64) -> F64 {
+  (if curve.fan is :straight { 1.0 / kelvin } else { -kelvin.ln() }) - curve.c3
+}
+
+// Returns r, the fraction of a track that the curve's fitted mineral keeps.
+fn fraction_after(curve: Curve, seconds: F64, kelvin: F64) -> F64 {
+  g = curve.c0 + curve.c1 * (seconds.ln() - curve.c2) / slope(curve, kelvin)
+  loss = max(0.0, 1.0 + curve.alpha * g).pow(1.0 / curve.alpha)
+  max(0.0, 1.0 - curve.beta * loss).pow(1.0 / curve.beta)
+}
+
+fn seconds_to_leave(curve: Curve, fraction: F64, kelvin: F64) -> F64 {
+  g = (((1.0 - fraction.pow(curve.beta)) / curve.beta).pow(curve.alpha) - 1.0) / curve.alpha
+  ((g - curve.c0) / curve.c1 * slope(curve, kelvin) + curve.c2).exp()
+}
+
+// `since` is when its step began, or when its rock was laid down if that's later.
+data Track { period: Int, since: Int, fresh: Int, fraction: F64 }
+data PlainGrain { mineral: Mineral, rate: Int, tracks: List<Track> }
+
+pub data Seen { grain: Int, period: Int, since: Int, length: Int }
+
+pub type PlainSample { deposit: Int, grains: List<PlainGrain>, pub readonly reset_in: Int? = none }
+
+pub fn PlainSample.new(study: Study, sample: Size) -> PlainSample {
+  grains = study.samples[sample].grains.map(grain => {
+    PlainGrain { mineral: study.minerals[grain.mineral], rate: grain.rate, tracks: [] }
+  })
+
+  PlainSample { deposit: deposit_of(study, sample), grains }
+}
+
+// Spends a step at one temperature.
+pub fn PlainSample.hold(edit self, study: Study, start: Int, end: Int, celsius: F64) {
+  if end <= @deposit { return }
+  period = period_ending(study, end)
+  since = max(start, @deposit)
+  seconds = F64(end - since) * seconds_per_year
+  kelvin = celsius + 273.15
+  for edit grain in @grains {
+    curve = grain.mineral.curve
+    for edit track in grain.tracks {
+      if track.fraction > 0.0 {
+        so_far = seconds_to_leave(curve, track.fraction, kelvin)
+        track.fraction = fraction_after(curve, so_far + seconds, kelvin)
+      }
+    }
+
+    // A track forms in the middle of its share of the time.
+    while grain.tracks.size * 1_000_000 + 500_000 <= grain.rate * (end - @deposit) {
+      fresh = grain.mineral.fresh_lengths[grain.tracks.size % grain.mineral.fresh_lengths.size]
+      fraction = fraction_after(curve, seconds / 2.0, kelvin)
+      grain.tracks.push(Track { period, since, fresh, fraction })
+    }
+  }
+
+  if end == start_of(study, period + 1)
+      and @grains.any(grain => grain.tracks.any(track => track.period < period))
+      and @seen().all(track => track.period == period) {
+    @reset_in = period
+  }
+}
+
+// Returns the detectable tracks.
+pub fn PlainSample.seen(self) -> List<Seen> {
+  var found = List<Seen>()
+  for index, grain in @grains {
+    curve = grain.mineral.curve
+    for track in grain.tracks {
+      kept = (max(0.0, track.fraction - curve.rmr0) / (1.0 - curve.rmr0)).pow(curve.kappa)
+      length = track.fresh * (1000.0 * kept).round().to_int_clamped(0, 1000) / 1000
+      if length >= grain.mineral.detection_limit {
+        found.push(Seen { grain: index, period: track.period, since: track.since, length })
+      }
+    }
+  }
+
+  found
+}
