@@ -27,13 +27,67 @@ pub data Period {
   jump: F64,
 } where start < end
 
+pub spec fn millimeters_added(event: Event) -> Int {
+  match event.motion {
+    :rest => 0
+    :bury(layer) => 1000 * layer.thickness
+    :erode(thickness) => -1000 * thickness
+  }
+}
+
+pub spec fn surface_after(events: [Event], surface: Int) -> Int {
+  surface + events.sum(event => millimeters_added(event))
+}
+
+// Whether these events fit in the Earth's lifetime, and each leaves some of the column.
+pub spec fn can_happen(events: [Event], surface: Int) -> Bool {
+  events.size > 0
+    and events.sum(event => event.duration) <= 5_000_000_000
+    and every i in 0..events.size { surface_after(events[..i + 1], surface) > 0 }
+}
+
+// Each period does what its event says, and takes over where the one before left off.
+pub spec fn is_history(periods: [Period]) -> Bool {
+  periods.size > 0
+    and periods[0].start == 0
+    and (every period in periods {
+      period.end == period.start + period.event.duration
+        and period.last_surface == period.first_surface + millimeters_added(period.event)
+        and period.last_surface > 0
+    })
+    and (every i in 1..periods.size {
+      periods[i].start == periods[i - 1].end
+        and periods[i].first_surface == periods[i - 1].last_surface
+    })
+    and every j in 0..periods.size {
+      every i in 0..j { periods[i].end <= periods[j].start }
+    }
+}
+
+pub spec fn is_history_of(periods: [Period], events: [Event], surface: Int) -> Bool {
+  is_history(periods)
+    and periods.size == events.size
+    and (every i, period in periods { identical(period.event, events[i]) })
+    and periods[0].first_surface == surface
+    and periods[periods.size - 1].last_surface == surface_after(events, surface)
+}
+
 // Returns a period for each event, for a column whose surface starts at the given height.
 pub fn lay_out(events: [Event], surface: Height) -> List<Period> fails Problem {
-  claim if succeeds { result.size == events.size and result.size > 0 }
+  claim succeeds == can_happen(events, surface)
+  claim if succeeds { is_history_of(result, events, surface) }
 
   if events.is_empty() { fail :no_events }
   var periods = List<Period>(), start: Years = 0, first_surface = surface
   for index, event in events {
+    invariant start == events[..index].sum(each => each.duration)
+    invariant first_surface == surface_after(events[..index], surface)
+    invariant every i in 0..index { surface_after(events[..i + 1], surface) > 0 }
+    invariant periods.size == index
+    invariant if index > 0 {
+      is_history_of(periods, events[..index], surface) and periods[index - 1].end == start
+    }
+
     end = Years.of(start + event.duration) else fail :too_long(index)
     last_surface = first_surface + rise(event.motion) * millimeters_per_meter
     if last_surface <= 0 { fail :erodes_whole_column(index) }
@@ -58,6 +112,13 @@ fn rise(motion: Motion) -> Int {
 pub fn Period.surface_at(self, time: Years) -> Height {
   require @start <= time <= @end
 
+  // It's within a millimeter of where a steady speed would have put it.
+  spec error =
+    (result - @first_surface) * (@end - @start) - (@last_surface - @first_surface) * (time - @start)
+
+  claim @start - @end < error < @end - @start
+  claim min(@first_surface, @last_surface) <= result <= max(@first_surface, @last_surface)
+
   @first_surface + (@last_surface - @first_surface) * (time - @start) / (@end - @start)
 }
 
@@ -78,6 +139,13 @@ pub fn Period.end_of_step(self, time: Years, last_step: Span, resolution: Resolu
 
   claim time < result <= @end and result - time <= resolution.step
 
+  // It's at most a quarter longer than the last step, rounded up to a year.
+  claim 4 * (result - time - 1) < 5 * last_step
+
+  // It moves the surface by at most one cell, unless it's a single year.
+  claim result == time + 1
+    or (result - time) * millimeters_added(@event).abs() <= 1000 * resolution.cell * @event.duration
+
   // Steps grow slowly, because the heat of a short event goes on spreading after it's over.
   limit =
     min(resolution.step, min(@longest_step(resolution.cell), last_step + last_step.ceil_div(4)))
@@ -87,10 +155,39 @@ pub fn Period.end_of_step(self, time: Years, last_step: Span, resolution: Resolu
   time + left.ceil_div(left.ceil_div(limit))
 }
 
+// Whether a surface that moves at a steady speed is at or above a height.
+pub spec fn Period.covers(self, height: Int, time: Int) -> Bool {
+  (@last_surface - @first_surface) * (time - @start) >= (height - @first_surface) * (@end - @start)
+}
+
+// Whether the surface is at or above a height from `deposit` on, and was below it the year before.
+pub spec fn is_deposit(periods: [Period], height: Int, deposit: Int) -> Bool {
+  deposit <= periods[periods.size - 1].end and every period in periods {
+    every time in max(period.start, deposit - 1)..=period.end {
+      period.covers(height, time) == (time >= deposit)
+    }
+  }
+}
+
 // Returns when the rock that ends up at a height was laid down, or 0 if it's in the first column.
 // Other rock may have been there earlier, and been eroded. On a contact, it's the rock underneath.
 pub fn time_of_deposit(periods: [Period], height: Height) -> Years {
-  period = periods.last_where(each => each.first_surface < height) else return 0
-  covered = (height - period.first_surface) * (period.end - period.start)
-  period.start + covered.ceil_div(period.last_surface - period.first_surface)
+  proved require is_history(periods) and height <= periods[periods.size - 1].last_surface
+
+  claim is_deposit(periods, height, result)
+
+  index = periods.find_last_where(each => each.first_surface < height) else return 0
+  prove every i in index + 1..periods.size { periods[i].last_surface >= height }
+  periods[index].time_of_reaching(height)
+}
+
+// Returns the first year in which a burial has reached a height.
+fn Period.time_of_reaching(self, height: Height) -> Years {
+  require @first_surface < height <= @last_surface
+
+  claim @start < result <= @end
+  claim every time in @start..=@end { @covers(height, time) == (time >= result) }
+
+  covered = (height - @first_surface) * (@end - @start)
+  @start + covered.ceil_div(@last_surface - @first_surface)
 }
