@@ -4,6 +4,7 @@
 import ./src/column { Column, Layer }
 import ./src/crystal { Crystal, Kinetics, Mineral }
 import ./src/history { Event, Period, Resolution, lay_out, time_of_deposit }
+import ./src/history { can_happen, is_history_of, surface_after }
 import ./src/problem { Problem }
 import ./src/reading { Reading, measure }
 import ./src/specimen { Specimen }
@@ -29,6 +30,33 @@ pub data Study {
   resolution: Resolution,
 }
 
+spec fn Study.first_surface(self) -> Int { 1000 * @layers.sum(layer => layer.thickness) }
+
+spec fn Study.height_of(self, sample: Sample) -> Int {
+  surface_after(@events, @first_surface()) - 1000 * sample.depth
+}
+
+// Whether the history can happen, and each sample is in the column and has grains of known
+// minerals.
+spec fn Study.is_possible(self) -> Bool {
+  @layers.size > 0 and can_happen(@events, @first_surface()) and every sample in @samples {
+    @height_of(sample) >= 0
+      and sample.grains.size > 0
+      and every grain in sample.grains { grain.mineral < @minerals.size }
+  }
+}
+
+// Whether a specimen is at a sample's depth, and has each of its grains, in order.
+spec fn Study.describes(self, sample: Sample, specimen: Specimen) -> Bool {
+  specimen.height == @height_of(sample)
+    and specimen.crystals.size == sample.grains.size
+    and every i, grain in sample.grains {
+      specimen.crystals[i].rate == grain.rate
+        and grain.mineral < @minerals.size
+        and specimen.crystals[i].kinetics.is_of(@minerals[grain.mineral])
+    }
+}
+
 // Where a sample is at one moment, in meters below the surface, and how hot.
 pub data Position { depth: F64, celsius: F64 }
 
@@ -44,17 +72,34 @@ pub type Model {
   time: Years = 0,
   last_step: Span,
 }
-  // **No track lengthens,** whatever is called.
+  // No track lengthens, whatever is called. Stet's header lists any claim of this form as not
+  // proved, even when it is, so `step` and `run` each repeat it.
   claim every pub method { @has_only_faded_since(old self) }
 
 spec fn Model.has_only_faded_since(self, before: Model) -> Bool {
-  @specimens.size == before.specimens.size
+  identical(@periods, before.periods)
+    and @resolution == before.resolution
+    and @specimens.size == before.specimens.size
     and every i, was in before.specimens { @specimens[i].has_only_faded_since(was) }
+}
+
+spec fn Model.is_start_of(self, study: Study) -> Bool {
+  @time == 0
+    and is_history_of(@periods, study.events, study.first_surface())
+    and @resolution == study.resolution
+    and @specimens.size == study.samples.size
+    and every i, sample in study.samples { study.describes(sample, @specimens[i]) }
 }
 
 // Starts a study's history, with no tracks, and with the column in balance with the first event's
 // boundary. The model keeps nothing that the study points to.
 export fn Model.new(study: Study) -> Model fails Problem {
+  // A study is refused if it's impossible, and only then.
+  claim succeeds == study.is_possible()
+
+  // The model has the study's events, resolution, samples and grains.
+  claim if succeeds { result.is_start_of(study) }
+
   if study.layers.is_empty() { fail :no_layers }
   surface = study.layers.sum(layer => layer.thickness) * millimeters_per_meter
   periods = lay_out(study.events, surface)
@@ -83,6 +128,9 @@ export fn Model.new(study: Study) -> Model fails Problem {
 
 // Takes one time step. Returns false, and does nothing, if the history was already over.
 export fn Model.step(edit self) -> Bool {
+  // No track lengthens.
+  claim @has_only_faded_since(old self)
+
   period = @periods.get(@periods_done) else return false
   end = period.end_of_step(@time, @last_step, @resolution)
 
@@ -113,6 +161,9 @@ fn advance(edit column: Column, period: Period, from: Years, to: Years) {
 
 // Takes all the steps that are left.
 export fn Model.run(edit self) {
+  // No track lengthens.
+  claim @has_only_faded_since(old self)
+
   while @step() {}
 }
 

@@ -22,7 +22,13 @@ pub data Mineral {
 // A mineral with its curve made ready, which all of its grains share.
 pub data Kinetics { mineral: Mineral, annealing: Annealing }
 
+pub spec fn Kinetics.is_of(self, mineral: Mineral) -> Bool {
+  identical(@mineral, mineral) and identical(@annealing.curve, mineral.curve)
+}
+
 pub fn Kinetics.new(mineral: Mineral) -> Kinetics {
+  claim result.is_of(mineral)
+
   Kinetics { mineral, annealing: Annealing.new(mineral.curve) }
 }
 
@@ -50,6 +56,7 @@ pub fn Crystal.new(take kinetics: Frozen<Kinetics>, rate: TracksPerMyr) -> Cryst
 // and has kept no more of their length.
 pub spec fn Crystal.has_only_faded_since(self, before: Crystal) -> Bool {
   identical(@kinetics, before.kinetics)
+    and @rate == before.rate
     and @age >= before.age
     and @generations.size >= before.generations.size
     and every i, was in before.generations { has_only_faded(was, @generations[i]) }

@@ -46,7 +46,7 @@ pub data Exposure { log_time: F64, slope: F64 }
 
 // A curve that's ready to use. A track keeps more than k thousandths while its dose is below
 // `limits[k]`, so fading only counts down, and rounding can't make a track grow.
-pub type Annealing { curve: Curve, limits: List<F64> } where limits.size == whole
+pub type Annealing { pub readonly curve: Curve, limits: List<F64> } where limits.size == whole
 
 pub fn Annealing.new(curve: Curve) -> Annealing {
   // The half makes lengths round to the nearest thousandth.

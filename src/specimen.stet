@@ -36,7 +36,9 @@ pub fn Specimen.new(height: Height, deposit: Years, take crystals: List<Crystal>
 }
 
 pub spec fn Specimen.has_only_faded_since(self, before: Specimen) -> Bool {
-  @crystals.size == before.crystals.size
+  @height == before.height
+    and @deposit == before.deposit
+    and @crystals.size == before.crystals.size
     and every i, was in before.crystals { @crystals[i].has_only_faded_since(was) }
 }
 
