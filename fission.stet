@@ -4,7 +4,7 @@
 import ./src/column { Column, Layer }
 import ./src/crystal { Crystal, Kinetics, Mineral }
 import ./src/history { Event, Period, Resolution, lay_out, time_of_deposit }
-import ./src/history { can_happen, is_history_of, surface_after }
+import ./src/history { can_happen, is_history, is_history_of, is_moment, surface_after }
 import ./src/problem { Problem }
 import ./src/reading { Reading, measure }
 import ./src/specimen { Specimen }
@@ -72,6 +72,12 @@ pub type Model {
   time: Years = 0,
   last_step: Span,
 }
+  // The model is in the period that its time falls in, and the surface is where that period has it.
+  claim is_history(@periods) and is_moment(@periods, @periods_done, @time, @column.surface)
+
+  // Each grain has recorded since its rock was laid down, and marked its tracks with their period.
+  claim every specimen in @specimens { specimen.has_lived(@periods, @periods_done, @time) }
+
   // No track lengthens, whatever is called. Stet's header lists any claim of this form as not
   // proved, even when it is, so `step` and `run` each repeat it.
   claim every pub method { @has_only_faded_since(old self) }
@@ -82,6 +88,8 @@ spec fn Model.has_only_faded_since(self, before: Model) -> Bool {
     and @specimens.size == before.specimens.size
     and every i, was in before.specimens { @specimens[i].has_only_faded_since(was) }
 }
+
+spec fn Model.today(self) -> Int { @periods[@periods.size - 1].end }
 
 spec fn Model.is_start_of(self, study: Study) -> Bool {
   @time == 0
@@ -108,6 +116,10 @@ export fn Model.new(study: Study) -> Model fails Problem {
   last_surface = periods[periods.size - 1].last_surface
   var specimens = List<Specimen>()
   for index, sample in study.samples {
+    invariant specimens.size == index
+    invariant every i in 0..index { study.describes(study.samples[i], specimens[i]) }
+    invariant every specimen in specimens { specimen.has_lived(periods, 0, 0) }
+
     height =
       Height.of(last_surface - sample.depth * millimeters_per_meter) else fail :below_column(index)
     if sample.grains.is_empty() { fail :no_grains(index) }
@@ -131,13 +143,28 @@ export fn Model.step(edit self) -> Bool {
   // No track lengthens.
   claim @has_only_faded_since(old self)
 
+  // Until today, each step takes some time, and stays within its period.
+  claim result == (old @time < @today())
+  claim if result {
+    old @time < @time <= min(old @time + @resolution.step, @periods[old @periods_done].end)
+  } else {
+    identical(self, old self)
+  }
+
   period = @periods.get(@periods_done) else return false
   end = period.end_of_step(@time, @last_step, @resolution)
 
   // The tracks spend the whole step at the temperature of its middle.
   middle = @time + (end - @time).ceil_div(2)
   advance(edit @column, period, @time, middle)
-  for edit specimen in @specimens {
+  for at, edit specimen in @specimens {
+    spec done = @periods_done + Int(end == period.end)
+
+    invariant @specimens.size == (old @specimens).size
+    invariant every i in 0..at { @specimens[i].has_lived(@periods, done, end) }
+    invariant every i in 0..at { @specimens[i].has_only_faded_since((old @specimens)[i]) }
+    invariant every i in at..@specimens.size { identical(@specimens[i], (old @specimens)[i]) }
+
     // Rock that's laid down later in the step is at the surface.
     specimen.hold_until(end, @column.temperature_at(min(specimen.height, @column.surface)))
     if end == period.end { specimen.end_period() }
@@ -163,8 +190,12 @@ fn advance(edit column: Column, period: Period, from: Years, to: Years) {
 export fn Model.run(edit self) {
   // No track lengthens.
   claim @has_only_faded_since(old self)
+  claim @time == @today()
+  claim terminates
 
-  while @step() {}
+  while @step() {
+    decreases @today() - @time
+  }
 }
 
 // Returns how many years before today the model has got to.

@@ -80,7 +80,9 @@ pub fn Crystal.grow_to(edit self, age: Years, celsius: F64, period: Size) {
 
   claim @has_only_faded_since(old self)
   claim @age == age and @rate == old @rate
-  claim every i in (old @generations).size..@generations.size { @generations[i].period == period }
+  claim every i in (old @generations).size..@generations.size {
+    @generations[i].period == period and @generations[i].formed_at == old @age
+  }
 
   annealing = @kinetics.annealing
   years = F64(age - @age)

@@ -109,17 +109,35 @@ fn rise(motion: Motion) -> Int {
   }
 }
 
+// Whether the surface has moved at a steady speed, in whole millimeters.
+pub spec fn Period.has_surface(self, time: Int, surface: Int) -> Bool {
+  moved = (surface - @first_surface) * (@end - @start)
+  due = (@last_surface - @first_surface) * (time - @start)
+  if @last_surface >= @first_surface {
+    moved <= due < moved + (@end - @start)
+  } else {
+    moved - (@end - @start) < due <= moved
+  }
+}
+
 pub fn Period.surface_at(self, time: Years) -> Height {
   require @start <= time <= @end
 
-  // It's within a millimeter of where a steady speed would have put it.
-  spec error =
-    (result - @first_surface) * (@end - @start) - (@last_surface - @first_surface) * (time - @start)
-
-  claim @start - @end < error < @end - @start
+  claim @has_surface(time, result)
   claim min(@first_surface, @last_surface) <= result <= max(@first_surface, @last_surface)
 
   @first_surface + (@last_surface - @first_surface) * (time - @start) / (@end - @start)
+}
+
+// Whether `done` periods are over at this time, and the surface is at this height.
+pub spec fn is_moment(periods: [Period], done: Int, time: Int, surface: Int) -> Bool {
+  if 0 <= done < periods.size {
+    periods[done].start <= time < periods[done].end and periods[done].has_surface(time, surface)
+  } else {
+    done == periods.size > 0
+      and time == periods[done - 1].end
+      and surface == periods[done - 1].last_surface
+  }
 }
 
 // A period gets a step for each this many degrees of its jump.

@@ -1,6 +1,7 @@
 // One rock sample: when its grains start to record, and when heat has reset them.
 
 import ./crystal { Crystal, Tracks, tracks_of_kind }
+import ./history { Period, is_deposit }
 import ./units { Height, Years }
 
 pub type Specimen {
@@ -42,12 +43,31 @@ pub spec fn Specimen.has_only_faded_since(self, before: Specimen) -> Bool {
     and every i, was in before.crystals { @crystals[i].has_only_faded_since(was) }
 }
 
+// Whether the sample has been through a history until `time`, when `done` periods are over.
+pub spec fn Specimen.has_lived(self, periods: [Period], done: Int, time: Int) -> Bool {
+  is_deposit(periods, @height, @deposit) and @period == done and every crystal in @crystals {
+    crystal.age == max(0, time - @deposit) and every generation in crystal.generations {
+      generation.period < periods.size
+        and periods[generation.period].start <= @deposit + generation.formed_at
+        and @deposit + generation.formed_at < periods[generation.period].end
+    }
+  }
+}
+
 // Holds the sample at one temperature until `time`. Nothing happens to it before it's laid down.
 pub fn Specimen.hold_until(edit self, time: Years, celsius: F64) {
   claim @has_only_faded_since(old self)
   claim if time <= @deposit { identical(self, old self) }
   claim if time > @deposit {
     every crystal in @crystals { crystal.age == time - @deposit }
+  }
+
+  // New tracks are marked with the current period.
+  claim @period == old @period and every i, was in old @crystals {
+    every at in was.generations.size..@crystals[i].generations.size {
+      generation = @crystals[i].generations[at]
+      generation.period == @period and generation.formed_at == was.age
+    }
   }
 
   if time <= @deposit { return }
