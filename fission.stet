@@ -199,10 +199,17 @@ export fn Model.run(edit self) {
 }
 
 // Returns how many years before today the model has got to.
-export fn Model.years_left(self) -> Years { @periods[@periods.size - 1].end - @time }
+export fn Model.years_left(self) -> Years {
+  claim result == @today() - @time
+
+  @periods[@periods.size - 1].end - @time
+}
 
 // Returns where a sample is now, or none if its rock hasn't been laid down yet.
 export fn Model.position(self, sample: Size) -> Position? fails Problem {
+  claim fails == (sample >= @specimens.size)
+  claim if succeeds { (result is none) == (@time < @specimens[sample].deposit) }
+
   specimen = @specimens.get(sample) else fail :unknown_sample(sample)
   if @time < specimen.deposit { return none }
   Position {
@@ -219,6 +226,15 @@ export fn Model.read(self, sample: Size, bin_width: Nanometers) -> Reading fails
       and result.reset_in == @specimens[sample].reset_in
       and result.histogram.counts.size == @periods.size
       and result.histogram.bin_width == bin_width
+  }
+
+  // A memory goes back to the step of its oldest track, which is within the period that it names,
+  // and not before the sample was laid down.
+  claim if succeeds and result.memory is some(memory) {
+    since = @time - memory.years
+    memory.is_dated_by(@specimens[sample].detectable_tracks(), @time - @specimens[sample].deposit)
+      and @periods[memory.period].start <= since < @periods[memory.period].end
+      and since >= @specimens[sample].deposit
   }
 
   specimen = @specimens.get(sample) else fail :unknown_sample(sample)

@@ -48,6 +48,9 @@ pub type Crystal {
   // **Steady rate.** The generations add up to the rate times the age, to the nearest track.
   claim -500_000 < @generations.sum(each => each.count) * 1_000_000 - @rate * @age <= 500_000
 
+  // No track is from the grain's future, so a track that forms later can't be taken for an old one.
+  claim every generation in @generations { generation.formed_at < @age }
+
 pub fn Crystal.new(take kinetics: Frozen<Kinetics>, rate: TracksPerMyr) -> Crystal {
   Crystal { kinetics, rate }
 }

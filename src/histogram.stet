@@ -29,6 +29,10 @@ pub fn tally(all: [Tracks], periods: Size, bin_width: Nanometers) -> Histogram {
   claim result.is_of(all)
   claim result.counts.size == periods and result.bin_width == bin_width
 
+  // The last bin is the longest track's.
+  claim every tracks in all { tracks.length / bin_width < result.bins }
+  claim result.bins == 0 or any tracks in all { tracks.length / bin_width == result.bins - 1 }
+
   var bins: Size = 0
   for tracks in all { bins = max(bins, tracks.length / bin_width + 1) }
 

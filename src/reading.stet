@@ -61,10 +61,21 @@ pub spec fn Reading.is_of(self, all: [Tracks]) -> Bool {
     }
 }
 
+// Whether this goes back just as far as the oldest of its period's tracks, in a sample of this age.
+pub spec fn Memory.is_dated_by(self, all: [Tracks], age: Int) -> Bool {
+  (any tracks in all {
+    tracks.period == @period and age - tracks.formed_at == @years
+  }) and every tracks in all { tracks.period != @period or age - tracks.formed_at <= @years }
+}
+
 // Reads a sample, with a row in its histogram for each of the history's periods.
 pub fn measure(specimen: Specimen, periods: Size, bin_width: Nanometers) -> Reading {
   claim result.is_of(specimen.detectable_tracks())
   claim result.reset_in == specimen.reset_in
+  claim if result.memory is some(memory) {
+    memory.is_dated_by(specimen.detectable_tracks(), specimen.crystals[0].age)
+  }
+
   claim result.histogram.counts.size == periods and result.histogram.bin_width == bin_width
 
   all = specimen.detectable_tracks()

@@ -22,6 +22,13 @@ pub type Specimen {
     reset < @period and every crystal in @crystals { has_forgotten(crystal, reset) }
   }
 
+  // A sample that had no tracks to lose isn't called reset.
+  claim if @reset_in is some(reset) {
+    any crystal in @crystals {
+      any generation in crystal.generations { generation.period < reset }
+    }
+  }
+
 // No track that the grain formed before this period is detectable.
 pub spec fn has_forgotten(crystal: Crystal, period: Int) -> Bool {
   fresh = crystal.kinetics.mineral.fresh_lengths
@@ -45,18 +52,22 @@ pub spec fn Specimen.has_only_faded_since(self, before: Specimen) -> Bool {
 
 // Whether the sample has been through a history until `time`, when `done` periods are over.
 pub spec fn Specimen.has_lived(self, periods: [Period], done: Int, time: Int) -> Bool {
-  is_deposit(periods, @height, @deposit) and @period == done and every crystal in @crystals {
-    crystal.age == max(0, time - @deposit) and every generation in crystal.generations {
-      generation.period < periods.size
-        and periods[generation.period].start <= @deposit + generation.formed_at
-        and @deposit + generation.formed_at < periods[generation.period].end
+  is_deposit(periods, @height, @deposit)
+    and @period == done
+    and @crystals.size > 0
+    and every crystal in @crystals {
+      crystal.age == max(0, time - @deposit) and every generation in crystal.generations {
+        generation.period < periods.size
+          and periods[generation.period].start <= @deposit + generation.formed_at
+          and @deposit + generation.formed_at < periods[generation.period].end
+      }
     }
-  }
 }
 
 // Holds the sample at one temperature until `time`. Nothing happens to it before it's laid down.
 pub fn Specimen.hold_until(edit self, time: Years, celsius: F64) {
   claim @has_only_faded_since(old self)
+  claim @reset_in == old @reset_in
   claim if time <= @deposit { identical(self, old self) }
   claim if time > @deposit {
     every crystal in @crystals { crystal.age == time - @deposit }
