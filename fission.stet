@@ -129,6 +129,7 @@ export fn Model.new(study: Study) -> Model fails Problem {
   }
 
   column = Column.new(study.layers, study.resolution.cell, study.events[0].boundary)
+  prove periods[0].has_surface(0, column.surface)
   Model {
     periods,
     resolution: study.resolution,
@@ -151,6 +152,8 @@ export fn Model.step(edit self) -> Bool {
     identical(self, old self)
   }
 
+  claim never panics
+
   period = @periods.get(@periods_done) else return false
   end = period.end_of_step(@time, @last_step, @resolution)
 
@@ -165,6 +168,8 @@ export fn Model.step(edit self) -> Bool {
     invariant every i in 0..at { @specimens[i].has_only_faded_since((old @specimens)[i]) }
     invariant every i in at..@specimens.size { identical(@specimens[i], (old @specimens)[i]) }
 
+    prove specimen.has_lived(@periods, @periods_done, @time)
+
     // Rock that's laid down later in the step is at the surface.
     specimen.hold_until(end, @column.temperature_at(min(specimen.height, @column.surface)))
     if end == period.end { specimen.end_period() }
@@ -177,6 +182,11 @@ export fn Model.step(edit self) -> Bool {
 }
 
 fn advance(edit column: Column, period: Period, from: Years, to: Years) {
+  proved require period.is_sound() and period.start <= from < to <= period.end
+  proved require period.has_surface(from, column.surface)
+
+  claim period.has_surface(to, column.surface)
+
   match period.event.motion {
     :rest => {}
     :bury(layer) => column.bury_to(period.surface_at(to), layer.rock)
@@ -192,6 +202,7 @@ export fn Model.run(edit self) {
   claim @has_only_faded_since(old self)
   claim @time == @today()
   claim terminates
+  claim never panics
 
   while @step() {
     decreases @today() - @time
@@ -201,6 +212,7 @@ export fn Model.run(edit self) {
 // Returns how many years before today the model has got to.
 export fn Model.years_left(self) -> Years {
   claim result == @today() - @time
+  claim never panics
 
   @periods[@periods.size - 1].end - @time
 }
@@ -209,9 +221,16 @@ export fn Model.years_left(self) -> Years {
 export fn Model.position(self, sample: Size) -> Position? fails Problem {
   claim fails == (sample >= @specimens.size)
   claim if succeeds { (result is none) == (@time < @specimens[sample].deposit) }
+  claim never panics
 
   specimen = @specimens.get(sample) else fail :unknown_sample(sample)
   if @time < specimen.deposit { return none }
+
+  spec period = @periods[min(@periods_done, @periods.size - 1)]
+
+  prove period.covers(specimen.height, @time)
+  prove period.has_surface(@time, @column.surface)
+
   Position {
     depth: F64(@column.surface - specimen.height) / F64(millimeters_per_meter),
     celsius: @column.temperature_at(specimen.height),

@@ -40,6 +40,12 @@ pub type Column {
   pub readonly surface: Height,
   surface_celsius: F64,
 }
+  // The cells fill the column, and each has some thickness, so that nothing divides by zero.
+  claim if @surface > 0 { @cells.size > 0 and @cells[0].base == 0 }
+  claim every cell in @cells { cell.base < @surface }
+  claim every j in 0..@cells.size {
+    every i in 0..j { @cells[i].base < @cells[j].base }
+  }
 
 // Makes a column that has had this boundary forever. The layers are in order from the top down.
 pub fn Column.new(layers: [Layer], cell_size: Meters, boundary: Boundary) -> Column {
@@ -64,7 +70,7 @@ pub fn Column.bury_to(edit self, height: Height, rock: Rock) {
 
   // The top cell fills up before another starts, so that short steps don't make many thin cells.
   size = @cell_size * millimeters_per_meter
-  var base = @surface
+  var base: Int = @surface
   if @cells.last() is some(top) and top.rock == rock { base = top.base + size }
   while base < height {
     @cells.push(Cell { base, rock, celsius: @surface_celsius })
@@ -131,7 +137,7 @@ fn Column.top_of(self, index: Size) -> (Height, F64) {
 
 // Returns the temperature in degrees Celsius.
 pub fn Column.temperature_at(self, height: Height) -> F64 {
-  require height <= @surface
+  require @surface > 0 and height <= @surface
 
   index = @cells.partition_point(cell => cell.base <= height) - 1
   cell = @cells[index]

@@ -46,15 +46,19 @@ pub spec fn can_happen(events: [Event], surface: Int) -> Bool {
     and every i in 0..events.size { surface_after(events[..i + 1], surface) > 0 }
 }
 
-// Each period does what its event says, and takes over where the one before left off.
+// Whether the period does what its event says, and has some rock throughout.
+pub spec fn Period.is_sound(self) -> Bool {
+  @end == @start + @event.duration
+    and @last_surface == @first_surface + millimeters_added(@event)
+    and @first_surface > 0
+    and @last_surface > 0
+}
+
+// Whether each period is sound, and takes over where the one before left off.
 pub spec fn is_history(periods: [Period]) -> Bool {
   periods.size > 0
     and periods[0].start == 0
-    and (every period in periods {
-      period.end == period.start + period.event.duration
-        and period.last_surface == period.first_surface + millimeters_added(period.event)
-        and period.last_surface > 0
-    })
+    and (every period in periods { period.is_sound() })
     and (every i in 1..periods.size {
       periods[i].start == periods[i - 1].end
         and periods[i].first_surface == periods[i - 1].last_surface
@@ -74,6 +78,8 @@ pub spec fn is_history_of(periods: [Period], events: [Event], surface: Int) -> B
 
 // Returns a period for each event, for a column whose surface starts at the given height.
 pub fn lay_out(events: [Event], surface: Height) -> List<Period> fails Problem {
+  require surface > 0
+
   claim succeeds == can_happen(events, surface)
   claim if succeeds { is_history_of(result, events, surface) }
 
@@ -121,7 +127,7 @@ pub spec fn Period.has_surface(self, time: Int, surface: Int) -> Bool {
 }
 
 pub fn Period.surface_at(self, time: Years) -> Height {
-  require @start <= time <= @end
+  proved require @is_sound() and @start <= time <= @end
 
   claim @has_surface(time, result)
   claim min(@first_surface, @last_surface) <= result <= max(@first_surface, @last_surface)

@@ -66,6 +66,8 @@ pub spec fn Specimen.has_lived(self, periods: [Period], done: Int, time: Int) ->
 
 // Holds the sample at one temperature until `time`. Nothing happens to it before it's laid down.
 pub fn Specimen.hold_until(edit self, time: Years, celsius: F64) {
+  proved require every crystal in @crystals { time <= @deposit or crystal.age < time - @deposit }
+
   claim @has_only_faded_since(old self)
   claim @reset_in == old @reset_in
   claim if time <= @deposit { identical(self, old self) }
