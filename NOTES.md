@@ -22,6 +22,7 @@
 5. Tracks form at a steady rate, and only once the sample's rock exists.
 6. Ages and lengths follow from heat conduction and my fading curves. A history that can't happen is
    refused, and never given an answer.
+7. No call panics if its numbers are in their ranges.
 
 ## Other rules
 - Heat moves by conduction and with the rock. Rock doesn't compact or melt, and no water flows.
@@ -45,3 +46,5 @@
   its uplift begins, that's the uplift and not the burial. The first period can't reset a sample, since
   there are no earlier tracks.
 - A history lasts at most 5 billion years.
+- A sample has at most a million grains, and a column is never more than 2^56 millimeters thick. Those
+  limits keep counts and heights within 64 bits, and a study that passes one is refused.

@@ -1,6 +1,9 @@
 // Predicts the fission-track ages and track lengths of rock samples that are buried and uplifted.
 // Build a Model from a Study, run it, and read each sample.
 
+// A panic would abort a C caller, so each index, sum and `require` has to be proved.
+must not panic
+
 import ./src/column { Column, Layer }
 import ./src/crystal { Crystal, Kinetics, Mineral }
 import ./src/history { Event, Period, Resolution, lay_out, time_of_deposit }
@@ -8,7 +11,9 @@ import ./src/history { can_happen, is_history, is_history_of, is_moment, surface
 import ./src/problem { Problem }
 import ./src/reading { Reading, measure }
 import ./src/specimen { Specimen }
-import ./src/units { Height, Nanometers, Span, TracksPerMyr, Years, millimeters_per_meter }
+import ./src/units {
+  Height, Nanometers, Span, TracksPerMyr, Years, max_grains, millimeters_per_meter,
+}
 
 // `mineral` is an index into the study's minerals. `rate` is how many tracks form in a million
 // years.
@@ -39,11 +44,14 @@ spec fn Study.height_of(self, sample: Sample) -> Int {
 // Whether the history can happen, and each sample is in the column and has grains of known
 // minerals.
 spec fn Study.is_possible(self) -> Bool {
-  @layers.size > 0 and can_happen(@events, @first_surface()) and every sample in @samples {
-    @height_of(sample) >= 0
-      and sample.grains.size > 0
-      and every grain in sample.grains { grain.mineral < @minerals.size }
-  }
+  @layers.size > 0
+    and @first_surface() <= 1 << 56
+    and can_happen(@events, @first_surface())
+    and every sample in @samples {
+      @height_of(sample) >= 0
+        and 1 <= sample.grains.size <= 1_000_000
+        and every grain in sample.grains { grain.mineral < @minerals.size }
+    }
 }
 
 // Whether a specimen is at a sample's depth, and has each of its grains, in order.
@@ -109,7 +117,13 @@ export fn Model.new(study: Study) -> Model fails Problem {
   claim if succeeds { result.is_start_of(study) }
 
   if study.layers.is_empty() { fail :no_layers }
-  surface = study.layers.sum(layer => layer.thickness) * millimeters_per_meter
+  var surface: Height = 0
+  for at, layer in study.layers {
+    invariant surface == 1000 * study.layers[..at].sum(each => each.thickness)
+
+    surface = Height.of(surface + layer.thickness * millimeters_per_meter) else fail :too_thick
+  }
+
   periods = lay_out(study.events, surface)
 
   kinetics = study.minerals.map(mineral => Frozen.of(Kinetics.new(mineral)))
@@ -123,6 +137,7 @@ export fn Model.new(study: Study) -> Model fails Problem {
     height =
       Height.of(last_surface - sample.depth * millimeters_per_meter) else fail :below_column(index)
     if sample.grains.is_empty() { fail :no_grains(index) }
+    if sample.grains.size > max_grains { fail :too_many_grains(index) }
     if sample.grains.any(grain => grain.mineral >= kinetics.size) { fail :unknown_mineral(index) }
     crystals = sample.grains.map(grain => Crystal.new(kinetics[grain.mineral], grain.rate))
     specimens.push(Specimen.new(height, time_of_deposit(periods, height), crystals))
@@ -151,8 +166,6 @@ export fn Model.step(edit self) -> Bool {
   } else {
     identical(self, old self)
   }
-
-  claim never panics
 
   period = @periods.get(@periods_done) else return false
   end = period.end_of_step(@time, @last_step, @resolution)
@@ -202,7 +215,6 @@ export fn Model.run(edit self) {
   claim @has_only_faded_since(old self)
   claim @time == @today()
   claim terminates
-  claim never panics
 
   while @step() {
     decreases @today() - @time
@@ -212,7 +224,6 @@ export fn Model.run(edit self) {
 // Returns how many years before today the model has got to.
 export fn Model.years_left(self) -> Years {
   claim result == @today() - @time
-  claim never panics
 
   @periods[@periods.size - 1].end - @time
 }
@@ -221,7 +232,6 @@ export fn Model.years_left(self) -> Years {
 export fn Model.position(self, sample: Size) -> Position? fails Problem {
   claim fails == (sample >= @specimens.size)
   claim if succeeds { (result is none) == (@time < @specimens[sample].deposit) }
-  claim never panics
 
   specimen = @specimens.get(sample) else fail :unknown_sample(sample)
   if @time < specimen.deposit { return none }

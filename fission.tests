@@ -36,6 +36,12 @@ test "a study that makes no sense is refused, and the fault is named" {
   expect Model.new(good).position(2) fails :unknown_sample(2)
 }
 
+test "a sample with more grains than its tracks could be counted for is refused" {
+  crowd = Sample { depth: 0, grains: List.filled(1_000_001, Grain { mineral: 0, rate: 1 }) }
+  good = study_of([rest(myr)], [0])
+  expect Model.new(Study { ..good, samples: good.samples + [crowd] }) fails :too_many_grains(1)
+}
+
 test "down a quiet borehole, ages fall from the true age to zero" {
   found = readings(study_of([rest(50 * myr)], [0, 1000, 2000, 3000, 4000, 6000]))
   expect found[0].age.is_near(50.0, 2.0)
@@ -204,4 +210,6 @@ test "each problem is put in words, with the index that's at fault" {
   expect describe(:no_grains(4)) == "samples[4] has no grains"
   expect describe(:unknown_mineral(5)) == "samples[5] has a grain whose mineral isn't in the list"
   expect describe(:unknown_sample(6)) == "there's no samples[6]"
+  expect describe(:too_many_grains(7)) == "samples[7] has more than a million grains"
+  expect describe(:too_thick) == "the column gets more than 72 billion kilometers thick"
 }

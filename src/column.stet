@@ -49,7 +49,7 @@ pub type Column {
 
 // Makes a column that has had this boundary forever. The layers are in order from the top down.
 pub fn Column.new(layers: [Layer], cell_size: Meters, boundary: Boundary) -> Column {
-  require layers.size > 0
+  proved require layers.size > 0 and 1000 * layers.sum(layer => layer.thickness) <= 1 << 56
 
   claim result.surface == 1000 * layers.sum(layer => layer.thickness)
 

@@ -1,7 +1,7 @@
 // The tracks in one grain: how they form, how they shorten, and which of them can still be seen.
 
 import ./fading { Annealing, Curve, Exposure, Fade, whole }
-import ./units { Nanometers, TracksPerMyr, Years, years_per_myr }
+import ./units { Length, Nanometers, TracksPerMyr, Years, years_per_myr }
 
 pub type FreshLengths = List<Nanometers> where it.size > 0
 
@@ -37,7 +37,7 @@ pub fn Kinetics.new(mineral: Mineral) -> Kinetics {
 pub data Generation { period: Size, formed_at: Years, first: Size, count: Size, fade: Fade }
 
 // The tracks of one generation that have the same length, in nanometers.
-pub data Tracks { period: Size, formed_at: Years, length: Size, count: Int }
+pub data Tracks { period: Size, formed_at: Years, length: Length, count: Size }
 
 pub type Crystal {
   pub readonly kinetics: Frozen<Kinetics>,
@@ -162,6 +162,39 @@ spec fn Crystal.seen_in(self, generation: Generation, kinds: Int) -> Int {
   @seen_in(generation, kinds - 1) + if @shows(last) { last.count } else { 0 }
 }
 
+// Counts the first `formed` tracks that are of the first few kinds.
+spec fn numbered_below(formed: Int, kinds: Int, few: Int) -> Int {
+  claim if formed >= 0 and 0 < kinds == few { result == formed }
+  claim if few == 0 { result == 0 }
+
+  if formed <= 0 or kinds <= 0 { return 0 }
+  numbered_below(formed - 1, kinds, few) + Int((formed - 1) % kinds < few)
+}
+
+proof fn one_more_kind(formed: Int, kinds: Int, kind: Int) {
+  claim numbered_below(formed, kinds, kind + 1)
+    == numbered_below(formed, kinds, kind) + numbered_of_kind(formed, kinds, kind)
+
+  if formed > 0 { one_more_kind(formed - 1, kinds, kind) }
+}
+
+// Each of a generation's tracks is of one kind, so no more can be seen than were formed.
+proof fn seen_were_formed(crystal: Crystal, generation: Generation, few: Int) {
+  spec kinds = crystal.kinetics.mineral.fresh_lengths.size
+  spec end = generation.first + generation.count
+
+  require 0 <= few <= kinds
+
+  claim crystal.seen_in(generation, few)
+    <= numbered_below(end, kinds, few) - numbered_below(generation.first, kinds, few)
+
+  if few > 0 {
+    seen_were_formed(crystal, generation, few - 1)
+    one_more_kind(end, kinds, few - 1)
+    one_more_kind(generation.first, kinds, few - 1)
+  }
+}
+
 // Lists the tracks that a microscope would show, oldest first.
 pub fn Crystal.detectable_tracks(self) -> List<Tracks> {
   spec fresh = @kinetics.mineral.fresh_lengths
@@ -184,6 +217,16 @@ pub fn Crystal.detectable_tracks(self) -> List<Tracks> {
 
   // None is listed twice.
   claim result.sum(tracks => tracks.count) == @generations.sum(each => @seen_in(each, fresh.size))
+
+  // No more are listed than were formed.
+  claim result.sum(tracks => tracks.count) <= @generations.sum(each => each.count)
+  claim result.sum(tracks => tracks.count) <= 5_000_000_000_000
+
+  prove every generation in @generations {
+    @seen_in(generation, fresh.size) <= generation.count
+  } by {
+    seen_were_formed(self, generation, fresh.size)
+  }
 
   mineral = @kinetics.mineral
   var found = List<Tracks>()

@@ -24,7 +24,8 @@ pub spec fn Histogram.is_of(self, all: [Tracks]) -> Bool {
 }
 
 pub fn tally(all: [Tracks], periods: Size, bin_width: Nanometers) -> Histogram {
-  require all.all(tracks => tracks.period < periods)
+  proved require all.all(tracks => tracks.period < periods)
+  proved require all.sum(tracks => tracks.count) <= Int.max_value()
 
   claim result.is_of(all)
   claim result.counts.size == periods and result.bin_width == bin_width
@@ -37,7 +38,11 @@ pub fn tally(all: [Tracks], periods: Size, bin_width: Nanometers) -> Histogram {
   for tracks in all { bins = max(bins, tracks.length / bin_width + 1) }
 
   var counts = List.filled(periods, List.filled(bins, 0))
-  for tracks in all {
+  for at, tracks in all {
+    invariant every row in counts {
+      every count in row { 0 <= count <= all[..at].sum(each => each.count) }
+    }
+
     counts[tracks.period][tracks.length / bin_width] += tracks.count
   }
 

@@ -39,11 +39,12 @@ pub spec fn surface_after(events: [Event], surface: Int) -> Int {
   surface + events.sum(event => millimeters_added(event))
 }
 
-// Whether these events fit in the Earth's lifetime, and each leaves some of the column.
+// Whether these events fit in the Earth's lifetime, and each leaves a column that a Height can
+// measure.
 pub spec fn can_happen(events: [Event], surface: Int) -> Bool {
   events.size > 0
     and events.sum(event => event.duration) <= 5_000_000_000
-    and every i in 0..events.size { surface_after(events[..i + 1], surface) > 0 }
+    and every i in 0..events.size { 0 < surface_after(events[..i + 1], surface) <= 1 << 56 }
 }
 
 // Whether the period does what its event says, and has some rock throughout.
@@ -88,7 +89,7 @@ pub fn lay_out(events: [Event], surface: Height) -> List<Period> fails Problem {
   for index, event in events {
     invariant start == events[..index].sum(each => each.duration)
     invariant first_surface == surface_after(events[..index], surface)
-    invariant every i in 0..index { surface_after(events[..i + 1], surface) > 0 }
+    invariant every i in 0..index { 0 < surface_after(events[..i + 1], surface) <= 1 << 56 }
     invariant periods.size == index
     invariant if index > 0 {
       is_history_of(periods, events[..index], surface) and periods[index - 1].end == start
@@ -97,6 +98,7 @@ pub fn lay_out(events: [Event], surface: Height) -> List<Period> fails Problem {
     end = Years.of(start + event.duration) else fail :too_long(index)
     last_surface = first_surface + rise(event.motion) * millimeters_per_meter
     if last_surface <= 0 { fail :erodes_whole_column(index) }
+    if Height.of(last_surface) is none { fail :too_thick }
     before = periods.last()?.event else event
     jump = (event.boundary.surface_temperature - before.boundary.surface_temperature).abs()
     periods.push(Period { event, start, end, first_surface, last_surface, jump })
@@ -207,7 +209,7 @@ pub fn time_of_deposit(periods: [Period], height: Height) -> Years {
 
 // Returns the first year in which a burial has reached a height.
 fn Period.time_of_reaching(self, height: Height) -> Years {
-  require @first_surface < height <= @last_surface
+  proved require @is_sound() and @first_surface < height <= @last_surface
 
   claim @start < result <= @end
   claim every time in @start..=@end { @covers(height, time) == (time >= result) }

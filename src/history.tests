@@ -6,6 +6,8 @@ test "a history that can't happen is refused, and the event is named" {
   expect lay_out([rest(5_000_000_000), rest(1)], 1000) fails :too_long(1)
   expect lay_out([bury(5, 1), erode(5, 1)], 1000) succeeds
   expect lay_out([bury(5, 1), erode(6, 1), bury(9, 1)], 1000) fails :erodes_whole_column(1)
+  expect lay_out([bury(1, 1)], (1 << 56) - 1000) succeeds
+  expect lay_out([bury(1, 1)], (1 << 56) - 999) fails :too_thick
 }
 
 test "the surface moves steadily, even in the largest event" {

@@ -8,6 +8,8 @@ pub type Problem =
   | no_grains(Size)
   | unknown_mineral(Size)
   | unknown_sample(Size)
+  | too_many_grains(Size)
+  | too_thick
 
 pub Problem is Shown {
   fn text(self) -> Text {
@@ -20,6 +22,8 @@ pub Problem is Shown {
       :no_grains(sample) => "samples[{sample}] has no grains"
       :unknown_mineral(sample) => "samples[{sample}] has a grain whose mineral isn't in the list"
       :unknown_sample(sample) => "there's no samples[{sample}]"
+      :too_many_grains(sample) => "samples[{sample}] has more than a million grains"
+      :too_thick => "the column gets more than 72 billion kilometers thick"
     }
   }
 }

@@ -70,6 +70,11 @@ pub spec fn Memory.is_dated_by(self, all: [Tracks], age: Int) -> Bool {
 
 // Reads a sample, with a row in its histogram for each of the history's periods.
 pub fn measure(specimen: Specimen, periods: Size, bin_width: Nanometers) -> Reading {
+  proved require every crystal in specimen.crystals {
+    crystal.age == specimen.crystals[0].age
+      and every generation in crystal.generations { generation.period < periods }
+  }
+
   claim result.is_of(specimen.detectable_tracks())
   claim result.reset_in == specimen.reset_in
   claim if result.memory is some(memory) {
@@ -104,6 +109,8 @@ fn apparent_age(crystal: Crystal) -> F64 {
 
 // Pooling the counts weighs each grain by how fast it forms tracks.
 fn pooled_age(crystals: [Crystal], ages: [F64]) -> F64 {
+  proved require ages.size == crystals.size
+
   rates = crystals.map(crystal => F64(crystal.rate))
   math.dot(rates, ages) / math.sum(rates)
 }
@@ -118,6 +125,8 @@ fn measured_lengths(all: [Tracks]) -> Lengths? {
 }
 
 fn measured_shares(all: [Tracks], histogram: Histogram) -> List<F64> {
+  proved require every tracks in all { tracks.length / histogram.bin_width < histogram.bins }
+
   total = math.sum_of(all, weight)
   var shares = List.filled(histogram.bins, 0.0)
   for tracks in all {
@@ -128,6 +137,8 @@ fn measured_shares(all: [Tracks], histogram: Histogram) -> List<F64> {
 }
 
 fn memory_of(all: [Tracks], sample_age: Years) -> Memory? {
+  proved require every tracks in all { tracks.formed_at < sample_age }
+
   oldest = try all.min_by(tracks => (tracks.period, tracks.formed_at))
   Memory { period: oldest.period, years: sample_age - oldest.formed_at }
 }

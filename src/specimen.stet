@@ -2,7 +2,7 @@
 
 import ./crystal { Crystal, Tracks, tracks_of_kind }
 import ./history { Period, is_deposit }
-import ./units { Height, Years }
+import ./units { Height, Years, max_grains }
 
 pub type Specimen {
   pub readonly height: Height,
@@ -17,6 +17,8 @@ pub type Specimen {
   // The last period that ended with none of the earlier tracks detectable.
   pub readonly reset_in: Size? = none,
 }
+  claim 1 <= @crystals.size <= max_grains
+
   // **Reset.** No track from before a reset is detectable, then or ever after.
   claim if @reset_in is some(reset) {
     reset < @period and every crystal in @crystals { has_forgotten(crystal, reset) }
@@ -40,6 +42,8 @@ pub spec fn has_forgotten(crystal: Crystal, period: Int) -> Bool {
 }
 
 pub fn Specimen.new(height: Height, deposit: Years, take crystals: List<Crystal>) -> Specimen {
+  require 1 <= crystals.size <= max_grains
+
   Specimen { height, deposit, crystals }
 }
 
@@ -52,16 +56,13 @@ pub spec fn Specimen.has_only_faded_since(self, before: Specimen) -> Bool {
 
 // Whether the sample has been through a history until `time`, when `done` periods are over.
 pub spec fn Specimen.has_lived(self, periods: [Period], done: Int, time: Int) -> Bool {
-  is_deposit(periods, @height, @deposit)
-    and @period == done
-    and @crystals.size > 0
-    and every crystal in @crystals {
-      crystal.age == max(0, time - @deposit) and every generation in crystal.generations {
-        generation.period < periods.size
-          and periods[generation.period].start <= @deposit + generation.formed_at
-          and @deposit + generation.formed_at < periods[generation.period].end
-      }
+  is_deposit(periods, @height, @deposit) and @period == done and every crystal in @crystals {
+    crystal.age == max(0, time - @deposit) and every generation in crystal.generations {
+      generation.period < periods.size
+        and periods[generation.period].start <= @deposit + generation.formed_at
+        and @deposit + generation.formed_at < periods[generation.period].end
     }
+  }
 }
 
 // Holds the sample at one temperature until `time`. Nothing happens to it before it's laid down.
@@ -89,6 +90,8 @@ pub fn Specimen.hold_until(edit self, time: Years, celsius: F64) {
 
 // Ends the current period, and notes whether it reset the sample.
 pub fn Specimen.end_period(edit self) {
+  proved require @period < 1 << 56
+
   spec ending = old @period
   spec had_tracks = any crystal in old @crystals {
     any generation in crystal.generations { generation.period < ending }
@@ -139,6 +142,9 @@ pub fn Specimen.detectable_tracks(self) -> List<Tracks> {
 
   claim result.sum(tracks => tracks.count)
     == @crystals.sum(crystal => crystal.detectable_tracks().sum(tracks => tracks.count))
+
+  // They can be counted in 64 bits.
+  claim result.sum(tracks => tracks.count) <= 5_000_000_000_000 * @crystals.size
 
   @crystals.flat_map(crystal => crystal.detectable_tracks())
 }

@@ -17,8 +17,15 @@ pub const kelvin_at_zero_celsius = 273.15
 // A track's length. Those in real minerals are under 20,000.
 pub type Nanometers = Int where 1 <= it <= 1_000_000
 
+// What's left of a track's length.
+pub type Length = Int where 0 <= it <= 1_000_000
+
 // How many tracks a grain forms in a million years.
 pub type TracksPerMyr = Int where 1 <= it <= 1_000_000_000
+
+// At the highest rate and over the longest time, this many grains' tracks can still be counted in
+// 64 bits.
+pub const max_grains = 1_000_000
 
 // How thick some rock is.
 pub type Meters = Int where 1 <= it <= 1_000_000

@@ -159,9 +159,33 @@ static void a_large_study_runs(void) {
   fission_drop_Model(&model);
 }
 
+// A sample of 1,900,000 such grains used to overflow its count, and abort the caller.
+static void the_most_tracks_that_a_sample_can_have_are_counted(void) {
+  enum { MOST = 1000000, TOO_MANY = 1900000 };
+  static fission_Grain grains[TOO_MANY];
+  for (int i = 0; i < TOO_MANY; i++) grains[i] = (fission_Grain){.mineral = 0, .rate = 1000000000};
+  Inputs in;
+  fill(&in);
+  in.events[2].duration = in.study.resolution.step = 5000000000;
+  in.study.events = (fission_EventList){&in.events[2], 1, 0};
+
+  in.sample.grains = (fission_GrainList){grains, TOO_MANY, 0};
+  fission_ModelOrProblem made = fission_Model_new(&in.study);
+  EXPECT(made.kind == fission_ModelOrProblem_failed && made.failed.kind == fission_Problem_too_many_grains);
+
+  in.sample.grains.size = MOST;
+  fission_Model model = start(&in.study);
+  fission_Model_run(&model);
+  fission_Reading reading = read_sample(&model, 0, 1000);
+  EXPECT(reading.track_count == MOST * 5000000000000);
+  fission_drop_Reading(&reading);
+  fission_drop_Model(&model);
+}
+
 int main(void) {
   the_model_and_its_readings_own_their_memory();
   an_impossible_history_is_refused_in_words();
   a_value_out_of_range_stops_only_its_call();
   a_large_study_runs();
+  the_most_tracks_that_a_sample_can_have_are_counted();
 }
