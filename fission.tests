@@ -36,6 +36,15 @@ test "a study that makes no sense is refused, and the fault is named" {
   expect Model.new(good).position(2) fails :unknown_sample(2)
 }
 
+test "the sample that's at fault is named, even if it isn't the first" {
+  good = study_of([rest(myr)], [0])
+  grains = [Grain { mineral: 0, rate: 1 }, Grain { mineral: 1, rate: 1 }]
+  empty = good.samples + [Sample { depth: 0, grains: [] }]
+  unknown = good.samples + [Sample { depth: 0, grains }]
+  expect Model.new(Study { ..good, samples: empty }) fails :no_grains(1)
+  expect Model.new(Study { ..good, samples: unknown }) fails :unknown_mineral(1)
+}
+
 test "a sample with more grains than its tracks could be counted for is refused" {
   crowd = Sample { depth: 0, grains: List.filled(1_000_001, Grain { mineral: 0, rate: 1 }) }
   good = study_of([rest(myr)], [0])
@@ -167,7 +176,12 @@ test "a burial lays down its own rock" {
 
 test "the column starts in balance with the first boundary, and settles to each one in turn" {
   // Each is a surface temperature, a heat flow, and the temperature that they give at 1000 m.
-  climates = [(-5.0, 0.024, 5.0), (30.0, 0.12, 80.0), (0.0, 0.0, 0.0), (1900.0, 960.0, 401_900.0)]
+  climates = [
+    (-5.0, 0.024, 5.0),
+    (30.0, 0.12, 80.0),
+    (-273.0, 0.0, -273.0),
+    (1900.0, 960.0, 401_900.0),
+  ]
   events = climates.map(((surface_temperature, heat_flow, _)) => {
     Event { ..rest(300 * myr), boundary: Boundary { surface_temperature, heat_flow } }
   })
@@ -193,6 +207,28 @@ test "a new boundary spreads from both ends of the column at the speed of conduc
   reach = 2.0 * (1e-6 * 100_000.0 * 365.25 * 86_400.0).sqrt()
   expect model.celsius(0).is_near(60.0 + 20.0 * (2000.0 / reach).erfc(), 0.02)
   expect model.celsius(1).is_near(510.0 + 0.03 / 2.4 * reach / pi.sqrt(), 0.02)
+}
+
+test "the column has cells of the study's size" {
+  granite = Rock { conductivity: 3.0, heat_capacity: 2.3e6, heat_production: 3e-6 }
+
+  // The exact temperature at 500 m is 22.375. Inside a cell, it's read off a straight line.
+  (cell, celsius) = each((100, 22.375), (1000, 22.25), (5000, 21.25))
+  model = Model.new(Study {
+    ..study_of([rest(myr)], [500]),
+    layers: [Layer { thickness: 5000, rock: granite }],
+    resolution: Resolution { step: myr, cell },
+  })
+
+  expect model.celsius(0).is_near(celsius, 1e-9)
+}
+
+test "a hardy mineral fades at temperatures far above apatite's" {
+  hardy = Mineral { ..apatite, curve: Curve { ..durango, c1: 0.000095 } }
+  found = readings(Study { ..study_of([rest(10 * myr)], [10_000, 20_000]), minerals: [hardy] })
+
+  // They're at 260 and 510 degrees.
+  expect found[0].track_count == 30_000 and found[1].track_count == 0
 }
 
 test "a sediment remembers no further back than when it was laid down" {

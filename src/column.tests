@@ -77,6 +77,24 @@ test "erosion uncovers the older rock, with its own conductivity" {
   expect column.at_depth(100).is_near(12.5, 1e-3)
 }
 
+test "erosion leaves the rock underneath as hot as it was" {
+  var column = thick_sandstone()
+  column.erode_to(column.surface - 1_030_000)
+  expect column.at_depth(0).is_near(35.75, 1e-9) and column.at_depth(20).is_near(36.25, 1e-9)
+}
+
+test "a different rock starts a cell of its own, however little it differs" {
+  rock = each(
+    Rock { ..sandstone, conductivity: 2.5 },
+    Rock { ..sandstone, heat_capacity: 2.5e6 },
+    Rock { ..sandstone, heat_production: 1e-7 },
+  )
+
+  var column = Column.new([Layer { thickness: 30, rock: sandstone }], 100, mild)
+  column.bury_to(50_000, rock)
+  expect column.cells.map(cell => (cell.base, cell.rock)) == [(0, sandstone), (30_000, rock)]
+}
+
 test "many thin deposits make few cells" {
   var column = Column.new([Layer { thickness: 1000, rock: sandstone }], 100, mild)
   for _ in 0..1000 { column.bury_to(column.surface + 500, sandstone) }

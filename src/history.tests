@@ -39,6 +39,19 @@ test "steps are even, short after a jump in temperature, and grow by a quarter a
   expect periods[1].end_of_step(1001, 1000, resolution) == 1051
 }
 
+test "an event gets a step for each 10 degrees that its surface jumps by, up or down" {
+  motion: Motion = each(:rest, :erode(1))
+  events = [10.0, 45.0, 45.0, -10.0, -9.0].map(surface_temperature => {
+    Event { duration: 12_000, motion, boundary: Boundary { ..mild, surface_temperature } }
+  })
+
+  (period, longest) = each((0, 12_000), (1, 3000), (2, 12_000), (3, 2000), (4, 12_000))
+  periods = lay_out(events, 1_000_000)
+  start = periods[period].start
+  end = periods[period].end_of_step(start, myr, Resolution { step: myr, cell: 100 })
+  expect end - start == longest
+}
+
 // A column of 1000 m gains 400, loses 300 and gains 200, in a thousand years each.
 fn deposit_at(meters: Int) -> Int {
   events = [bury(400, 1000), erode(300, 1000), bury(200, 1000)]
