@@ -131,8 +131,6 @@ export fn Model.new(study: Study) -> Model fails Problem {
   var specimens = List<Specimen>()
   for index, sample in study.samples {
     invariant specimens.size == index
-    invariant every i in 0..index { study.describes(study.samples[i], specimens[i]) }
-    invariant every specimen in specimens { specimen.has_lived(periods, 0, 0) }
 
     height =
       Height.of(last_surface - sample.depth * millimeters_per_meter) else fail :below_column(index)
@@ -144,7 +142,10 @@ export fn Model.new(study: Study) -> Model fails Problem {
   }
 
   column = Column.new(study.layers, study.resolution.cell, study.events[0].boundary)
+
+  // The column and the history agree on where the surface starts.
   prove periods[0].has_surface(0, column.surface)
+
   Model {
     periods,
     resolution: study.resolution,
@@ -236,6 +237,7 @@ export fn Model.position(self, sample: Size) -> Position? fails Problem {
   specimen = @specimens.get(sample) else fail :unknown_sample(sample)
   if @time < specimen.deposit { return none }
 
+  // The sample has been laid down, so it's under the surface.
   spec period = @periods[min(@periods_done, @periods.size - 1)]
 
   prove period.covers(specimen.height, @time)

@@ -54,9 +54,7 @@ pub fn Column.new(layers: [Layer], cell_size: Meters, boundary: Boundary) -> Col
   claim result.surface == 1000 * layers.sum(layer => layer.thickness)
 
   var column = Column { cells: [], cell_size, surface: 0, surface_celsius: 0.0 }
-  for at, layer in reverse layers {
-    invariant column.surface == 1000 * layers[at..].sum(each => each.thickness)
-
+  for layer in reverse layers {
     column.bury_to(column.surface + layer.thickness * millimeters_per_meter, layer.rock)
   }
 

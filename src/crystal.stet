@@ -218,15 +218,9 @@ pub fn Crystal.detectable_tracks(self) -> List<Tracks> {
   // None is listed twice.
   claim result.sum(tracks => tracks.count) == @generations.sum(each => @seen_in(each, fresh.size))
 
-  // No more are listed than were formed.
+  // No more are listed than were formed, which is at most the highest rate for the longest time.
   claim result.sum(tracks => tracks.count) <= @generations.sum(each => each.count)
   claim result.sum(tracks => tracks.count) <= 5_000_000_000_000
-
-  prove every generation in @generations {
-    @seen_in(generation, fresh.size) <= generation.count
-  } by {
-    seen_were_formed(self, generation, fresh.size)
-  }
 
   mineral = @kinetics.mineral
   var found = List<Tracks>()
@@ -243,6 +237,12 @@ pub fn Crystal.detectable_tracks(self) -> List<Tracks> {
       tracks = tracks_of_kind(generation, mineral.fresh_lengths, kind)
       if @shows(tracks) { found.push(tracks) }
     }
+  }
+
+  prove every generation in @generations {
+    @seen_in(generation, fresh.size) <= generation.count
+  } by {
+    seen_were_formed(self, generation, fresh.size)
   }
 
   found

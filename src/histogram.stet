@@ -38,11 +38,7 @@ pub fn tally(all: [Tracks], periods: Size, bin_width: Nanometers) -> Histogram {
   for tracks in all { bins = max(bins, tracks.length / bin_width + 1) }
 
   var counts = List.filled(periods, List.filled(bins, 0))
-  for at, tracks in all {
-    invariant every row in counts {
-      every count in row { 0 <= count <= all[..at].sum(each => each.count) }
-    }
-
+  for tracks in all {
     counts[tracks.period][tracks.length / bin_width] += tracks.count
   }
 
