@@ -56,26 +56,56 @@ Start from [hosts/c/borehole.c](hosts/c/borehole.c). out/fission.h describes eac
 
 ## What's proved
 
-These hold for every call that returns.
+These hold for every study and at every step.
 
 - No step makes a track longer or brings an erased one back. A track that's detectable after a step is
   new, or was detectable before it and at least as long.
 - A histogram counts each of the sample's detectable tracks once, in the bin of its length and the row
-  of the period that it's marked with, and counts nothing else.
-- If a sample is reported as reset in a period, no track that's marked with an earlier one is detectable.
-- The oldest remembered period has a detectable track, and no older one has. A sample remembers nothing
-  only if it has no detectable track.
-- A grain has formed as many tracks as its rate times its age, to the nearest one.
+  of the period that formed it, and counts nothing else.
+- If a sample is reported as reset in a period, it had formed tracks before that period, and none of
+  those is detectable.
+- The oldest remembered period has a detectable track, and no older one has. The years remembered go
+  back to a time within that period, and never to before the sample's rock was laid down. A sample
+  remembers nothing only if it has no detectable track.
+- Each grain has the rate and the mineral that the study gives it. It has formed as many tracks as its
+  rate times the time since its rock was laid down, to the nearest one.
+- A sample's rock is laid down in the first year from which the surface is never below it.
+- A study is refused if it has no layers or no events, lasts over 5 billion years, erodes its whole
+  column, or passes a limit on size in NOTES.md. So is one with a sample that's below the column, has no
+  grains or names an unknown mineral. No other study is refused.
+- No call panics if its numbers are in their ranges, and a run always reaches today. Running out of
+  memory isn't covered.
+
+The proofs stop at floating point. They say nothing about how hot a sample gets or how far a track
+fades, so they'd also hold if tracks never faded, or were all erased at once.
+
+**fission.h lists one proved claim as "not proved".** That's the one on `fission_Model`, that no method
+lengthens a track. Stet's header says that of every claim of the form `every pub method`, though
+`stet prove --list-claims` shows this one as proved. It stays because it covers any method that's added
+later. `fission_Model_step` and `fission_Model_run`, the only calls that change a model, each repeat it,
+and the header lists it as proved there. That's the header from `stet release`. One from `stet build`
+lists every claim as not proved, since a build runs no proofs.
 
 ## What's only tested
 
-- Temperatures, against exact solutions for layers, radioactive rock, a warmed surface, burial and erosion.
+- Temperatures, and that the study's layers, rocks and boundaries are the ones that they come from.
+  They're compared with exact solutions for layers, radioactive rock, a change at either end, burial and
+  erosion.
 - How far a track fades, against the published formulas.
-- Ages, when a sample's rock is laid down, and that tracks are marked with the right period. Generated
-  histories are compared with a plain model that follows each track by itself.
-- Mean lengths, measured shares, the years that a sample remembers, and the refusal of impossible studies.
-- That no study makes a call panic, and that a run ends. Indexes and arithmetic that aren't proved safe
-  are checked at run time, as are the ranges of what C passes in.
+- Ages, mean lengths, measured shares, depths, the exact years remembered, and that a reset is reported
+  whenever one happens.
+- That steps shorten for fast motion and sudden events as NOTES.md says, and that cells have the study's
+  size.
+- Which problem a refusal names, and its words.
 - The C callers, by test/hosts.sh.
 
+Generated studies with several rocks, boundaries, minerals and grains are also compared at every step
+with a plain model, in tests/. It conducts heat on its own grid and follows each track by itself. Every
+part of a reading has to lie between its answers for a tenth of a degree warmer and cooler. It takes the
+same time steps as the library, so only the exact solutions show the error that those cause.
+
 Nothing here has been compared with real samples or with another laboratory's program.
+
+## What's checked at run time
+
+The ranges of the numbers that C passes in, on every call.
