@@ -190,6 +190,13 @@ export fn Model.step(edit self) -> Bool {
   }
 
   if middle < end { advance(edit @column, period, middle, end) }
+
+  // A period that's over leaves the surface where the next one starts.
+  prove if end == period.end { @column.surface == period.last_surface }
+  prove if end == period.end and @periods.get(@periods_done + 1) is some(next) {
+    next.has_surface(end, @column.surface)
+  }
+
   (@time, @last_step) = (end, end - @time)
   if end == period.end { @periods_done += 1 }
   true

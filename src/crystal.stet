@@ -195,6 +195,15 @@ proof fn seen_were_formed(crystal: Crystal, generation: Generation, few: Int) {
   }
 }
 
+// Whether a list has a generation's detectable tracks of the first few kinds.
+spec fn Crystal.is_listed(self, generation: Generation, few: Int, list: [Tracks]) -> Bool {
+  fresh = @kinetics.mineral.fresh_lengths
+  every kind in 0..min(few, fresh.size) {
+    tracks = tracks_of_kind(generation, fresh, kind)
+    if @shows(tracks) { list.has(tracks) }
+  }
+}
+
 // Lists the tracks that a microscope would show, oldest first.
 pub fn Crystal.detectable_tracks(self) -> List<Tracks> {
   spec fresh = @kinetics.mineral.fresh_lengths
@@ -230,9 +239,16 @@ pub fn Crystal.detectable_tracks(self) -> List<Tracks> {
 
     invariant found.sum(tracks => tracks.count) == earlier
 
+    // Each one that shows is there.
+    invariant every i in 0..at { @is_listed(@generations[i], fresh.size, found) }
+
     for kind in 0..mineral.fresh_lengths.size {
       // and this one's earlier kinds.
       invariant found.sum(tracks => tracks.count) == earlier + @seen_in(generation, kind)
+
+      // Adding to the list loses none of them.
+      invariant @is_listed(generation, kind, found)
+        and every i in 0..at { @is_listed(@generations[i], fresh.size, found) }
 
       tracks = tracks_of_kind(generation, mineral.fresh_lengths, kind)
       if @shows(tracks) { found.push(tracks) }
