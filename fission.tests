@@ -121,6 +121,22 @@ test "long steps don't miss the heat of a lava flow, which arrives after the lav
   expect found.map(reading => reading.reset_in) == [some(2), some(2), none, none]
 }
 
+test "lava that's laid down in a year or two bakes the ground under it" {
+  lava = Event {
+    ..bury(100, each(1, 2)),
+    boundary: Boundary { ..mild, surface_temperature: 1100.0 },
+  }
+
+  found = readings(Study {
+    ..study_of([rest(50 * myr), lava, rest(10 * myr)], [110, 130, 300]),
+    layers: [Layer { thickness: 2000, rock: sandstone }],
+    resolution: Resolution { step: myr, cell: 5 },
+  })
+
+  // The first two get hotter than 300 degrees, and the last stays under 100.
+  expect found.map(reading => reading.reset_in) == [some(2), some(2), none]
+}
+
 fn Model.celsius(self, sample: Size) -> F64 {
   (@position(sample) else panic("it has been laid down")).celsius
 }
