@@ -225,6 +225,42 @@ test "a new boundary spreads from both ends of the column at the speed of conduc
   expect model.celsius(1).is_near(510.0 + 0.03 / 2.4 * reach / pi.sqrt(), 0.02)
 }
 
+type Celsius = Int where -50 <= it <= 1500
+type SheetMeters = Int where 40 <= it <= 300
+type OneToFour = Int where 1 <= it <= 4
+
+// A sheet that arrives at once makes a step in temperature, which spreads as in section 2.4.
+test "rock that's laid down suddenly has its own event's temperature" (
+  before: Celsius,
+  after: Celsius,
+  thickness: SheetMeters,
+  years: OneToFour,
+  cell: OneToFour,
+) {
+  first = Boundary { surface_temperature: F64(before), heat_flow: 0.0 }
+  boundary = Boundary { surface_temperature: F64(after), heat_flow: 0.0 }
+  events = [
+    Event { ..rest(1), boundary: first },
+    Event { ..bury(thickness, years), boundary },
+    Event { ..rest(100), boundary },
+  ]
+
+  depths = [thickness / 2, thickness, thickness + 50, thickness + 150]
+  var model = Model.new(Study {
+    ..study_of(events, depths),
+    layers: [Layer { thickness: 601, rock: sandstone }],
+    resolution: Resolution { step: 1, cell },
+  })
+
+  model.run()
+  reach = 2.0 * (1e-6 * (100.0 + F64(years) / 2.0) * 365.25 * 86_400.0).sqrt()
+  for sample, depth in depths {
+    share = ((F64(depth - thickness) / reach).erf() + (F64(depth + thickness) / reach).erf()) / 2.0
+    exact = F64(after) + F64(before - after) * share
+    expect model.celsius(sample).is_near(exact, 1e-6 + 0.015 * F64(before - after).abs())
+  }
+}
+
 test "the column has cells of the study's size" {
   granite = Rock { conductivity: 3.0, heat_capacity: 2.3e6, heat_production: 3e-6 }
 
