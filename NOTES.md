@@ -31,6 +31,7 @@
 - The column starts in balance with the first event's surface temperature and heat flow. Both jump to
   each later event's values as it begins.
 - Burial and erosion go at a steady speed through their event. Erosion has to leave some of the column.
+- New rock arrives at its own event's surface temperature, so a hot burial is a lava flow.
 - A sample's depth is today's. One that's exactly on a contact belongs to the rock underneath.
 - A step moves the surface by at most one cell, unless a single year moves it further. An event gets a
   step for each 10 degrees that its surface temperature jumps by, and a step is at most a quarter

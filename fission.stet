@@ -210,7 +210,9 @@ fn advance(edit column: Column, period: Period, from: Years, to: Years) {
 
   match period.event.motion {
     :rest => {}
-    :bury(layer) => column.bury_to(period.surface_at(to), layer.rock)
+    :bury(layer) => {
+      column.bury_to(period.surface_at(to), layer.rock, period.event.boundary.surface_temperature)
+    }
     :erode(_) => column.erode_to(period.surface_at(to))
   }
 

@@ -55,15 +55,33 @@ pub fn Column.new(layers: [Layer], cell_size: Meters, boundary: Boundary) -> Col
 
   var column = Column { cells: [], cell_size, surface: 0, surface_celsius: 0.0 }
   for layer in reverse layers {
-    column.bury_to(column.surface + layer.thickness * millimeters_per_meter, layer.rock)
+    column.fill_to(column.surface + layer.thickness * millimeters_per_meter, layer.rock, 0.0)
   }
 
   column.solve(boundary, per_second: 0.0)
   column
 }
 
-// Lays down rock at the surface's temperature, until the surface is at a new height.
-pub fn Column.bury_to(edit self, height: Height, rock: Rock) {
+// Lays down rock of some temperature, until the surface is at a new height.
+pub fn Column.bury_to(edit self, height: Height, rock: Rock, celsius: F64) {
+  require 0 < @surface <= height
+
+  top = @cells.size - 1
+  (base_capacity, surface_capacity) = (@capacity_at(top), @capacity_at(top + 1))
+  surface_celsius = @surface_celsius
+  @fill_to(height, rock, celsius)
+
+  // The ends of the old top cell now stand for some new rock too. Mixing the two keeps a thin hot
+  // layer from passing for a whole cell of it, or for none.
+  @cells[top].celsius =
+    celsius + (@cells[top].celsius - celsius) * base_capacity / @capacity_at(top)
+  if top + 1 < @cells.size {
+    @cells[top + 1].celsius =
+      celsius + (surface_celsius - celsius) * surface_capacity / @capacity_at(top + 1)
+  }
+}
+
+fn Column.fill_to(edit self, height: Height, rock: Rock, celsius: F64) {
   require height >= @surface
 
   // The top cell fills up before another starts, so that short steps don't make many thin cells.
@@ -71,11 +89,28 @@ pub fn Column.bury_to(edit self, height: Height, rock: Rock) {
   var base: Int = @surface
   if @cells.last() is some(top) and top.rock == rock { base = top.base + size }
   while base < height {
-    @cells.push(Cell { base, rock, celsius: @surface_celsius })
+    @cells.push(Cell { base, rock, celsius })
     base += size
   }
 
-  @surface = height
+  (@surface, @surface_celsius) = (height, celsius)
+}
+
+// Returns the heat capacity that a cell's base stands for, in J/(m^2 K). That's half of the cell
+// and half of the one below. The index after the last cell's means the surface.
+fn Column.capacity_at(self, index: Size) -> F64 {
+  require index <= @cells.size
+
+  below = if index > 0 { @capacity_of(index - 1) } else { 0.0 }
+  above = if index < @cells.size { @capacity_of(index) } else { 0.0 }
+  (below + above) / 2.0
+}
+
+fn Column.capacity_of(self, index: Size) -> F64 {
+  require index < @cells.size
+
+  cell = @cells[index]
+  cell.rock.heat_capacity * F64(@top_of(index).0 - cell.base) / F64(millimeters_per_meter)
 }
 
 // Removes the rock above a height.

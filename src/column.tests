@@ -56,7 +56,12 @@ test "fast burial carries cold rock down, and fast erosion brings hot rock up" {
   var column = thick_sandstone()
   for _ in 0..200 {
     height = column.surface + millimeters_a_step
-    if millimeters_a_step > 0 { column.bury_to(height, sandstone) } else { column.erode_to(height) }
+    if millimeters_a_step > 0 {
+      column.bury_to(height, sandstone, 10.0)
+    } else {
+      column.erode_to(height)
+    }
+
     column.conduct(mild, 5000)
   }
 
@@ -71,7 +76,7 @@ test "fast burial carries cold rock down, and fast erosion brings hot rock up" {
 
 test "erosion uncovers the older rock, with its own conductivity" {
   var column = Column.new([Layer { thickness: 1000, rock: sandstone }], 100, mild)
-  column.bury_to(1_250_000, Rock { ..sandstone, conductivity: 0.6 })
+  column.bury_to(1_250_000, Rock { ..sandstone, conductivity: 0.6 }, 10.0)
   column.erode_to(each(1_000_000, 950_000, 100_001))
   column.conduct(mild, 5_000_000_000)
   expect column.at_depth(100).is_near(12.5, 1e-3)
@@ -83,6 +88,39 @@ test "erosion leaves the rock underneath as hot as it was" {
   expect column.at_depth(0).is_near(35.75, 1e-9) and column.at_depth(20).is_near(36.25, 1e-9)
 }
 
+// The heat above 0 degrees, in J/m^2, with the temperature on a straight line through each cell.
+fn Column.heat(self) -> F64 {
+  var heat = 0.0
+  for i, cell in @cells {
+    top = @cells.get(i + 1)?.base else @surface
+    mean = (@temperature_at(cell.base) + @temperature_at(top)) / 2.0
+    heat += cell.rock.heat_capacity * F64(top - cell.base) / 1000.0 * mean
+  }
+
+  heat
+}
+
+test "a burial brings just the heat of its own rock, however coarse the cells are" (
+  meters: u8,
+  cell: u8,
+  millimeters: u16,
+  celsius: SurfaceTemperature,
+) {
+  rock = each(sandstone, Rock { ..sandstone, heat_capacity: 4e6 })
+  var column =
+    Column.new([Layer { thickness: 1 + Int(meters), rock: sandstone }], 1 + Int(cell), mild)
+
+  // The burial goes on until it has started a cell. Short of that, the surface's new temperature
+  // would also count as heat in the old top cell.
+  top = column.cells[column.cells.size - 1]
+  room = if rock == sandstone { top.base + 1000 * column.cell_size - column.surface } else { 0 }
+  added = room + 1 + millimeters
+
+  expected = column.heat() + rock.heat_capacity * F64(added) / 1000.0 * celsius
+  column.bury_to(column.surface + added, rock, celsius)
+  expect column.heat().is_near(expected, 1.0)
+}
+
 test "a different rock starts a cell of its own, however little it differs" {
   rock = each(
     Rock { ..sandstone, conductivity: 2.5 },
@@ -91,13 +129,13 @@ test "a different rock starts a cell of its own, however little it differs" {
   )
 
   var column = Column.new([Layer { thickness: 30, rock: sandstone }], 100, mild)
-  column.bury_to(50_000, rock)
+  column.bury_to(50_000, rock, 10.0)
   expect column.cells.map(cell => (cell.base, cell.rock)) == [(0, sandstone), (30_000, rock)]
 }
 
 test "many thin deposits make few cells" {
   var column = Column.new([Layer { thickness: 1000, rock: sandstone }], 100, mild)
-  for _ in 0..1000 { column.bury_to(column.surface + 500, sandstone) }
+  for _ in 0..1000 { column.bury_to(column.surface + 500, sandstone, 10.0) }
   expect column.cells.size == 15
 }
 
@@ -110,7 +148,7 @@ test "no rock gets colder than the coldest surface, or overflows" (
   film: u8,
 ) {
   var column = Column.new([first, second], 50_000, before)
-  column.bury_to(column.surface + film, second.rock)
+  column.bury_to(column.surface + film, second.rock, after.surface_temperature)
   column.conduct(after, years)
   coldest = min(before.surface_temperature, after.surface_temperature)
   expect column.cells.all(cell => cell.celsius.is_finite() and cell.celsius >= coldest - 1e-9)
