@@ -137,6 +137,17 @@ test "lava that's laid down in a year or two bakes the ground under it" {
   expect found.map(reading => reading.reset_in) == [some(2), some(2), none]
 }
 
+test "long steps don't miss the peak of a pulse of heat from below" {
+  pulse = Event { ..rest(200_000), boundary: Boundary { ..mild, heat_flow: 0.5 } }
+  found = readings(Study {
+    ..study_of([rest(50 * myr), pulse, rest(10 * myr)], [1000]),
+    layers: [Layer { thickness: 5000, rock: sandstone }],
+  })
+
+  // Worked out separately, with 4000 steps in each event.
+  expect found[0].age.is_near(49.6, 0.5)
+}
+
 fn Model.celsius(self, sample: Size) -> F64 {
   (@position(sample) else panic("it has been laid down")).celsius
 }
