@@ -272,6 +272,38 @@ test "rock that's laid down suddenly has its own event's temperature" (
   }
 }
 
+type Milliwatts = Int where 0 <= it <= 1000
+type Millennia = Int where 1 <= it <= 2000
+
+// Returns the temperatures down a column, after it has been at rest and then had some events.
+fn temperatures_after(events: [Event]) -> List<F64> {
+  var model = Model.new(Study {
+    ..study_of([rest(10 * myr)] + events, [500, 2000, 3500, 5000]),
+    layers: [Layer { thickness: 5000, rock: sandstone }],
+    resolution: Resolution { step: 10 * myr, cell: 250 },
+  })
+
+  model.run()
+  List.filled_by(4, sample => model.celsius(sample))
+}
+
+test "an event that's shorter than a step heats the column as it would in 200 parts" (
+  surface: Celsius,
+  flow: Milliwatts,
+  millennia: Millennia,
+) {
+  changed = Boundary { surface_temperature: F64(surface), heat_flow: F64(flow) / 1000.0 }
+  boundary = each(
+    Boundary { ..mild, surface_temperature: changed.surface_temperature },
+    Boundary { ..mild, heat_flow: changed.heat_flow },
+    changed,
+  )
+
+  whole = temperatures_after([Event { ..rest(1000 * millennia), boundary }])
+  parts = temperatures_after(List.filled(200, Event { ..rest(5 * millennia), boundary }))
+  for i, celsius in whole { expect celsius.is_near(parts[i], 4.0) }
+}
+
 test "the column has cells of the study's size" {
   granite = Rock { conductivity: 3.0, heat_capacity: 2.3e6, heat_production: 3e-6 }
 
