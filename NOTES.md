@@ -33,9 +33,10 @@
 - Burial and erosion go at a steady speed through their event. Erosion has to leave some of the column.
 - New rock arrives at its own event's surface temperature, so a hot burial is a lava flow.
 - A sample's depth is today's. One that's exactly on a contact belongs to the rock underneath.
-- A step moves the surface by at most one cell, unless a single year moves it further. An event gets a
-  step for each 10 degrees that its surface temperature jumps by, and a step is at most a quarter
-  longer than the one before, rounded up to a year.
+- A step moves the surface by at most one cell, unless a single year moves it further. A step is at
+  most a quarter longer than the one before, rounded up to a year.
+- An event gets at least a step for each 10 degrees that its surface temperature jumps by, and at least
+  one for each 0.01 W/m^2 that its heat flow jumps by, up to 100. No step is shorter than a year.
 - Tracks spend a step at the temperature of its middle, and new ones fade for half of it.
 - The fraction of its length that a track keeps is rounded to a thousandth.
 - At or above the temperature of a curve's fan origin, every track is erased at once.

@@ -23,8 +23,8 @@ pub data Period {
   first_surface: Height,
   last_surface: Height,
 
-  // How many degrees the surface's temperature changes by, either way, as the period begins.
-  jump: F64,
+  // How many steps it takes to follow the change of boundary that the period begins with.
+  fewest_steps: Span,
 } where start < end
 
 pub spec fn millimeters_added(event: Event) -> Int {
@@ -100,8 +100,8 @@ pub fn lay_out(events: [Event], surface: Height) -> List<Period> fails Problem {
     if last_surface <= 0 { fail :erodes_whole_column(index) }
     if Height.of(last_surface) is none { fail :too_thick }
     before = periods.last()?.event else event
-    jump = (event.boundary.surface_temperature - before.boundary.surface_temperature).abs()
-    periods.push(Period { event, start, end, first_surface, last_surface, jump })
+    fewest_steps = steps_for_jump(before.boundary, event.boundary)
+    periods.push(Period { event, start, end, first_surface, last_surface, fewest_steps })
     (start, first_surface) = (end, last_surface)
   }
 
@@ -148,13 +148,30 @@ pub spec fn is_moment(periods: [Period], done: Int, time: Int, surface: Int) -> 
   }
 }
 
-// A period gets a step for each this many degrees of its jump.
+// A period gets a step for each this many degrees that the surface's temperature jumps by.
 const degrees_per_step = 10.0
+
+// It also gets one for each this many W/m^2 that the heat flow jumps by, which is about as many
+// degrees at a depth of 2.5 km.
+const heat_flow_per_step = 0.01
+
+// This many steps follow any jump to within a percent of it. The range of heat flows would
+// otherwise allow 100,000, and a run's time grows with their square.
+const most_steps_for_heat_flow = 100
+
+fn steps_for_jump(from: Boundary, to: Boundary) -> Span {
+  for_surface = (to.surface_temperature - from.surface_temperature).abs() / degrees_per_step
+  for_base = (to.heat_flow - from.heat_flow).abs() / heat_flow_per_step
+  max(
+    for_surface.ceil().to_int_clamped(1, max_years),
+    for_base.ceil().to_int_clamped(1, most_steps_for_heat_flow),
+  )
+}
 
 // Returns the longest step that follows the period's own changes. It moves the surface by at most
 // one cell, unless a single year moves it further.
 fn Period.longest_step(self, cell: Meters) -> Int {
-  for_jump = @event.duration / (@jump / degrees_per_step).ceil().to_int_clamped(1, max_years)
+  for_jump = @event.duration / @fewest_steps
   meters = rise(@event.motion).abs()
   max(1, if meters == 0 { for_jump } else { min(for_jump, @event.duration * cell / meters) })
 }

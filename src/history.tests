@@ -52,6 +52,19 @@ test "an event gets a step for each 10 degrees that its surface jumps by, up or 
   expect end - start == longest
 }
 
+test "an event gets a step for each 0.01 W/m^2 that its heat flow jumps by, up to 100" {
+  boundaries = [(10.0, 0.06), (10.0, 0.095), (10.0, 0.04), (45.0, 0.045), (40.0, 1000.0)]
+  events = boundaries.map(((surface_temperature, heat_flow)) => {
+    Event { ..rest(12_000), boundary: Boundary { surface_temperature, heat_flow } }
+  })
+
+  (period, longest) = each((0, 12_000), (1, 3000), (2, 2000), (3, 3000), (4, 120))
+  periods = lay_out(events, 1_000_000)
+  start = periods[period].start
+  end = periods[period].end_of_step(start, myr, Resolution { step: myr, cell: 100 })
+  expect end - start == longest
+}
+
 // A column of 1000 m gains 400, loses 300 and gains 200, in a thousand years each.
 fn deposit_at(meters: Int) -> Int {
   events = [bury(400, 1000), erode(300, 1000), bury(200, 1000)]
