@@ -3,6 +3,7 @@
 #include <stdio.h>
 #include <stdlib.h>
 #include <string.h>
+#include <time.h>
 #include "fission.h"
 
 #define EXPECT(condition) \
@@ -159,6 +160,36 @@ static void a_large_study_runs(void) {
   fission_drop_Model(&model);
 }
 
+// Returns the processor time that 400 quiet events take, for a mineral with this many fresh lengths.
+static double seconds_to_run(size_t length_count, int64_t depth) {
+  enum { EVENTS = 400, GRAINS = 5, MOST_LENGTHS = 1000 };
+  static fission_Event events[EVENTS];
+  static int64_t lengths[MOST_LENGTHS];
+  fission_Grain grains[GRAINS];
+  Inputs in;
+  fill(&in);
+
+  in.events[2].duration = MYR;
+  for (int i = 0; i < EVENTS; i++) events[i] = in.events[2];
+  for (int i = 0; i < GRAINS; i++) grains[i] = in.grain;
+  for (int i = 0; i < MOST_LENGTHS; i++) lengths[i] = 16000 - i;
+  in.study.events = (fission_EventList){events, EVENTS, 0};
+  in.sample = (fission_Sample){depth, {grains, GRAINS, 0}};
+  in.mineral.fresh_lengths = (fission_IntList){lengths, length_count, 0};
+
+  fission_Model model = start(&in.study);
+  clock_t began = clock();
+  fission_Model_run(&model);
+  double seconds = (double)(clock() - began) / CLOCKS_PER_SEC;
+  fission_drop_Model(&model);
+  return seconds;
+}
+
+// The margin is wide, so that a busy machine can't fail this.
+static void many_fresh_lengths_dont_slow_a_run(void) {
+  EXPECT(seconds_to_run(1000, 6000) < 5 * seconds_to_run(1, 6000) + 0.05);
+}
+
 // A sample of 1,900,000 such grains used to overflow its count, and abort the caller.
 static void the_most_tracks_that_a_sample_can_have_are_counted(void) {
   enum { MOST = 1000000, TOO_MANY = 1900000 };
@@ -187,5 +218,6 @@ int main(void) {
   an_impossible_history_is_refused_in_words();
   a_value_out_of_range_stops_only_its_call();
   a_large_study_runs();
+  many_fresh_lengths_dont_slow_a_run();
   the_most_tracks_that_a_sample_can_have_are_counted();
 }
