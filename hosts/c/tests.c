@@ -161,7 +161,7 @@ static void a_large_study_runs(void) {
 }
 
 // Returns the processor time that 400 quiet events take, for a mineral with this many fresh lengths.
-static double seconds_to_run(size_t length_count, int64_t depth) {
+static double seconds_to_run(size_t length_count, int64_t depth, int64_t detection_limit) {
   enum { EVENTS = 400, GRAINS = 5, MOST_LENGTHS = 1000 };
   static fission_Event events[EVENTS];
   static int64_t lengths[MOST_LENGTHS];
@@ -176,6 +176,7 @@ static double seconds_to_run(size_t length_count, int64_t depth) {
   in.study.events = (fission_EventList){events, EVENTS, 0};
   in.sample = (fission_Sample){depth, {grains, GRAINS, 0}};
   in.mineral.fresh_lengths = (fission_IntList){lengths, length_count, 0};
+  in.mineral.detection_limit = detection_limit;
 
   fission_Model model = start(&in.study);
   clock_t began = clock();
@@ -185,9 +186,14 @@ static double seconds_to_run(size_t length_count, int64_t depth) {
   return seconds;
 }
 
-// The margin is wide, so that a busy machine can't fail this.
+// Tracks may stay, fade out of sight or be erased. The margin is wide, so that a busy machine can't
+// fail this.
 static void many_fresh_lengths_dont_slow_a_run(void) {
-  EXPECT(seconds_to_run(1000, 6000) < 5 * seconds_to_run(1, 6000) + 0.05);
+  for (int64_t depth = 0; depth <= 6000; depth += 2000) {
+    for (int64_t limit = 1000; limit <= 16000; limit += 5000) {
+      EXPECT(seconds_to_run(1000, depth, limit) < 5 * seconds_to_run(1, depth, limit) + 0.05);
+    }
+  }
 }
 
 // A sample of 1,900,000 such grains used to overflow its count, and abort the caller.
