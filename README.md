@@ -49,7 +49,8 @@ Start from [hosts/c/borehole.c](hosts/c/borehole.c). out/fission.h describes eac
   out/fission_try.c, and call `fission_try_Model_new(NULL, &study, &made)`. That returns a status, and
   `fission_stopped()` gives the reason. Every call has such a form.
 - **Speed.** Time grows with the number of grains, and with the square of the number of steps. 200
-  grains over 1,000 steps take about 3 seconds and 20 MB.
+  grains over 1,000 steps take about 3 seconds and 20 MB. A reading's time also grows with the number
+  of fresh lengths, but a run's hardly does.
 - **Accuracy.** Halve `step` and `cell` to see whether they're fine enough. That doesn't test the steps
   in and just after a sudden event, which are already shorter than `step`. In trials, a lava flow or a
   pulse of heat peaked up to 7% too cool, which moved ages by up to 5%. An event of just a few years is

@@ -1,6 +1,7 @@
 // One rock sample: when its grains start to record, and when heat has reset them.
 
 import ./crystal { Crystal, Tracks, tracks_of_kind }
+import ./fading { whole }
 import ./history { Period, is_deposit }
 import ./units { Height, Years, max_grains }
 
@@ -114,9 +115,14 @@ pub fn Specimen.end_period(edit self) {
 fn remembers_before(crystal: Crystal, period: Size) -> Bool {
   claim result == not has_forgotten(crystal, period)
 
-  fresh = crystal.kinetics.mineral.fresh_lengths
+  mineral = crystal.kinetics.mineral
+  fresh = mineral.fresh_lengths
+  longest = fresh.max() else panic("a mineral has a fresh length")
   for generation in crystal.generations {
     if generation.period >= period { continue }
+
+    // A hot grain has many generations that are out of sight, and this runs after every period.
+    if longest * generation.fade.retained / whole < mineral.detection_limit { continue }
     for kind in 0..fresh.size {
       if crystal.shows(tracks_of_kind(generation, fresh, kind)) { return true }
     }
