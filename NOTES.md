@@ -5,6 +5,18 @@
   a sample is reset *in a period* if it had formed tracks before that period, and none of those was
   detectable when the period ended. A sample that loses its oldest tracks and keeps others from
   before the heating isn't called reset. Its oldest remembered period shows the loss.
+- **Should a reset depend on how the history is divided?** By the rule above, it does. A sample that
+  spends 30 million years at 110 degrees loses all of its older tracks. It's called reset if that's one
+  event, and isn't if it's thirty, since each keeps tracks from the one before. Nor is a sample whose
+  tracks form and are erased within one event. The alternative is to report the last period before
+  which nothing is remembered, whenever the loss happened.
+- **Can a cold period reset a sample?** Here it can, if it ends with no earlier track detectable, even
+  though it erased none. After a lava flow, a grain that forms 10 tracks in a million years names a
+  cold event 20,000 years later, where one that forms 1,000 names the event right after the flow. The
+  alternative is to name the period in which the last earlier track was lost.
+- **Should a grain with few tracks have a fair spread of lengths?** Here every grain takes the fresh
+  lengths in turn from the first, so 20 tracks from a sorted list of 100 get only its shortest. That
+  made an age 10% too young in a trial. The alternative is for the library to mix the list.
 - **What is a formation period?** Here each event of the history is one, so that the answers don't
   depend on the time step. A laboratory that wants finer periods splits an event in two.
 - **What is a fading curve?** Here it's the coefficients of a fanning Arrhenius fit, as laboratories

@@ -44,7 +44,8 @@ Start from [hosts/c/borehole.c](hosts/c/borehole.c). out/fission.h describes eac
   `(1/r - 1)^alpha`, as in Ketcham (2007), is the same form with `beta = -1`, `(c0 - 1) / alpha` for
   `c0` and `c1 / alpha` for `c1`. Set `kappa` to 1 if the fit has none.
 - **Tracks are whole.** A grain with few tracks gives a coarse age. A higher rate gives a smoother
-  one, and takes no longer once every step forms a track.
+  one, and takes no longer once every step forms a track. Each grain takes the fresh lengths in turn
+  from the first, so mix a long list, and don't sort it.
 - **A number outside its range aborts the process.** For numbers that you haven't checked, also compile
   out/fission_try.c, and call `fission_try_Model_new(NULL, &study, &made)`. That returns a status, and
   `fission_stopped()` gives the reason. Every call has such a form.
@@ -52,9 +53,9 @@ Start from [hosts/c/borehole.c](hosts/c/borehole.c). out/fission.h describes eac
   grains over 1,000 steps take about 3 seconds and 20 MB. A reading's time also grows with the number
   of fresh lengths, but a run's hardly does.
 - **Accuracy.** Halve `step` and `cell` to see whether they're fine enough. That doesn't test the steps
-  in and just after a sudden event, which are already shorter than `step`. In trials, a lava flow or a
-  pulse of heat peaked up to 7% too cool, which moved ages by up to 5%. An event of just a few years is
-  much coarser within 30 m of the surface, since no step is shorter than a year.
+  in and just after a sudden event, which are already shorter than `step`. In trials, the rock near a
+  lava flow or a pulse of heat peaked up to 6% too cool, which moved ages by up to 5%. A thin flow that
+  lasts a year can be 40% too cool 10 m down, since no step is shorter than a year.
 
 [NOTES.md](NOTES.md) has the model's other rules, and what it leaves out.
 
@@ -93,9 +94,10 @@ lists every claim as not proved, since a build runs no proofs.
 ## What's only tested
 
 - Temperatures, and that the study's layers, rocks and boundaries are the ones that they come from.
-  They're compared with exact solutions for layers, radioactive rock, a change at either end, burial and
-  erosion.
-- How far a track fades, against the published formulas.
+  They're compared with exact solutions for layers, radioactive rock, a change at either end, burial,
+  erosion and a sudden sheet of hot or cold rock.
+- How far a track fades, against the published formulas, and that new tracks take the fresh lengths in
+  turn.
 - Ages, mean lengths, measured shares, depths, the exact years remembered, and that a reset is reported
   whenever one happens.
 - That steps shorten for fast motion and sudden events as NOTES.md says, and that cells have the study's
@@ -106,7 +108,8 @@ lists every claim as not proved, since a build runs no proofs.
 Generated studies with several rocks, boundaries, minerals and grains are also compared at every step
 with a plain model, in tests/. It conducts heat on its own grid and follows each track by itself. Every
 part of a reading has to lie between its answers for a tenth of a degree warmer and cooler. It takes the
-same time steps as the library, so only the exact solutions show the error that those cause.
+same time steps as the library, so the error that those cause shows only against the exact solutions,
+and where a short event is compared with the same one in 200 parts.
 
 Nothing here has been compared with real samples or with another laboratory's program.
 

@@ -8,7 +8,8 @@ pub type FreshLengths = List<Nanometers> where it.size > 0
 pub data Mineral {
   curve: Curve,
 
-  // New tracks take these lengths in turn, so repeat a length to make it more common.
+  // New tracks take these lengths in turn, so repeat a length to make it more common. Mix a long
+  // list, since a grain with few tracks gets only its first lengths.
   fresh_lengths: FreshLengths,
 
   // A track that's shorter than this can't be seen, and counts as erased.
