@@ -7,8 +7,8 @@
   before the heating isn't called reset. Its oldest remembered period shows the loss.
 - **Should a reset depend on how the history is divided?** By the rule above, it does. A sample that
   spends 30 million years at 110 degrees loses all of its older tracks. It's called reset if that's one
-  event, and isn't if it's thirty, since each keeps tracks from the one before. Nor is a sample whose
-  tracks form and are erased within one event. The alternative is to report the last period before
+  event, and isn't if it's thirty, since each keeps tracks from the one before. Losing tracks in
+  the event that formed them doesn't count either. The alternative is to report the last period before
   which nothing is remembered, whenever the loss happened.
 - **Can a cold period reset a sample?** Here it can, if it ends with no earlier track detectable, even
   though it erased none. After a lava flow, a grain that forms 10 tracks in a million years names a
