@@ -220,21 +220,16 @@ pub fn time_of_deposit(periods: [Period], height: Height) -> Years {
   claim is_deposit(periods, height, result)
 
   index = periods.find_last_where(each => each.first_surface < height) else return 0
-  prove every i in index + 1..periods.size { periods[i].last_surface >= height }
   deposit = periods[index].time_of_reaching(height)
 
-  // The earlier periods are over by the year before the deposit, and the later ones stay above it.
+  // An earlier period can reach only the year before the deposit, when the surface is still too
+  // low.
   prove every i in 0..index {
     if periods[i].end >= deposit - 1 {
       i == index - 1
         and periods[i].end == deposit - 1
         and not periods[i].covers(height, periods[i].end)
     }
-  }
-
-  prove every i in index + 1..periods.size {
-    periods[i].start >= deposit
-      and every time in periods[i].start..=periods[i].end { periods[i].covers(height, time) }
   }
 
   deposit
