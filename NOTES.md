@@ -17,13 +17,6 @@
 - **Should a grain with few tracks have a fair spread of lengths?** Here every grain takes the fresh
   lengths in turn from the first, so 20 tracks from a sorted list of 100 get only its shortest. That
   made an age 10% too young in a trial. The alternative is for the library to mix the list.
-- **What is a formation period?** Here each event of the history is one, so that the answers don't
-  depend on the time step. A laboratory that wants finer periods splits an event in two.
-- **What is a fading curve?** Here it's the coefficients of a fanning Arrhenius fit, as laboratories
-  publish them, and not a table of measured points.
-- **Do grains bring tracks with them?** Here they don't. Sediment starts blank when it's laid down,
-  and so does the first column when the history starts. Real sand can inherit tracks from its source,
-  so the ages of sediments that never got hot are lower bounds.
 
 ## Rules that must always hold
 1. A track never lengthens, and an erased one never returns.
@@ -37,6 +30,10 @@
 7. No call panics if its numbers are in their ranges.
 
 ## Other rules
+- Each event is one formation period. A laboratory that wants finer periods splits an event in two.
+- A fading curve is the coefficients of a fanning Arrhenius fit, and not a table of measured points.
+- Grains start blank: sediment when it's laid down, and the first column when the history starts. Real
+  sand can inherit tracks from its source, so the ages of sediments that never got hot are lower bounds.
 - Heat moves by conduction and with the rock. Rock doesn't compact or melt, and no water flows.
 - Heat flow enters at the base of the first column, which moves with the rock. A thin column settles
   too quickly after an event, so give it the whole crust.
@@ -48,7 +45,8 @@
 - A step moves the surface by at most one cell, unless a single year moves it further. A step is at
   most a quarter longer than the one before, rounded up to a year.
 - An event gets at least a step for each 10 degrees that its surface temperature jumps by, and at least
-  one for each 0.01 W/m^2 that its heat flow jumps by, up to 100. No step is shorter than a year.
+  one for each 0.01 W/m^2 that its heat flow jumps by, up to 100.
+- No step is shorter than a year, and there's no setting for how steps grow.
 - Tracks spend a step at the temperature of its middle, and new ones fade for half of it.
 - The fraction of its length that a track keeps is rounded to a thousandth.
 - At or above the temperature of a curve's fan origin, every track is erased at once.
