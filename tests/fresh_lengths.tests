@@ -4,7 +4,8 @@ import random
 import ../fission { Grain, Model, Sample, Study }
 import ../src/column { Layer }
 import ../src/crystal { Mineral }
-import ../src/fixtures { apatite, myr, rest, sandstone }
+import ../src/fading { Curve }
+import ../src/fixtures { apatite, durango, myr, rest, sandstone }
 import ../src/history { Resolution }
 import ../src/reading { Reading }
 import ../src/units { Nanometers }
@@ -44,4 +45,54 @@ test "a lone track takes the shorter of the two middle lengths" {
   mineral = Mineral { ..apatite, fresh_lengths: [17_000, 9000, 15_000, 12_000] }
   reading = reading_of(mineral, 1, myr)
   expect reading.track_count == 1 and 11_000.0 < (reading.lengths?.mean else 0.0) < 12_000.0
+}
+
+type Short = Int where 1 <= it <= 30
+type ShortLengths = List<Short> where it.size > 0
+type Rate = Int where 1 <= it <= 200
+
+// Returns a mineral whose tracks are all seen, at the lengths that they began with.
+fn unfading(fresh_lengths: List<Nanometers>) -> Mineral {
+  Mineral { ..apatite, curve: Curve { ..durango, c0: -1000.0 }, fresh_lengths, detection_limit: 1 }
+}
+
+test "the same lengths in any order give an identical reading" (
+  lengths: ShortLengths,
+  rate: Rate,
+  seed: u64,
+) {
+  given: List<Nanometers> = lengths.map(length => 500 * length)
+  expected = reading_of(Mineral { ..apatite, fresh_lengths: given }, rate, 2 * myr)
+  fresh_lengths = each(given.sorted(), given.reversed(), shuffled(given, seed))
+  expect reading_of(Mineral { ..apatite, fresh_lengths }, rate, 2 * myr) == expected
+}
+
+// Checks the lengths that a grain's first few tracks began with.
+fn expect_fair(lengths: List<Nanometers>, tracks: Int) {
+  counts = reading_of(unfading(lengths), tracks, myr).histogram.counts[0]
+  rising = lengths.sorted()
+  expect counts.sum() == tracks
+  if tracks == 1 { expect counts[rising[(rising.size - 1) / 2]] == 1 }
+
+  var listed = 0, begun = 0
+  for length in 1..=rising[rising.size - 1] {
+    entries = rising.partition_point(each => each <= length) - listed
+    count = counts.get(length) else 0
+
+    // Each entry is used once before any is used again.
+    expect entries * (tracks / rising.size) <= count <= entries * tracks.ceil_div(rising.size)
+
+    (listed, begun) = (listed + entries, begun + count)
+    if tracks >= 20 {
+      expect (F64(begun) / F64(tracks)).is_near(F64(listed) / F64(rising.size), 0.15)
+    }
+  }
+}
+
+test "a grain's tracks are a fair draw from any list" (lengths: ShortLengths, rate: Rate) {
+  expect_fair(lengths.map(length => length), each(1, 20, rate))
+}
+
+test "they're fair for a list of any size whose lengths all differ" (more: u16, rate: Rate) {
+  expect_fair(List.filled_by(1 + Int(more), i => i + 1), each(1, 20, rate))
 }
