@@ -14,9 +14,6 @@
   though it erased none. After a lava flow, a grain that forms 10 tracks in a million years names a
   cold event 20,000 years later, where one that forms 1,000 names the event right after the flow. The
   alternative is to name the period in which the last earlier track was lost.
-- **Should a grain with few tracks have a fair spread of lengths?** Here every grain takes the fresh
-  lengths in turn from the first, so 20 tracks from a sorted list of 100 get only its shortest. That
-  made an age 10% too young in a trial. The alternative is for the library to mix the list.
 
 ## Rules that must always hold
 1. A track never lengthens, and an erased one never returns.
@@ -28,6 +25,7 @@
 6. Ages and lengths follow from heat conduction and my fading curves. A history that can't happen is
    refused, and never given an answer.
 7. No call panics if its numbers are in their ranges.
+8. Lists with the same fresh lengths in any order give identical readings.
 
 ## Other rules
 - Each event is one formation period. A laboratory that wants finer periods splits an event in two.
@@ -47,6 +45,11 @@
 - An event gets at least a step for each 10 degrees that its surface temperature jumps by, and at least
   one for each 0.01 W/m^2 that its heat flow jumps by, up to 100.
 - No step is shorter than a year, and there's no setting for how steps grow.
+- A grain uses each entry of its mineral's fresh lengths once before it uses any again. Its first track
+  takes the middle entry by length, or the shorter of the two middle ones. Then the longer and the
+  shorter half take turns, and each is dealt in the same way.
+- Once a grain has formed 20 tracks, the share of them that began at or below any length is within 0.15
+  of that share of the list.
 - Tracks spend a step at the temperature of its middle, and new ones fade for half of it.
 - The fraction of its length that a track keeps is rounded to a thousandth.
 - At or above the temperature of a curve's fan origin, every track is erased at once.

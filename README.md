@@ -44,8 +44,8 @@ Start from [hosts/c/borehole.c](hosts/c/borehole.c). out/fission.h describes eac
   `(1/r - 1)^alpha`, as in Ketcham (2007), is the same form with `beta = -1`, `(c0 - 1) / alpha` for
   `c0` and `c1 / alpha` for `c1`. Set `kappa` to 1 if the fit has none.
 - **Tracks are whole.** A grain with few tracks gives a coarse age. A higher rate gives a smoother
-  one, and takes no longer once every step forms a track. Each grain takes the fresh lengths in turn
-  from the first, so mix a long list, and don't sort it.
+  one, and takes no longer once every step forms a track. A grain's tracks are spread evenly over the
+  fresh lengths, from the middle one on, so the order of that list makes no difference.
 - **A number outside its range aborts the process.** For numbers that you haven't checked, also compile
   out/fission_try.c, and call `fission_try_Model_new(NULL, &study, &made)`. That returns a status, and
   `fission_stopped()` gives the reason. Every call has such a form.

@@ -1,5 +1,6 @@
 // The tracks in one grain: how they form, how they shorten, and which of them can still be seen.
 
+import ./dealing { deal }
 import ./fading { Annealing, Curve, Exposure, Fade, whole }
 import ./units { Length, Nanometers, TracksPerMyr, Years, years_per_myr }
 
@@ -8,8 +9,8 @@ pub type FreshLengths = List<Nanometers> where it.size > 0
 pub data Mineral {
   curve: Curve,
 
-  // New tracks take these lengths in turn, so repeat a length to make it more common. Mix a long
-  // list, since a grain with few tracks gets only its first lengths.
+  // A grain's new tracks use each of these once before they use any again, so repeat a length to
+  // make it more common. Their order makes no difference.
   fresh_lengths: FreshLengths,
 
   // A track that's shorter than this can't be seen, and counts as erased.
@@ -20,17 +21,23 @@ pub data Mineral {
   standard_length: Nanometers,
 }
 
-// A mineral with its curve made ready, which all of its grains share.
+// A mineral that's ready for all of its grains to share. Its fresh lengths are in the order that
+// tracks take them.
 pub data Kinetics { mineral: Mineral, annealing: Annealing }
 
 pub spec fn Kinetics.is_of(self, mineral: Mineral) -> Bool {
-  identical(@mineral, mineral) and identical(@annealing.curve, mineral.curve)
+  identical(@mineral, Mineral { ..mineral, fresh_lengths: @mineral.fresh_lengths })
+    and is_permutation(@mineral.fresh_lengths, mineral.fresh_lengths)
+    and identical(@annealing.curve, mineral.curve)
 }
 
 pub fn Kinetics.new(mineral: Mineral) -> Kinetics {
   claim result.is_of(mineral)
 
-  Kinetics { mineral, annealing: Annealing.new(mineral.curve) }
+  Kinetics {
+    mineral: Mineral { ..mineral, fresh_lengths: deal(mineral.fresh_lengths) },
+    annealing: Annealing.new(mineral.curve),
+  }
 }
 
 // The tracks of one time step. A grain's tracks are numbered as they form, and these are the

@@ -11,8 +11,8 @@ test "new tracks take the fresh lengths in turn, and fade for half of their firs
   // A million years at 60 degrees leave 883 thousandths.
   expect crystal.detectable_tracks() == [
     Tracks { period: 7, formed_at: 0, length: 16 * 883, count: 2 },
-    Tracks { period: 7, formed_at: 0, length: 15 * 883, count: 1 },
     Tracks { period: 7, formed_at: 0, length: 17 * 883, count: 1 },
+    Tracks { period: 7, formed_at: 0, length: 15 * 883, count: 1 },
   ]
 }
 

@@ -4,6 +4,7 @@
 import ../fission { Study }
 import ../src/crystal { Mineral }
 import ../src/fading { Curve }
+import ../src/units { Nanometers }
 import ./plain_heat { deposit_of, period_ending, seconds_per_year, start_of }
 
 fn slope(curve: Curve, kelvin: F64) -> F64 {
@@ -20,6 +21,14 @@ fn fraction_after(curve: Curve, seconds: F64, kelvin: F64) -> F64 {
 fn seconds_to_leave(curve: Curve, fraction: F64, kelvin: F64) -> F64 {
   g = (((1.0 - fraction.pow(curve.beta)) / curve.beta).pow(curve.alpha) - 1.0) / curve.alpha
   ((g - curve.c0) / curve.c1 * slope(curve, kelvin) + curve.c2).exp()
+}
+
+// Returns the length that a grain's track begins with, if `turn` came before it in this round of
+// the list. The middle length is first, and then the longer and the shorter ones alternate.
+fn fresh_length(rising: [Nanometers], turn: Int) -> Int {
+  middle = (rising.size - 1) / 2
+  if turn == 0 { return rising[middle] }
+  fresh_length(if turn % 2 == 1 { rising[middle + 1..] } else { rising[..middle] }, (turn - 1) / 2)
 }
 
 // `since` is when its step began, or when its rock was laid down if that's later.
@@ -56,7 +65,8 @@ pub fn PlainSample.hold(edit self, study: Study, start: Int, end: Int, celsius: 
 
     // A track forms in the middle of its share of the time.
     while grain.tracks.size * 1_000_000 + 500_000 <= grain.rate * (end - @deposit) {
-      fresh = grain.mineral.fresh_lengths[grain.tracks.size % grain.mineral.fresh_lengths.size]
+      rising = grain.mineral.fresh_lengths.sorted()
+      fresh = fresh_length(rising, grain.tracks.size % rising.size)
       fraction = fraction_after(curve, seconds / 2.0, kelvin)
       grain.tracks.push(Track { period, since, fresh, fraction })
     }

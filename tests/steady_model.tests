@@ -45,7 +45,7 @@ fn plain_tracks(moves: [Move], final_depth: Int, error: F64) -> List<Track> {
         }
       }
 
-      fresh = [16_000.0, 15_000.0, 17_000.0][tracks.size % 3]
+      fresh = [16_000.0, 17_000.0, 15_000.0][tracks.size % 3]
       tracks.push(Track { period, fresh, fraction: fraction_after(seconds_per_tick / 2.0, kelvin) })
 
       // Rock above the surface has been eroded or isn't there yet, so the sample is younger rock.
