@@ -51,3 +51,8 @@ pub fn bury(thickness: Int, duration: Int) -> Event {
 pub fn erode(thickness: Int, duration: Int) -> Event {
   Event { duration, motion: :erode(thickness), boundary: mild }
 }
+
+// A rest with the surface at another temperature.
+pub fn rest_at(surface_temperature: F64, duration: Int) -> Event {
+  Event { ..rest(duration), boundary: Boundary { ..mild, surface_temperature } }
+}

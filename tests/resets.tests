@@ -1,0 +1,61 @@
+// Checks when samples are called reset, through the calls that C makes.
+
+import ../fission { Grain, Model, Sample, Study }
+import ../src/column { Boundary, Layer }
+import ../src/fixtures { apatite, bury, erode, mild, myr, rest, rest_at, sandstone }
+import ../src/history { Event, Resolution }
+import ../src/reading { Reading }
+
+// A study of one grain of apatite.
+fn study_of(events: [Event], rate: Int = 3000, depth: Int = 0) -> Study {
+  Study {
+    layers: [Layer { thickness: 30_000, rock: sandstone }],
+    events,
+    minerals: [apatite],
+    samples: [Sample { depth, grains: [Grain { mineral: 0, rate }] }],
+    resolution: Resolution { step: 500_000, cell: 100 },
+  }
+}
+
+fn read_today(study: Study) -> Reading {
+  var model = Model.new(study)
+  model.run()
+  model.read(0, 1000)
+}
+
+// Divides an event that moves no rock.
+fn in_parts(event: Event, parts: Int) -> List<Event> {
+  List.filled(parts, Event { ..event, duration: event.duration / parts })
+}
+
+// An outcrop that spent 30 million years at about 122 degrees.
+fn deep_burial(parts: Int) -> Study {
+  study_of(
+    [rest(100 * myr), bury(4600, 10 * myr)]
+      + in_parts(rest(30 * myr), parts)
+      + [erode(4600, 5 * myr), rest(20 * myr)]
+  )
+}
+
+test "a long hot spell resets a sample, however many events it's written as" {
+  parts = each(1, 6, 30)
+  reading = read_today(deep_burial(parts))
+  expect reading.reset_in is some(period) and 2 <= period < 2 + parts
+  expect reading.age.is_near(25.5, 0.1)
+}
+
+test "a rock that has always been hot is reset, once it has formed a track" {
+  expect read_today(study_of([rest_at(200.0, 20 * myr)])).reset_in is some(0)
+  expect read_today(study_of([rest_at(200.0, 100_000)], rate: 1)).reset_in is none
+}
+
+test "a lava flow resets a sample at the same time, whatever its grain's rate" {
+  lava = Event { ..bury(100, 1), boundary: Boundary { ..mild, surface_temperature: 1100.0 } }
+  events = [rest(50 * myr), lava, rest(1000), rest(19_000), rest(80_000), rest(9_900_000)]
+  resets = [10, 1000, 100_000].map(rate => {
+    study = study_of(events, rate, depth: 110)
+    read_today(Study { ..study, resolution: Resolution { ..study.resolution, cell: 5 } }).reset_in
+  })
+
+  expect resets.all(reset => reset is some(2))
+}
