@@ -1,5 +1,6 @@
 // Checks when samples are called reset, through the calls that C makes.
 
+import random
 import ../fission { Grain, Model, Sample, Study }
 import ../src/column { Boundary, Layer }
 import ../src/fixtures { apatite, bury, erode, mild, myr, rest, rest_at, sandstone }
@@ -58,4 +59,48 @@ test "a lava flow resets a sample at the same time, whatever its grain's rate" {
   })
 
   expect resets.all(reset => reset is some(2))
+}
+
+// Some millions of years in which a sample sinks by `speed` meters in each.
+data Leg { myrs: Int, speed: Int }
+
+// Returns a path that starts 4000 m down, and stays around the depths where apatite loses its
+// tracks. It's drawn from a seed, since Stet's own generated values would seldom stay there.
+fn varied_legs(seed: u64) -> List<Leg> {
+  var rng = random.new(seed), legs = List<Leg>(), depth = 4000
+  for _ in 0..1 + rng.below(5) {
+    myrs = 2 + rng.below(24)
+    speed = if rng.below(3) == 0 { 0 } else { (3500 + rng.below(2000) - depth) / myrs }
+    legs.push(Leg { myrs, speed })
+    depth += myrs * speed
+  }
+
+  legs
+}
+
+// The cells are thick enough that every step is 500,000 years, however the legs are divided.
+fn study_along(legs: [Leg], rate: Int = 3000) -> Study {
+  events = legs.map(leg => match leg.speed.sign() {
+    1 => bury(leg.speed * leg.myrs, leg.myrs * myr)
+    0 => rest(leg.myrs * myr)
+    else => erode(-leg.speed * leg.myrs, leg.myrs * myr)
+  })
+
+  study = study_of(events, rate, depth: 4000 + legs.sum(leg => leg.speed * leg.myrs))
+  Study { ..study, resolution: Resolution { ..study.resolution, cell: 500 } }
+}
+
+test "dividing events leaves a reset where it was, if it leaves the steps" (seed: u64) {
+  legs = varied_legs(seed)
+  parts = legs.flat_map(leg => List.filled(leg.myrs, Leg { ..leg, myrs: 1 }))
+  owners = List.filled_by(legs.size, index => List.filled(legs[index].myrs, index)).join([])
+  divided = read_today(study_along(parts)).reset_in
+  expect divided.map(period => owners[period]) == read_today(study_along(legs)).reset_in
+}
+
+// Even the lowest rate forms a track in the first step.
+test "a reset is the same at any rate" (seed: u64, more: u16) {
+  legs = varied_legs(seed)
+  rate = each(1, 1 + Int(more))
+  expect read_today(study_along(legs, rate)).reset_in == read_today(study_along(legs)).reset_in
 }
