@@ -1,31 +1,18 @@
 # Notes
 
-## Open questions
-- **Earlier than what?** The spec calls a sample reset when none of its "earlier tracks" remain. Here
-  a sample is reset *in a period* if it had formed tracks before that period, and none of those was
-  detectable when the period ended. A sample that loses its oldest tracks and keeps others from
-  before the heating isn't called reset. Its oldest remembered period shows the loss.
-- **Should a reset depend on how the history is divided?** By the rule above, it does. A sample that
-  spends 30 million years at 110 degrees loses all of its older tracks. It's called reset if that's one
-  event, and isn't if it's thirty, since each keeps tracks from the one before. Losing tracks in
-  the event that formed them doesn't count either. The alternative is to report the last period before
-  which nothing is remembered, whenever the loss happened.
-- **Can a cold period reset a sample?** Here it can, if it ends with no earlier track detectable, even
-  though it erased none. After a lava flow, a grain that forms 10 tracks in a million years names a
-  cold event 20,000 years later, where one that forms 1,000 names the event right after the flow. The
-  alternative is to name the period in which the last earlier track was lost.
-
 ## Rules that must always hold
 1. A track never lengthens, and an erased one never returns.
 2. Every track in a histogram belongs to exactly one bin and one formation period, and no detectable
    track is left out.
-3. A sample is called reset only when none of its earlier tracks remain detectable.
+3. A sample is called reset only when none of its earlier tracks remain detectable: no track that it
+   formed before the reported time is detectable, then or ever after.
 4. The oldest period that a sample remembers has a detectable track, and no older period has one.
 5. Tracks form at a steady rate, and only once the sample's rock exists.
 6. Ages and lengths follow from heat conduction and my fading curves. A history that can't happen is
    refused, and never given an answer.
 7. No call panics if its numbers are in their ranges.
 8. Lists with the same fresh lengths in any order give identical readings.
+9. Dividing an event into equal parts changes a reset only as far as it changes the time steps.
 
 ## Other rules
 - Each event is one formation period. A laboratory that wants finer periods splits an event in two.
@@ -57,9 +44,14 @@
   need a correction for that.
 - Ages, mean lengths and measured shares weigh each detectable track by its length. Its angle to the
   crystal's axes isn't modeled. A histogram's counts aren't weighted.
-- A reset is noted when its period ends, and the last one is reported. If a sample is still hot when
-  its uplift begins, that's the uplift and not the burial. The first period can't reset a sample, since
-  there are no earlier tracks.
+- A time step resets a sample if, in every grain, a track formed in that step with the mineral's longest
+  fresh length is undetectable by the end of that step, or of a later one that ends no more than the
+  reset span after it. That goes by the fading alone, whether or not the grain formed a whole track then.
+- The sample must also have formed a track by the end of that step, in any grain, and every track that
+  it had formed by then must be undetectable. Those are its earlier tracks.
+- A reading gives the latest such step, going by the fading so far, so a later reading may name a step
+  that an earlier one couldn't. The span changes nothing else in a reading.
+- A grain whose fresh lengths are all under its detection limit never stops a reset, even when it's cold.
 - A history lasts at most 5 billion years.
 - A sample has at most a million grains, and a column is never more than 2^56 millimeters thick. Those
   limits keep counts and heights within 64 bits, and a study that passes one is refused.

@@ -3,8 +3,8 @@
 A library for C that predicts fission-track ages. You give it a rock column, a history of burial and
 erosion, fading curves and samples. It conducts heat through the column, adds a generation of tracks
 to each grain at each time step, and shortens the older ones. For each sample it returns apparent
-ages, a histogram by length and formation period, the oldest period that it remembers, and whether it
-was reset.
+ages, a histogram by length and formation period, the oldest period that it remembers, and when it was
+last reset.
 
 ## Build it and run the demo
 
@@ -17,11 +17,11 @@ out/borehole
 The demo drills into a basin that was filled and then uplifted. Its output begins:
 
 ```text
-  Depth   Peak       Age   Length  Reset in  Remembers
-  300 m   80 C   62.7 Ma  13.9 um  -         sand basin, 68 Ma
- 1100 m   98 C   71.4 Ma  12.2 um  -         sand basin, 89 Ma
- 1900 m  113 C   71.5 Ma   9.8 um  -         old land, 160 Ma
- 2700 m  128 C   23.2 Ma  12.6 um  uplift    uplift, 28 Ma
+  Depth   Peak       Age   Length  Reset in          Remembers
+  300 m   80 C   62.7 Ma  13.9 um  -                 sand basin, 68 Ma
+ 1100 m   98 C   71.4 Ma  12.2 um  -                 sand basin, 89 Ma
+ 1900 m  113 C   71.5 Ma   9.8 um  -                 old land, 160 Ma
+ 2700 m  128 C   23.2 Ma  12.6 um  uplift, 28 Ma     uplift, 28 Ma
 ```
 
 ## Call it
@@ -40,6 +40,15 @@ Start from [hosts/c/borehole.c](hosts/c/borehole.c). out/fission.h describes eac
 - **Units.** Times are whole years, depths and thicknesses whole meters, track lengths nanometers and
   temperatures degrees Celsius. Apparent ages are in millions of years.
 - **Periods.** Each event is one formation period, named by its index.
+- **Resets.** A study's `reset_span`, from 1 year to 5 billion, says how quickly heat has to erase a
+  new track to count as a reset. A reading's `reset` is the latest time step whose longest new track
+  would be lost that quickly in every grain. It gives the step's event, and how long ago the step ended.
+  So its time is only as fine as the steps: shorten `step` for a finer one.
+- **Choosing the span.** Take the longest time that you'd still call one episode of heating. The demo
+  uses 10 million years, within which apatite loses its tracks at about 110 C. A span of 1 million needs
+  about 125 C, and one of 100 million about 97 C. With a span that's as long as the history, a sample
+  that slowly loses its oldest tracks counts as reset too. Keep the span several steps long, since the
+  fading in a later step counts only if that step ends within it. It changes nothing else in a reading.
 - **Curves** are fanning Arrhenius fits in the form of Laslett (1987) and Ketcham (1999). A fit to
   `(1/r - 1)^alpha`, as in Ketcham (2007), is the same form with `beta = -1`, `(c0 - 1) / alpha` for
   `c0` and `c1 / alpha` for `c1`. Set `kappa` to 1 if the fit has none.

@@ -33,6 +33,11 @@ pub data Study {
   minerals: List<Mineral>,
   samples: List<Sample>,
   resolution: Resolution,
+
+  // How quickly heat has to erase a new track to count as a reset, in years. A time step resets a
+  // sample if, in every grain, a track that formed in it with the longest fresh length would be
+  // undetectable within this long of its end.
+  reset_span: Span,
 }
 
 spec fn Study.first_surface(self) -> Int { 1000 * @layers.sum(layer => layer.thickness) }
@@ -72,6 +77,7 @@ pub data Position { depth: F64, celsius: F64 }
 pub type Model {
   periods: List<Period>,
   resolution: Resolution,
+  reset_span: Span,
   column: Column,
   specimens: List<Specimen>,
 
@@ -84,7 +90,7 @@ pub type Model {
   claim is_history(@periods) and is_moment(@periods, @periods_done, @time, @column.surface)
 
   // Each grain has recorded since its rock was laid down, and marked its tracks with their period.
-  claim every specimen in @specimens { specimen.has_lived(@periods, @periods_done, @time) }
+  claim every specimen in @specimens { specimen.has_lived(@periods, @time) }
 
   // No track lengthens, whatever is called. Stet's header lists any claim of this form as not
   // proved, even when it is, so `step` and `run` each repeat it.
@@ -93,6 +99,7 @@ pub type Model {
 spec fn Model.has_only_faded_since(self, before: Model) -> Bool {
   identical(@periods, before.periods)
     and @resolution == before.resolution
+    and @reset_span == before.reset_span
     and @specimens.size == before.specimens.size
     and every i, was in before.specimens { @specimens[i].has_only_faded_since(was) }
 }
@@ -103,6 +110,7 @@ spec fn Model.is_start_of(self, study: Study) -> Bool {
   @time == 0
     and is_history_of(@periods, study.events, study.first_surface())
     and @resolution == study.resolution
+    and @reset_span == study.reset_span
     and @specimens.size == study.samples.size
     and every i, sample in study.samples { study.describes(sample, @specimens[i]) }
 }
@@ -113,7 +121,7 @@ export fn Model.new(study: Study) -> Model fails Problem {
   // A study is refused if it's impossible, and only then.
   claim succeeds == study.is_possible()
 
-  // The model has the study's events, resolution, samples and grains.
+  // The model has the study's events, resolution, reset span, samples and grains.
   claim if succeeds { result.is_start_of(study) }
 
   if study.layers.is_empty() { fail :no_layers }
@@ -149,6 +157,7 @@ export fn Model.new(study: Study) -> Model fails Problem {
   Model {
     periods,
     resolution: study.resolution,
+    reset_span: study.reset_span,
     column,
     specimens,
     last_step: study.resolution.step,
@@ -175,18 +184,16 @@ export fn Model.step(edit self) -> Bool {
   middle = @time + (end - @time).ceil_div(2)
   advance(edit @column, period, @time, middle)
   for at, edit specimen in @specimens {
-    spec done = @periods_done + Int(end == period.end)
-
     invariant @specimens.size == (old @specimens).size
-    invariant every i in 0..at { @specimens[i].has_lived(@periods, done, end) }
+    invariant every i in 0..at { @specimens[i].has_lived(@periods, end) }
     invariant every i in 0..at { @specimens[i].has_only_faded_since((old @specimens)[i]) }
     invariant every i in at..@specimens.size { identical(@specimens[i], (old @specimens)[i]) }
 
-    prove specimen.has_lived(@periods, @periods_done, @time)
+    prove specimen.has_lived(@periods, @time)
 
     // Rock that's laid down later in the step is at the surface.
-    specimen.hold_until(end, @column.temperature_at(min(specimen.height, @column.surface)))
-    if end == period.end { specimen.end_period() }
+    celsius = @column.temperature_at(min(specimen.height, @column.surface))
+    specimen.hold_until(end, celsius, @periods_done)
   }
 
   if middle < end { advance(edit @column, period, middle, end) }
@@ -263,9 +270,14 @@ export fn Model.read(self, sample: Size, bin_width: Nanometers) -> Reading fails
   claim fails == (sample >= @specimens.size)
   claim if succeeds {
     result.is_of(@specimens[sample].detectable_tracks())
-      and result.reset_in == @specimens[sample].reset_in
       and result.histogram.counts.size == @periods.size
       and result.histogram.bin_width == bin_width
+  }
+
+  // A sample is called reset only if it had formed a track by then, and none of those is
+  // detectable.
+  claim if succeeds and result.reset is some(reset) {
+    reset.is_of(@specimens[sample], @specimens[sample].detectable_tracks())
   }
 
   // A memory goes back to the step of its oldest track, which is within the period that it names,
@@ -278,7 +290,7 @@ export fn Model.read(self, sample: Size, bin_width: Nanometers) -> Reading fails
   }
 
   specimen = @specimens.get(sample) else fail :unknown_sample(sample)
-  measure(specimen, @periods.size, bin_width)
+  measure(specimen, @periods.size, bin_width, @reset_span)
 }
 
 // Returns a problem in words.

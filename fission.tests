@@ -12,6 +12,7 @@ fn study_of(events: [Event], depths: [Int]) -> Study {
     minerals: [apatite],
     samples: depths.map(depth => Sample { depth, grains: [Grain { mineral: 0, rate: 3000 }] }),
     resolution: Resolution { step: myr, cell: 100 },
+    reset_span: 10 * myr,
   }
 }
 
@@ -63,10 +64,10 @@ test "deep burial resets a sample, which then dates its uplift, and shallow buri
   events = [rest(40 * myr), bury(depth, 30 * myr), erode(depth, 2 * myr), rest(20 * myr)]
   reading = readings(study_of(events, [0]))[0]
   if depth == 6000 {
-    expect reading.reset_in is some(2) and reading.memory?.period is some(2)
+    expect reading.reset?.period is some(2) and reading.memory?.period is some(2)
     expect outcrop_age(20 * myr) < reading.age < outcrop_age(22 * myr)
   } else {
-    expect reading.reset_in is none and reading.memory?.period is some(0)
+    expect reading.reset is none and reading.memory?.period is some(0)
 
     // Worked out separately: 84.86 if the rock warms at once, and 85.85 if it lags all that it can.
     expect 84.86 < reading.age < 85.85
@@ -77,7 +78,7 @@ test "a sediment only records from when it's laid down" {
   found = readings(study_of([rest(30 * myr), bury(1000, 10 * myr)], [0, 250, 1000]))
   expect found.map(reading => reading.track_count) == [0, 7500, 120_000]
   expect found[1].memory?.period is some(1)
-  expect found.all(reading => reading.reset_in is none)
+  expect found.all(reading => reading.reset is none)
 }
 
 test "a sample's path can be followed step by step" {
@@ -118,7 +119,7 @@ test "long steps don't miss the heat of a lava flow, which arrives after the lav
   for i, reading in found { expect reading.age.is_near(expected[i].age, 0.1) }
 
   // The two shallow samples are still hot enough to lose their tracks when the last period begins.
-  expect found.map(reading => reading.reset_in) == [some(2), some(2), none, none]
+  expect found.map(reading => reading.reset?.period) == [some(2), some(2), none, none]
 }
 
 test "lava that's laid down in a year or two bakes the ground under it" {
@@ -134,7 +135,7 @@ test "lava that's laid down in a year or two bakes the ground under it" {
   })
 
   // The first two get hotter than 300 degrees, and the last stays under 100.
-  expect found.map(reading => reading.reset_in) == [some(2), some(2), none]
+  expect found.map(reading => reading.reset?.period) == [some(2), some(2), none]
 }
 
 test "long steps don't miss the peak of a pulse of heat from below" {

@@ -22,13 +22,14 @@ pub data Mineral {
 }
 
 // A mineral that's ready for all of its grains to share. Its fresh lengths are in the order that
-// tracks take them.
-pub data Kinetics { mineral: Mineral, annealing: Annealing }
+// tracks take them, and `longest` is the longest of them.
+pub data Kinetics { mineral: Mineral, annealing: Annealing, longest: Nanometers }
 
 pub spec fn Kinetics.is_of(self, mineral: Mineral) -> Bool {
   identical(@mineral, Mineral { ..mineral, fresh_lengths: @mineral.fresh_lengths })
     and is_permutation(@mineral.fresh_lengths, mineral.fresh_lengths)
     and identical(@annealing.curve, mineral.curve)
+    and mineral.fresh_lengths.max() == @longest
 }
 
 pub fn Kinetics.new(mineral: Mineral) -> Kinetics {
@@ -37,6 +38,7 @@ pub fn Kinetics.new(mineral: Mineral) -> Kinetics {
   Kinetics {
     mineral: Mineral { ..mineral, fresh_lengths: deal(mineral.fresh_lengths) },
     annealing: Annealing.new(mineral.curve),
+    longest: mineral.fresh_lengths.max() else panic("a mineral has a fresh length"),
   }
 }
 
@@ -120,7 +122,7 @@ fn fade_all(edit generations: [Generation], annealing: Annealing, exposure: Expo
 }
 
 // Rounding the total, and not each step's share, keeps short steps from losing tracks.
-fn tracks_formed(rate: TracksPerMyr, age: Years) -> Size {
+pub fn tracks_formed(rate: TracksPerMyr, age: Years) -> Size {
   (rate * age + years_per_myr / 2) / years_per_myr
 }
 

@@ -4,8 +4,9 @@
 import math
 import ./crystal { Crystal, Tracks }
 import ./histogram { Histogram, tally }
+import ./reset { Reset, last_reset }
 import ./specimen { Specimen }
-import ./units { Nanometers, Years }
+import ./units { Nanometers, Span, Years }
 
 // How far back a sample's detectable tracks go.
 pub data Memory {
@@ -31,9 +32,9 @@ pub data Reading {
   lengths: Lengths?,
   memory: Memory?,
 
-  // The index of the last event that ended with none of the sample's earlier tracks detectable.
-  // It's none if the sample was never reset.
-  reset_in: Size?,
+  // The latest time step that reset the sample, going by the fading so far, or none if none has.
+  // No track that the sample had formed by the end of that step is detectable.
+  reset: Reset?,
 
   // The detectable tracks, each counted once.
   histogram: Histogram,
@@ -47,10 +48,6 @@ pub spec fn Reading.is_of(self, all: [Tracks]) -> Bool {
   // **Histogram.**
   @histogram.is_of(all)
     and @track_count == all.sum(tracks => tracks.count)
-    // **Reset.**
-    and (if @reset_in is some(reset) {
-      every tracks in all { tracks.period >= reset }
-    })
     // **Memory.**
     and match @memory {
       none => all.size == 0
@@ -69,14 +66,19 @@ pub spec fn Memory.is_dated_by(self, all: [Tracks], age: Int) -> Bool {
 }
 
 // Reads a sample, with a row in its histogram for each of the history's periods.
-pub fn measure(specimen: Specimen, periods: Size, bin_width: Nanometers) -> Reading {
+pub fn measure(
+  specimen: Specimen,
+  periods: Size,
+  bin_width: Nanometers,
+  reset_span: Span,
+) -> Reading {
   proved require every crystal in specimen.crystals {
     crystal.age == specimen.crystals[0].age
       and every generation in crystal.generations { generation.period < periods }
   }
 
   claim result.is_of(specimen.detectable_tracks())
-  claim result.reset_in == specimen.reset_in
+  claim if result.reset is some(reset) { reset.is_of(specimen, specimen.detectable_tracks()) }
   claim if result.memory is some(memory) {
     memory.is_dated_by(specimen.detectable_tracks(), specimen.crystals[0].age)
   }
@@ -92,7 +94,7 @@ pub fn measure(specimen: Specimen, periods: Size, bin_width: Nanometers) -> Read
     track_count: all.sum(tracks => tracks.count),
     lengths: measured_lengths(all),
     memory: memory_of(all, specimen.crystals[0].age),
-    reset_in: specimen.reset_in,
+    reset: last_reset(specimen, all, reset_span),
     measured_shares: measured_shares(all, histogram),
     histogram,
   }

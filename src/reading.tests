@@ -13,11 +13,12 @@ fn unfading(fresh_lengths: List<Nanometers>, rate: Int) -> Crystal {
 fn reading_after(crystals: [Crystal], temperatures: [F64]) -> Reading {
   var specimen = Specimen.new(0, 0, crystals)
   for period, celsius in temperatures {
-    for step in 1..=10 { specimen.hold_until((period * 10 + step) * myr, celsius) }
-    specimen.end_period()
+    for step in 1..=10 {
+      specimen.hold_until((period * 10 + step) * myr, celsius, period)
+    }
   }
 
-  measure(specimen, temperatures.size, 10_000)
+  measure(specimen, temperatures.size, 10_000, 10 * myr)
 }
 
 fn apatite_after(temperatures: [F64]) -> Reading {
@@ -44,18 +45,19 @@ test "a track that's three times as long is measured three times as often, and c
 test "a sample that stayed cool remembers its first period" {
   reading = apatite_after([20.0, 90.0, 20.0])
   expect reading.memory == Memory { period: 0, years: 30 * myr }
-  expect reading.reset_in is none
+  expect reading.reset is none
 }
 
 test "a reset sample remembers only what came after the heat" {
   reading = apatite_after([20.0, 150.0, 20.0, 20.0])
   expect reading.memory == Memory { period: 2, years: 20 * myr }
-  expect reading.reset_in is some(2)
+  expect reading.reset == Reset { period: 1, years: 20 * myr }
   expect reading.histogram.counts == [[0, 0], [0, 0], [0, 3000], [0, 3000]]
 }
 
 test "a sample that's still hot has an age of zero, and nothing to measure" {
   reading = apatite_after([20.0, 200.0])
   expect reading.age == 0.0 and reading.track_count == 0 and reading.measured_shares.is_empty()
-  expect reading.lengths is none and reading.memory is none and reading.reset_in is some(1)
+  expect reading.lengths is none and reading.memory is none
+  expect reading.reset == Reset { period: 1, years: 0 }
 }

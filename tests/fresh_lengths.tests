@@ -18,6 +18,7 @@ fn reading_of(mineral: Mineral, rate: Int, years: Int) -> Reading {
     minerals: [mineral],
     samples: [Sample { depth: 0, grains: [Grain { mineral: 0, rate }] }],
     resolution: Resolution { step: 500_000, cell: 100 },
+    reset_span: 10 * myr,
   })
 
   model.run()

@@ -4,7 +4,7 @@
 import math
 import ../fission { Model, Study }
 import ../src/reading { Reading }
-import ./plain_heat { PlainColumn, deposit_of, height_of, start_of, surface_at }
+import ./plain_heat { PlainColumn, deposit_of, height_of, period_ending, start_of, surface_at }
 import ./plain_tracks { PlainSample, Seen }
 import ./studies { deep_basin, varied_study }
 
@@ -106,8 +106,10 @@ fn expect_reading(model: Model, study: Study, sample: Size, bounds: Bounds, time
   expect_lengths(reading, warm, cool)
   expect_memory(reading, warm, cool, time)
 
-  reset_in = reading.reset_in else -1
-  expect (bounds.cooler.reset_in else -1) <= reset_in <= (bounds.warmer.reset_in else -1)
+  reset_at = reading.reset.map(reset => time - reset.years)
+  expect reading.reset?.period == reset_at.map(end => period_ending(study, end))
+  earliest = bounds.cooler.reset_at(study.reset_span) else 0
+  expect earliest <= (reset_at else 0) <= (bounds.warmer.reset_at(study.reset_span) else 0)
 }
 
 fn expect_agreement(study: Study) {
@@ -149,6 +151,6 @@ test "a deep basin agrees with the plain model" {
   var model = Model.new(study)
   model.run()
   readings = List.filled_by(study.samples.size, sample => model.read(sample, bin_width))
-  expect readings.map(reading => reading.reset_in) == [none, some(3), some(4), some(4)]
+  expect readings.map(reading => reading.reset?.period) == [none, some(3), some(4), some(4)]
   expect readings.map(reading => reading.memory?.period) == [some(2), some(3), none, none]
 }

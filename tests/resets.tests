@@ -6,6 +6,7 @@ import ../src/column { Boundary, Layer }
 import ../src/fixtures { apatite, bury, erode, mild, myr, rest, rest_at, sandstone }
 import ../src/history { Event, Resolution }
 import ../src/reading { Reading }
+import ../src/reset { Reset }
 
 // A study of one grain of apatite.
 fn study_of(events: [Event], rate: Int = 3000, depth: Int = 0) -> Study {
@@ -15,6 +16,7 @@ fn study_of(events: [Event], rate: Int = 3000, depth: Int = 0) -> Study {
     minerals: [apatite],
     samples: [Sample { depth, grains: [Grain { mineral: 0, rate }] }],
     resolution: Resolution { step: 500_000, cell: 100 },
+    reset_span: 10 * myr,
   }
 }
 
@@ -41,13 +43,14 @@ fn deep_burial(parts: Int) -> Study {
 test "a long hot spell resets a sample, however many events it's written as" {
   parts = each(1, 6, 30)
   reading = read_today(deep_burial(parts))
-  expect reading.reset_in is some(period) and 2 <= period < 2 + parts
+  reset = reading.reset else panic("it wasn't reset")
+  expect 2 <= reset.period < 2 + parts and 25_500_000 <= reset.years <= 26_500_000
   expect reading.age.is_near(25.5, 0.1)
 }
 
 test "a rock that has always been hot is reset, once it has formed a track" {
-  expect read_today(study_of([rest_at(200.0, 20 * myr)])).reset_in is some(0)
-  expect read_today(study_of([rest_at(200.0, 100_000)], rate: 1)).reset_in is none
+  expect read_today(study_of([rest_at(200.0, 20 * myr)])).reset == Reset { period: 0, years: 0 }
+  expect read_today(study_of([rest_at(200.0, 100_000)], rate: 1)).reset is none
 }
 
 test "a lava flow resets a sample at the same time, whatever its grain's rate" {
@@ -55,10 +58,11 @@ test "a lava flow resets a sample at the same time, whatever its grain's rate" {
   events = [rest(50 * myr), lava, rest(1000), rest(19_000), rest(80_000), rest(9_900_000)]
   resets = [10, 1000, 100_000].map(rate => {
     study = study_of(events, rate, depth: 110)
-    read_today(Study { ..study, resolution: Resolution { ..study.resolution, cell: 5 } }).reset_in
+    read_today(Study { ..study, resolution: Resolution { ..study.resolution, cell: 5 } }).reset
   })
 
-  expect resets.all(reset => reset is some(2))
+  expect resets.all(reset => reset == resets[0])
+  expect resets[0] is some(reset) and reset.period == 2 and 9_999_000 <= reset.years <= 10 * myr
 }
 
 // Some millions of years in which a sample sinks by `speed` meters in each.
@@ -94,13 +98,14 @@ test "dividing events leaves a reset where it was, if it leaves the steps" (seed
   legs = varied_legs(seed)
   parts = legs.flat_map(leg => List.filled(leg.myrs, Leg { ..leg, myrs: 1 }))
   owners = List.filled_by(legs.size, index => List.filled(legs[index].myrs, index)).join([])
-  divided = read_today(study_along(parts)).reset_in
-  expect divided.map(period => owners[period]) == read_today(study_along(legs)).reset_in
+  divided = read_today(study_along(parts)).reset
+  expect divided.map(reset => Reset { ..reset, period: owners[reset.period] })
+    == read_today(study_along(legs)).reset
 }
 
 // Even the lowest rate forms a track in the first step.
 test "a reset is the same at any rate" (seed: u64, more: u16) {
   legs = varied_legs(seed)
   rate = each(1, 1 + Int(more))
-  expect read_today(study_along(legs, rate)).reset_in == read_today(study_along(legs)).reset_in
+  expect read_today(study_along(legs, rate)).reset == read_today(study_along(legs)).reset
 }

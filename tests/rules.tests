@@ -7,6 +7,7 @@ import ../src/crystal { Mineral }
 import ../src/fixtures { apatite, fluorapatite, mild, myr, sandstone }
 import ../src/history { Event, Motion, Resolution }
 import ../src/reading { Reading }
+import ../src/units { Span }
 
 type Few<T> = List<T> where 1 <= it.size <= 4
 type Kilometers = Int where 1 <= it <= 5
@@ -34,7 +35,10 @@ fn expect_consistent(reading: Reading) {
   oldest = totals.find_where(total => total > 0)
   expect totals.sum() == reading.track_count
   expect reading.memory?.period == oldest
-  if reading.reset_in is some(reset) { expect totals[..reset].sum() == 0 }
+  if reading.reset is some(reset) {
+    expect totals[..reset.period].sum() == 0
+    expect (reading.memory?.years else 0) <= reset.years
+  }
 
   var shares = 0.0
   for share in reading.measured_shares { shares += share }
@@ -46,6 +50,7 @@ test "once a period is over, its tracks only get shorter and fewer" (
   changes: Few<(Change, Myr)>,
   depth: Kilometers,
   rate: u8,
+  span: Myr,
 ) {
   events = changes.map(((change, duration)) => event_of(change, duration))
   grains = [Grain { mineral: 0, rate: 1 + Int(rate) }, Grain { mineral: 1, rate: 3 }]
@@ -55,6 +60,7 @@ test "once a period is over, its tracks only get shorter and fewer" (
     minerals: [apatite, Mineral { ..apatite, curve: fluorapatite }],
     samples: [Sample { depth: (depth - 1) * 1000, grains }],
     resolution: Resolution { step: 2 * myr, cell: 1000 },
+    reset_span: span * myr,
   })
 
   loop {
@@ -84,6 +90,7 @@ test "any values in range give a refusal or a consistent reading" (
   mineral: Mineral,
   grain: Grain,
   depth: u8,
+  reset_span: Span,
 ) {
   var model = Model.new(Study {
     layers,
@@ -91,6 +98,7 @@ test "any values in range give a refusal or a consistent reading" (
     minerals: [mineral],
     samples: [Sample { depth, grains: [Grain { ..grain, mineral: 0 }] }],
     resolution: Resolution { step: 500 * myr, cell: 200_000 },
+    reset_span,
   }) catch problem {
     expect problem is :too_long(_) | :erodes_whole_column(_) | :below_column(_)
     return

@@ -82,6 +82,7 @@ fn study_of(moves: [Move], depth: Int) -> Study {
     minerals: [apatite],
     samples: [Sample { depth, grains: [Grain { mineral: 0, rate: 4 }] }],
     resolution: Resolution { step: years_per_tick, cell: 500 },
+    reset_span: 10_000_000,
   }
 }
 

@@ -58,6 +58,7 @@ pub fn deep_basin() -> Study {
       Sample { depth: 7000, grains },
     ],
     resolution: Resolution { step: myr, cell: 90 },
+    reset_span: 10 * myr,
   }
 }
 
@@ -72,7 +73,8 @@ pub fn varied_study(seed: u64) -> Study {
 
   // The last layer leaves room for every event to erode.
   basement = layer(edit rng, 1200 * events.size)
-  Study { layers: layers + [basement], events, minerals, samples, resolution }
+  reset_span = 1 + rng.below(10 * myr)
+  Study { layers: layers + [basement], events, minerals, samples, resolution, reset_span }
 }
 
 fn layer(edit rng: Rng, thickness: Int) -> Layer {

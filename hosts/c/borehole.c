@@ -24,7 +24,13 @@ static void print_row(int64_t depth, double peak, const fission_Reading *reading
   printf("%5d m  %3.0f C  %5.1f Ma", (int)depth, peak, reading->age);
   if (reading->lengths.is_some) printf("  %4.1f um", reading->lengths.value.mean / 1000);
   else printf("  %7s", "-");
-  printf("  %-8s", reading->reset_in.is_some ? period_names[reading->reset_in.value] : "-");
+
+  char reset[32] = "-";
+  if (reading->reset.is_some) {
+    fission_Reset last = reading->reset.value;
+    snprintf(reset, sizeof reset, "%s, %.0f Ma", period_names[last.period], (double)last.years / MYR);
+  }
+  printf("  %-16s", reset);
 
   if (!reading->memory.is_some) {
     puts("  nothing");
@@ -85,6 +91,7 @@ int main(void) {
     .minerals = LIST(minerals),
     .samples = LIST(samples),
     .resolution = {.step = MYR / 2, .cell = 100},
+    .reset_span = 10 * MYR,
   };
   fission_ModelOrProblem made = fission_Model_new(&study);
   if (made.kind == fission_ModelOrProblem_failed) give_up(&made.failed);
@@ -101,7 +108,7 @@ int main(void) {
   }
 
   fission_Reading readings[COUNT(samples)];
-  puts("  Depth   Peak       Age   Length  Reset in  Remembers");
+  puts("  Depth   Peak       Age   Length  Reset in          Remembers");
   for (size_t i = 0; i < COUNT(samples); i++) {
     fission_ReadingOrProblem read = fission_Model_read(model, (int64_t)i, BIN_WIDTH);
     if (read.kind == fission_ReadingOrProblem_failed) give_up(&read.failed);

@@ -49,6 +49,7 @@ static void fill(Inputs *in) {
       .minerals = {&in->mineral, 1, 0},
       .samples = {&in->sample, 1, 0},
       .resolution = {.step = MYR, .cell = 100},
+      .reset_span = 10 * MYR,
     },
   };
 }
@@ -71,7 +72,7 @@ static fission_Reading read_sample(const fission_Model *model, int64_t sample, i
     EXPECT((int64_t)row.size == reading.histogram.bins);
     for (size_t bin = 0; bin < row.size; bin++) total += row.data[bin];
     EXPECT((total > 0) == (reading.memory.is_some && period >= reading.memory.value.period));
-    if (reading.reset_in.is_some && period < reading.reset_in.value) EXPECT(total == 0);
+    if (reading.reset.is_some && period < reading.reset.value.period) EXPECT(total == 0);
   }
   EXPECT(total == reading.track_count);
   return reading;
@@ -88,7 +89,8 @@ static void the_model_and_its_readings_own_their_memory(void) {
   fission_Reading reading = read_sample(&model, 0, 1000);
   fission_drop_Model(&model);
 
-  EXPECT(reading.reset_in.is_some && reading.reset_in.value == 1);
+  EXPECT(reading.reset.is_some && reading.reset.value.period == 1);
+  EXPECT(21 * MYR < reading.reset.value.years && reading.reset.value.years < 22 * MYR);
   EXPECT(reading.grain_ages.size == 1 && fabs(reading.grain_ages.data[0] - 22.0) < 0.1);
   fission_drop_Reading(&reading);
 }
@@ -110,13 +112,15 @@ static void an_impossible_history_is_refused_in_words(void) {
 static void a_value_out_of_range_stops_only_its_call(void) {
   Inputs in;
   fission_ModelOrProblem made;
-  for (int fault = 0; fault < 5; fault++) {
+  for (int fault = 0; fault < 7; fault++) {
     fill(&in);
     if (fault == 0) in.layer.rock.conductivity = NAN;
     if (fault == 1) in.events[2].duration = 0;
     if (fault == 2) in.mineral.curve.kappa = 0;
     if (fault == 3) in.mineral.fresh_lengths.size = 0;
     if (fault == 4) in.sample.depth = -1;
+    if (fault == 5) in.study.reset_span = 0;
+    if (fault == 6) in.study.reset_span = 5000000001;
     EXPECT(fission_try_Model_new(NULL, &in.study, &made) == fission_PANICKED);
   }
 
@@ -153,8 +157,8 @@ static void a_large_study_runs(void) {
   fission_Model_run(&model);
   for (int i = 0; i < SAMPLES; i++) {
     fission_Reading reading = read_sample(&model, i, 10);
-    if (i == 0) EXPECT(reading.track_count == GRAINS * 5000000000000 && !reading.reset_in.is_some);
-    if (i == SAMPLES - 1) EXPECT(reading.track_count == 0 && reading.reset_in.value == EVENTS - 1);
+    if (i == 0) EXPECT(reading.track_count == GRAINS * 5000000000000 && !reading.reset.is_some);
+    if (i == SAMPLES - 1) EXPECT(reading.track_count == 0 && reading.reset.value.period == EVENTS - 1);
     fission_drop_Reading(&reading);
   }
   fission_drop_Model(&model);

@@ -1,0 +1,84 @@
+// When heat last reset a sample. That's judged by a trial track, which forms in some step with a
+// mineral's longest fresh length. Trial tracks are only followed when a sample is read, so that a
+// run doesn't have to fade one for every step.
+
+import ./crystal { Kinetics, Tracks, tracks_formed }
+import ./fading { whole }
+import ./specimen { Specimen, Step }
+import ./units { Span, Years }
+
+// A time step that reset a sample.
+pub data Reset {
+  // The index of the event that the step belongs to.
+  period: Size,
+
+  // How many years before the reading the step ended.
+  years: Years,
+}
+
+// **Reset.** Whether the sample had formed a track by the end of this step, and all of its
+// detectable tracks are from later.
+pub spec fn Reset.is_of(self, specimen: Specimen, all: [Tracks]) -> Bool {
+  end = specimen.crystals[0].age - @years
+  (any step in specimen.steps { step.period == @period and step.end == end })
+    and (any crystal in specimen.crystals { crystal.rate * end >= 500_000 })
+    and every tracks in all { tracks.formed_at >= end }
+}
+
+// Returns the latest step that reset a sample, given its detectable tracks.
+pub fn last_reset(specimen: Specimen, all: [Tracks], span: Span) -> Reset? {
+  claim if result is some(reset) { reset.is_of(specimen, all) }
+
+  // Only the steps from the sample's first track until its oldest detectable one can have reset it.
+  age = specimen.crystals[0].age
+  fastest = specimen.crystals.max_by(crystal => crystal.rate) else panic("a sample has a grain")
+  first = specimen.steps.partition_point(step => tracks_formed(fastest.rate, step.end) == 0)
+  steps = specimen.steps[first..]
+  oldest = all.min_by(tracks => tracks.formed_at)?.formed_at else age
+  var left = count_until(steps, oldest)
+
+  while left > 0 {
+    step = steps[left - 1]
+    trial = steps[left - 1..count_until(steps, step.end + span)]
+    keeper = specimen.crystals.first_where(crystal => outlasts(crystal.kinetics, trial))
+      else return Reset { period: step.period, years: age - step.end }
+    left = skip_back(keeper.kinetics, steps, left - 1, span)
+  }
+
+  none
+}
+
+// Returns how many steps have ended by an age.
+fn count_until(steps: [Step], age: Int) -> Size { steps.partition_point(step => step.end <= age) }
+
+// Whether a trial track from the first of some steps is still detectable after the last.
+fn outlasts(kinetics: Kinetics, steps: [Step]) -> Bool {
+  annealing = kinetics.annealing
+  var fade = annealing.first_fade(annealing.exposure(steps[0].celsius, steps[0].years() / 2.0))
+  var done = 1
+  while kinetics.longest * fade.retained / whole >= kinetics.mineral.detection_limit {
+    step = steps.get(done) else return true
+    fade = annealing.fade_further(fade, annealing.exposure(step.celsius, step.years()))
+    done += 1
+  }
+
+  false
+}
+
+// Goes back from the first `count` steps past those whose trial tracks outlast the span in one
+// mineral, and returns how many are left.
+fn skip_back(kinetics: Kinetics, steps: [Step], count: Size, span: Span) -> Size {
+  // An older track is never longer than a younger one. So if the first track of a stretch outlasts
+  // the span of its last step, all of the stretch's tracks outlast their own.
+  var left = count, stretch = 1
+  while left > 0 and stretch > 0 {
+    from = max(0, left - stretch)
+    if outlasts(kinetics, steps[from..count_until(steps, steps[left - 1].end + span)]) {
+      (left, stretch) = (from, 2 * (left - from))
+    } else {
+      stretch = (left - from) / 2
+    }
+  }
+
+  left
+}
