@@ -1,6 +1,7 @@
 import ./crystal { Crystal, Mineral }
 import ./fading { Curve }
 import ./fixtures { apatite, durango, myr }
+import ./units { Nanometers }
 
 // This survives about 100 degrees more than apatite does.
 const hardy = Mineral { ..apatite, curve: Curve { ..durango, c1: 0.00013 } }
@@ -10,13 +11,18 @@ fn grain(mineral: Mineral, rate: Int = 100) -> Crystal {
 }
 
 // Takes grains through a period of ten million years at each temperature, in one step each.
-fn reset_after(crystals: [Crystal], temperatures: [F64], deposit: Years = 0) -> Reset? {
+fn reset_after(
+  crystals: [Crystal],
+  temperatures: [F64],
+  deposit: Years = 0,
+  span: Span = 10 * myr,
+) -> Reset? {
   var specimen = Specimen.new(0, deposit, crystals)
   for period, celsius in temperatures {
     specimen.hold_until((period + 1) * 10 * myr, celsius, period)
   }
 
-  last_reset(specimen, specimen.detectable_tracks(), 10 * myr)
+  last_reset(specimen, specimen.detectable_tracks(), span)
 }
 
 fn ago(myrs: Int, period: Size) -> Reset { Reset { period, years: myrs * myr } }
@@ -52,4 +58,25 @@ test "losing only the oldest tracks isn't a reset" {
   all = specimen.detectable_tracks()
   expect all[0].period > 0
   expect last_reset(specimen, all, myr) is none
+}
+
+test "a later step counts if it ends just the span after, and not a year later" {
+  // At 109 degrees, the longest track lasts for one and a half of these steps.
+  temperatures = [109.0, 109.0, 20.0]
+  expect reset_after([grain(apatite)], temperatures, span: 10 * myr) == ago(20, period: 0)
+  expect reset_after([grain(apatite)], temperatures, span: 10 * myr - 1) is none
+}
+
+test "the longest fresh length has to go, even if no track has taken it" {
+  // The grain's one track takes the middle length, and keeps about half of it.
+  fresh_lengths: List<Nanometers> = [10_000, 10_000, each(10_000, 20_000)]
+  crystals = [grain(Mineral { ..apatite, fresh_lengths }, 1)]
+  reset = reset_after(crystals, [124.0], deposit: 9 * myr)
+  expect (reset is none) == fresh_lengths.has(20_000)
+}
+
+test "a grain that shows no track even when it's cold doesn't stop a reset" {
+  blind = grain(Mineral { ..apatite, detection_limit: 17_001 })
+  expect reset_after([blind, grain(apatite)], [20.0, 150.0, 20.0]) == ago(10, period: 1)
+  expect reset_after([blind], [20.0, 20.0]) == ago(0, period: 1)
 }

@@ -6,7 +6,7 @@ import ../fission { Model, Study }
 import ../src/reading { Reading }
 import ./plain_heat { PlainColumn, deposit_of, height_of, period_ending, start_of, surface_at }
 import ./plain_tracks { PlainSample, Seen }
-import ./studies { deep_basin, varied_study }
+import ./studies { deep_basin, simmering_study, varied_study }
 
 // How many degrees the two models may differ by, since their grids do.
 const tolerance = 0.1
@@ -142,6 +142,10 @@ fn expect_agreement(study: Study) {
 }
 
 test "a study agrees with the plain model" (seed: u64) { expect_agreement(varied_study(seed)) }
+
+test "a sample on the edge of a reset agrees with the plain model" (seed: u64) {
+  expect_agreement(simmering_study(seed))
+}
 
 test "a deep basin agrees with the plain model" {
   study = deep_basin()

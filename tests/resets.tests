@@ -3,10 +3,13 @@
 import random
 import ../fission { Grain, Model, Sample, Study }
 import ../src/column { Boundary, Layer }
-import ../src/fixtures { apatite, bury, erode, mild, myr, rest, rest_at, sandstone }
+import ../src/crystal { Mineral }
+import ../src/fading { Curve }
+import ../src/fixtures { apatite, bury, durango, erode, mild, myr, rest, rest_at, sandstone }
 import ../src/history { Event, Resolution }
 import ../src/reading { Reading }
 import ../src/reset { Reset }
+import ../src/units { Span }
 
 // A study of one grain of apatite.
 fn study_of(events: [Event], rate: Int = 3000, depth: Int = 0) -> Study {
@@ -46,6 +49,38 @@ test "a long hot spell resets a sample, however many events it's written as" {
   reset = reading.reset else panic("it wasn't reset")
   expect 2 <= reset.period < 2 + parts and 25_500_000 <= reset.years <= 26_500_000
   expect reading.age.is_near(25.5, 0.1)
+}
+
+test "a hardy grain that keeps its tracks through the hot spell stops the reset" {
+  grains = [Grain { mineral: 0, rate: 3000 }, Grain { mineral: 1, rate: 3000 }]
+  reading = read_today(Study {
+    ..deep_burial(1),
+    minerals: [apatite, Mineral { ..apatite, curve: Curve { ..durango, c1: 0.00012 } }],
+    samples: [Sample { depth: 0, grains }],
+  })
+
+  expect reading.memory?.period is some(0) and reading.reset is none
+}
+
+test "slow erasure is a reset only with a long span, which changes nothing else" {
+  parts = each(1, 30)
+  study = study_of([rest(50 * myr)] + in_parts(rest_at(108.0, 30 * myr), parts) + [rest(20 * myr)])
+  short = read_today(study)
+  long = read_today(Study { ..study, reset_span: 20 * myr })
+  reset = long.reset else panic("it wasn't reset")
+  expect 1 <= reset.period <= parts and 34_500_000 <= reset.years <= 35_500_000
+  expect short == Reading { ..long, reset: none }
+}
+
+test "a reading gives the latest reset so far" {
+  hot = rest_at(150.0, 10 * myr)
+  var model = Model.new(study_of([rest(50 * myr), hot, rest(20 * myr), hot, rest(10 * myr)]))
+  while model.years_left() > 20 * myr { _ = model.step() }
+  expect model.years_left() == 20 * myr
+  expect model.read(0, 1000).reset == Reset { period: 1, years: 20 * myr }
+
+  model.run()
+  expect model.read(0, 1000).reset == Reset { period: 3, years: 10 * myr }
 }
 
 test "a rock that has always been hot is reset, once it has formed a track" {
@@ -108,4 +143,10 @@ test "a reset is the same at any rate" (seed: u64, more: u16) {
   legs = varied_legs(seed)
   rate = each(1, 1 + Int(more))
   expect read_today(study_along(legs, rate)).reset == read_today(study_along(legs)).reset
+}
+
+test "the span changes nothing else in a reading" (seed: u64, reset_span: Span) {
+  study = study_along(varied_legs(seed))
+  reading = read_today(study)
+  expect Reading { ..read_today(Study { ..study, reset_span }), reset: reading.reset } == reading
 }

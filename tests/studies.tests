@@ -6,7 +6,7 @@ import ../fission { Grain, Sample, Study }
 import ../src/column { Boundary, Layer, Rock }
 import ../src/crystal { Mineral }
 import ../src/fading { Curve }
-import ../src/fixtures { apatite, durango, fluorapatite, myr, sandstone }
+import ../src/fixtures { apatite, durango, fluorapatite, myr, rest_at, sandstone }
 import ../src/history { Event, Motion, Resolution }
 
 const rocks = [
@@ -75,6 +75,29 @@ pub fn varied_study(seed: u64) -> Study {
   basement = layer(edit rng, 1200 * events.size)
   reset_span = 1 + rng.below(10 * myr)
   Study { layers: layers + [basement], events, minerals, samples, resolution, reset_span }
+}
+
+// Returns a study of an outcrop whose temperature wanders around those at which its grains lose
+// their tracks, so that whether a step resets it often hangs on the span.
+pub fn simmering_study(seed: u64) -> Study {
+  var rng = random.new(seed)
+  events = List.filled_by(1 + rng.below(6), _ => {
+    celsius = if rng.below(5) == 0 { 20.0 } else { 105.0 + 45.0 * rng.float() }
+    rest_at(celsius, 1 + rng.below(15 * myr))
+  })
+
+  grains = List.filled_by(1 + rng.below(3), _ => {
+    Grain { mineral: rng.below(2), rate: 1 + rng.below(3) }
+  })
+
+  Study {
+    layers: [Layer { thickness: 500, rock: sandstone }],
+    events,
+    minerals,
+    samples: [Sample { depth: 0, grains }],
+    resolution: Resolution { step: 300_000 + rng.below(myr), cell: 100 },
+    reset_span: 1 + rng.below(12 * myr),
+  }
 }
 
 fn layer(edit rng: Rng, thickness: Int) -> Layer {
