@@ -200,6 +200,38 @@ static void many_fresh_lengths_dont_slow_a_run(void) {
   }
 }
 
+// Returns the processor time to run 20,000 steps at one temperature and read a grain of 100 tracks.
+static double seconds_to_find_a_reset(double celsius, int64_t reset_span) {
+  Inputs in;
+  fill(&in);
+  in.events[2].duration = 100 * MYR;
+  in.events[2].boundary.surface_temperature = celsius;
+  in.study.events = (fission_EventList){&in.events[2], 1, 0};
+  in.study.resolution = (fission_Resolution){.step = 5000, .cell = 1000};
+  in.study.reset_span = reset_span;
+  in.grain.rate = 1;
+
+  fission_Model model = start(&in.study);
+  clock_t began = clock();
+  fission_Model_run(&model);
+  fission_Reading reading = read_sample(&model, 0, 1000);
+  double seconds = (double)(clock() - began) / CLOCKS_PER_SEC;
+  fission_drop_Reading(&reading);
+  fission_drop_Model(&model);
+  return seconds;
+}
+
+// Following a trial track from every step through the span would take about a second or more. The
+// tracks stay, go slowly, go quickly or are erased at once.
+static void a_long_reset_span_doesnt_slow_a_study(void) {
+  const double temperatures[] = {10, 100, 122, 200};
+  for (int i = 0; i < 4; i++) {
+    double limit = 5 * seconds_to_find_a_reset(temperatures[i], 1) + 0.05;
+    EXPECT(seconds_to_find_a_reset(temperatures[i], 10 * MYR) < limit);
+    EXPECT(seconds_to_find_a_reset(temperatures[i], 5000000000) < limit);
+  }
+}
+
 // A sample of 1,900,000 such grains used to overflow its count, and abort the caller.
 static void the_most_tracks_that_a_sample_can_have_are_counted(void) {
   enum { MOST = 1000000, TOO_MANY = 1900000 };
@@ -229,5 +261,6 @@ int main(void) {
   a_value_out_of_range_stops_only_its_call();
   a_large_study_runs();
   many_fresh_lengths_dont_slow_a_run();
+  a_long_reset_span_doesnt_slow_a_study();
   the_most_tracks_that_a_sample_can_have_are_counted();
 }
