@@ -79,13 +79,16 @@ These hold for every study and at every step.
   new, or was detectable before it and at least as long.
 - A histogram counts each of the sample's detectable tracks once, in the bin of its length and the row
   of the period that formed it, and counts nothing else.
-- If a sample is reported as reset in a period, it had formed tracks before that period, and none of
-  those is detectable.
+- If a sample is reported as reset, it had formed a track by the reported time, and no track from before
+  that time is detectable, then or ever after. The time is the end of one of its steps, in the event
+  that's named. Which step that is, and that there's one to report, is only tested.
 - The oldest remembered period has a detectable track, and no older one has. The years remembered go
   back to a time within that period, and never to before the sample's rock was laid down. A sample
   remembers nothing only if it has no detectable track.
 - Each grain has the rate and the mineral that the study gives it. It has formed as many tracks as its
   rate times the time since its rock was laid down, to the nearest one.
+- A mineral's fresh lengths are put in one order, whatever order they're given in. No entry is lost or
+  repeated, and the middle one is first. That takes Stet's own sorting on trust.
 - A sample's rock is laid down in the first year from which the surface is never below it.
 - A study is refused if it has no layers or no events, lasts over 5 billion years, erodes its whole
   column, or passes a limit on size in NOTES.md. So is one with a sample that's below the column, has no
@@ -108,10 +111,12 @@ lists every claim as not proved, since a build runs no proofs.
 - Temperatures, and that the study's layers, rocks and boundaries are the ones that they come from.
   They're compared with exact solutions for layers, radioactive rock, a change at either end, burial,
   erosion and a sudden sheet of hot or cold rock.
-- How far a track fades, against the published formulas, and that new tracks take the fresh lengths in
-  turn.
-- Ages, mean lengths, measured shares, depths, the exact years remembered, and that a reset is reported
-  whenever one happens.
+- How far a track fades, against the published formulas.
+- That new tracks take the ordered fresh lengths in turn, that 20 or more are within 0.15 of the list's
+  shares, and that whole readings are identical for any order of the list.
+- That the reported reset is the latest step whose new track is erased within the span, however the
+  events are divided and whatever the grains' rates, and that the span changes nothing else.
+- Ages, mean lengths, measured shares, depths and the exact years remembered.
 - That steps shorten for fast motion and sudden events as NOTES.md says, and that cells have the study's
   size.
 - Which problem a refusal names, and its words.

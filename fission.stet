@@ -275,9 +275,10 @@ export fn Model.read(self, sample: Size, bin_width: Nanometers) -> Reading fails
   }
 
   // A sample is called reset only if it had formed a track by then, and none of those is
-  // detectable.
+  // detectable. That time is within the period that it names.
   claim if succeeds and result.reset is some(reset) {
     reset.is_of(@specimens[sample], @specimens[sample].detectable_tracks())
+      and @periods[reset.period].start < @time - reset.years <= @periods[reset.period].end
   }
 
   // A memory goes back to the step of its oldest track, which is within the period that it names,

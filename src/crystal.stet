@@ -26,7 +26,7 @@ pub data Mineral {
 pub data Kinetics { mineral: Mineral, annealing: Annealing, longest: Nanometers }
 
 pub spec fn Kinetics.is_of(self, mineral: Mineral) -> Bool {
-  identical(@mineral, Mineral { ..mineral, fresh_lengths: @mineral.fresh_lengths })
+  identical(@mineral, Mineral { ..mineral, fresh_lengths: deal(mineral.fresh_lengths) })
     and is_permutation(@mineral.fresh_lengths, mineral.fresh_lengths)
     and identical(@annealing.curve, mineral.curve)
     and mineral.fresh_lengths.max() == @longest

@@ -2,9 +2,9 @@
 // mineral's longest fresh length. Trial tracks are only followed when a sample is read, so that a
 // run doesn't have to fade one for every step.
 
-import ./crystal { Kinetics, Tracks, tracks_formed }
+import ./crystal { Kinetics, Tracks, no_track_lengthens_or_returns, tracks_formed }
 import ./fading { whole }
-import ./specimen { Specimen, Step }
+import ./specimen { Specimen, Step, are_in_order }
 import ./units { Span, Years }
 
 // A time step that reset a sample.
@@ -49,10 +49,18 @@ pub fn last_reset(specimen: Specimen, all: [Tracks], span: Span) -> Reset? {
 }
 
 // Returns how many steps have ended by an age.
-fn count_until(steps: [Step], age: Int) -> Size { steps.partition_point(step => step.end <= age) }
+fn count_until(steps: [Step], age: Int) -> Size {
+  proved require are_in_order(steps)
+
+  claim result <= steps.size and every i, step in steps { (i < result) == (step.end <= age) }
+
+  steps.partition_point(step => step.end <= age)
+}
 
 // Whether a trial track from the first of some steps is still detectable after the last.
 fn outlasts(kinetics: Kinetics, steps: [Step]) -> Bool {
+  proved require steps.size > 0
+
   annealing = kinetics.annealing
   var fade = annealing.first_fade(annealing.exposure(steps[0].celsius, steps[0].years() / 2.0))
   var done = 1
@@ -68,6 +76,10 @@ fn outlasts(kinetics: Kinetics, steps: [Step]) -> Bool {
 // Goes back from the first `count` steps past those whose trial tracks outlast the span in one
 // mineral, and returns how many are left.
 fn skip_back(kinetics: Kinetics, steps: [Step], count: Size, span: Span) -> Size {
+  proved require are_in_order(steps) and count <= steps.size
+
+  claim result <= count
+
   // An older track is never longer than a younger one. So if the first track of a stretch outlasts
   // the span of its last step, all of the stretch's tracks outlast their own.
   var left = count, stretch = 1
@@ -81,4 +93,22 @@ fn skip_back(kinetics: Kinetics, steps: [Step], count: Size, span: Span) -> Size
   }
 
   left
+}
+
+// **A reset lasts.** No track from before it is ever detectable again.
+pub proof fn a_reset_lasts(reset: Reset, before: Specimen, after: Specimen) {
+  require reset.is_of(before, before.detectable_tracks()) and after.has_only_faded_since(before)
+  require every crystal in before.crystals { crystal.age == before.crystals[0].age }
+
+  claim every tracks in after.detectable_tracks() {
+    tracks.formed_at >= before.crystals[0].age - reset.years
+  }
+
+  prove every i, crystal in after.crystals {
+    every tracks in crystal.detectable_tracks() {
+      tracks.formed_at >= before.crystals[0].age - reset.years
+    }
+  } by {
+    no_track_lengthens_or_returns(before.crystals[i], crystal)
+  }
 }

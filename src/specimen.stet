@@ -9,6 +9,12 @@ pub data Step { period: Size, start: Years, end: Years, celsius: F64 }
 
 pub fn Step.years(self) -> F64 { F64(@end - @start) }
 
+pub spec fn are_in_order(steps: [Step]) -> Bool {
+  every j in 0..steps.size {
+    every i in 0..j { steps[i].end < steps[j].end }
+  }
+}
+
 pub type Specimen {
   pub readonly height: Height,
 
@@ -20,6 +26,9 @@ pub type Specimen {
   pub readonly steps: List<Step> = [],
 }
   claim 1 <= @crystals.size <= max_grains
+
+  // The steps are in order, and none is in the sample's future.
+  claim are_in_order(@steps) and every step in @steps { step.end <= @crystals[0].age }
 
 pub fn Specimen.new(height: Height, deposit: Years, take crystals: List<Crystal>) -> Specimen {
   require 1 <= crystals.size <= max_grains
@@ -36,13 +45,18 @@ pub spec fn Specimen.has_only_faded_since(self, before: Specimen) -> Bool {
 
 // Whether the sample has been through a history until `time`.
 pub spec fn Specimen.has_lived(self, periods: [Period], time: Int) -> Bool {
-  is_deposit(periods, @height, @deposit) and every crystal in @crystals {
-    crystal.age == max(0, time - @deposit) and every generation in crystal.generations {
-      generation.period < periods.size
-        and periods[generation.period].start <= @deposit + generation.formed_at
-        and @deposit + generation.formed_at < periods[generation.period].end
+  is_deposit(periods, @height, @deposit)
+    and every crystal in @crystals {
+      crystal.age == max(0, time - @deposit) and every generation in crystal.generations {
+        generation.period < periods.size
+          and periods[generation.period].start <= @deposit + generation.formed_at
+          and @deposit + generation.formed_at < periods[generation.period].end
+      }
     }
-  }
+    and every step in @steps {
+      step.period < periods.size
+        and periods[step.period].start < @deposit + step.end <= periods[step.period].end
+    }
 }
 
 // Holds the sample at one temperature until `time`, as a step of `period`. Nothing happens to it
@@ -54,6 +68,12 @@ pub fn Specimen.hold_until(edit self, time: Years, celsius: F64, period: Size) {
   claim if time <= @deposit { identical(self, old self) }
   claim if time > @deposit {
     every crystal in @crystals { crystal.age == time - @deposit }
+  }
+
+  // The step is added to the sample's past.
+  claim if time > @deposit {
+    step = Step { period, start: (old @crystals)[0].age, end: time - @deposit, celsius }
+    identical(@steps, old @steps + [step])
   }
 
   // New tracks are marked with the period.
