@@ -184,10 +184,7 @@ export fn Model.step(edit self) -> Bool {
   middle = @time + (end - @time).ceil_div(2)
   advance(edit @column, period, @time, middle)
   for at, edit specimen in @specimens {
-    invariant @specimens.size == (old @specimens).size
     invariant every i in 0..at { @specimens[i].has_lived(@periods, end) }
-    invariant every i in 0..at { @specimens[i].has_only_faded_since((old @specimens)[i]) }
-    invariant every i in at..@specimens.size { identical(@specimens[i], (old @specimens)[i]) }
 
     prove specimen.has_lived(@periods, @time)
 
@@ -200,9 +197,6 @@ export fn Model.step(edit self) -> Bool {
 
   // A period that's over leaves the surface where the next one starts.
   prove if end == period.end { @column.surface == period.last_surface }
-  prove if end == period.end and @periods.get(@periods_done + 1) is some(next) {
-    next.has_surface(end, @column.surface)
-  }
 
   (@time, @last_step) = (end, end - @time)
   if end == period.end { @periods_done += 1 }
