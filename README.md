@@ -62,8 +62,9 @@ Start from [hosts/c/borehole.c](hosts/c/borehole.c). out/fission.h describes eac
   grains over 1,000 steps take about 3 seconds and 20 MB. A reading's time also grows with the number
   of fresh lengths, but a run's hardly does. The reset span costs a run nothing, since a reading looks
   for the reset in the sample's past temperatures, which take 32 bytes for each step. That's quick,
-  unless the sample spent many steps losing its tracks just too slowly for the span. One reading can
-  then take about as long as the run.
+  unless the sample spent many steps losing its tracks just too slowly for the span. At worst, a
+  reading's time then grows with the number of steps times the number in a span. With 200,000 steps, a
+  tenth of a degree short of a reset, one took 2.5 seconds.
 - **Accuracy.** Halve `step` and `cell` to see whether they're fine enough. That doesn't test the steps
   in and just after a sudden event, which are already shorter than `step`. In trials, the rock near a
   lava flow or a pulse of heat peaked up to 6% too cool, which moved ages by up to 5%. A thin flow that

@@ -80,8 +80,8 @@ fn skip_back(kinetics: Kinetics, steps: [Step], count: Size, span: Span) -> Size
 
   claim result <= count
 
-  // An older track is never longer than a younger one. So if the first track of a stretch outlasts
-  // the span of its last step, all of the stretch's tracks outlast their own.
+  // An older trial track is never longer than a younger one. So if the first one of a stretch of
+  // steps outlasts the span of the last, all of the stretch's outlast their own.
   var left = count, stretch = 1
   while left > 0 and stretch > 0 {
     from = max(0, left - stretch)
