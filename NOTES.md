@@ -6,19 +6,40 @@
    track is left out.
 3. A sample is called reset only when none of its earlier tracks remain detectable: no track that it
    formed before the reported time is detectable, then or ever after.
-4. The oldest period that a sample remembers has a detectable track, and no older period has one.
-5. Tracks form at a steady rate, and only once the sample's rock exists.
+4. A sample remembers the period of its oldest detectable track, going by when that track's step began,
+   and the years go back to then. A tie goes to the lowest period.
+5. Tracks form at a steady rate, and only once the grain's source has begun or, if it has no source,
+   once the sample's rock exists.
 6. Ages and lengths follow from heat conduction and my fading curves. A history that can't happen is
    refused, and never given an answer.
 7. No call panics if its numbers are in their ranges.
 8. Lists with the same fresh lengths in any order give identical readings.
 9. Dividing an event into equal parts changes a reset only as far as it changes the time steps.
+10. An inherited track is counted in a stage of its own grain's source, and nowhere else. A grain with
+    no source has none.
+11. Being laid down changes no track. From then on, an inherited one never lengthens or returns.
+12. A sample with a detectable inherited track is never called reset.
 
 ## Other rules
-- Each event is one formation period. A laboratory that wants finer periods splits an event in two.
+- Each event is one formation period, and so is each stage of a source. A laboratory that wants finer
+  periods splits one in two.
+- Events keep their numbers as periods. The first source's stages follow them, then the second's, and
+  so on. Every histogram has a row for each, used or not.
 - A fading curve is the coefficients of a fanning Arrhenius fit, and not a table of measured points.
-- Grains start blank: sediment when it's laid down, and the first column when the history starts. Real
-  sand can inherit tracks from its source, so the ages of sediments that never got hot are lower bounds.
+- A grain starts blank when its source begins, or when its rock is laid down if it names no source. The
+  first column counts as laid down when the history starts.
+- A source ends when the sample's rock is laid down, so one source can feed beds of different ages.
+- A source's temperature changes at a steady speed through each stage, and may jump between stages.
+  Tracks form and fade there by the usual rules, and are the grain's inherited tracks.
+- A stage is taken in steps that are equal to within a year, with the longer ones first. They're as few
+  as keep every one within the study's step and within 2 degrees of change, but none is under a year, so
+  a single year may change by more. They don't change the model's clock, its steps or any position.
+- A grain has one life. The rounding to whole tracks, and the turn through the fresh lengths, carry on
+  when it's laid down.
+- A sample reads as empty until its rock is laid down. From that moment it shows its inherited tracks,
+  even if no step has followed, and they count in every measurement.
+- A reading gives how many of each grain's detectable tracks are inherited, and how many years ago the
+  rock was laid down, or none if it hasn't been.
 - Heat moves by conduction and with the rock. Rock doesn't compact or melt, and no water flows.
 - Heat flow enters at the base of the first column, which moves with the rock. A thin column settles
   too quickly after an event, so give it the whole crust.
@@ -48,10 +69,14 @@
   fresh length is undetectable by the end of that step, or of a later one that ends no more than the
   reset span after it. That goes by the fading alone, whether or not the grain formed a whole track then.
 - The sample must also have formed a track by the end of that step, in any grain, and every track that
-  it had formed by then must be undetectable. Those are its earlier tracks.
+  it had formed by then must be undetectable. Those are its earlier tracks, and they include the
+  inherited ones.
+- Only a step since the rock was laid down can reset a sample, so heat in a source never does.
 - A reading gives the latest such step, going by the fading so far, so a later reading may name a step
   that an earlier one couldn't. The span changes nothing else in a reading.
 - A grain whose fresh lengths are all under its detection limit never stops a reset, even when it's cold.
-- A history lasts at most 5 billion years.
+- A history lasts at most 5 billion years, and so does each source together with all of the events.
+- A source that's longer than that, or has no stages, is refused even if no grain names it. So is a
+  grain that names an unknown source. The problem names the source, or the grain's sample.
 - A sample has at most a million grains, and a column is never more than 2^56 millimeters thick. Those
   limits keep counts and heights within 64 bits, and a study that passes one is refused.
