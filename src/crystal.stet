@@ -2,7 +2,7 @@
 
 import ./dealing { deal }
 import ./fading { Annealing, Curve, Exposure, Fade, whole }
-import ./units { Length, Nanometers, TracksPerMyr, Years, years_per_myr }
+import ./units { Age, Length, Nanometers, TracksPerMyr, Years, max_years, years_per_myr }
 
 pub type FreshLengths = List<Nanometers> where it.size > 0
 
@@ -43,26 +43,40 @@ pub fn Kinetics.new(mineral: Mineral) -> Kinetics {
 }
 
 // The tracks of one time step. A grain's tracks are numbered as they form, and these are the
-// `count` that start at `first`. `formed_at` is the grain's age when the step began.
-pub data Generation { period: Size, formed_at: Years, first: Size, count: Size, fade: Fade }
+// `count` that start at `first`. `formed_at` is the sample's age when the step began.
+pub data Generation { period: Size, formed_at: Age, first: Size, count: Size, fade: Fade }
 
 // The tracks of one generation that have the same length, in nanometers.
-pub data Tracks { period: Size, formed_at: Years, length: Length, count: Size }
+pub data Tracks { period: Size, formed_at: Age, length: Length, count: Size }
 
+// A grain keeps time by its sample's age, so that tracks from different sources can be compared.
 pub type Crystal {
   pub readonly kinetics: Frozen<Kinetics>,
   pub readonly rate: TracksPerMyr,
-  pub readonly age: Years = 0,
+
+  // How long it records before its rock is laid down.
+  pub readonly source_years: Years,
+  pub readonly age: Age,
   pub readonly generations: List<Generation> = [],
 }
-  // **Steady rate.** The generations add up to the rate times the age, to the nearest track.
-  claim -500_000 < @generations.sum(each => each.count) * 1_000_000 - @rate * @age <= 500_000
+  claim 0 <= @source_years + @age <= max_years
+
+  // **Steady rate.** The generations add up to the rate times the grain's whole life, to the
+  // nearest track.
+  claim -500_000
+    < @generations.sum(each => each.count) * 1_000_000 - @rate * (@source_years + @age)
+    <= 500_000
 
   // No track is from the grain's future, so a track that forms later can't be taken for an old one.
-  claim every generation in @generations { generation.formed_at < @age }
+  claim every generation in @generations { -@source_years <= generation.formed_at < @age }
 
-pub fn Crystal.new(take kinetics: Frozen<Kinetics>, rate: TracksPerMyr) -> Crystal {
-  Crystal { kinetics, rate }
+// Makes a blank grain, some years before its rock is laid down.
+pub fn Crystal.new(
+  take kinetics: Frozen<Kinetics>,
+  rate: TracksPerMyr,
+  source_years: Years = 0,
+) -> Crystal {
+  Crystal { kinetics, rate, source_years, age: -source_years }
 }
 
 // **No track lengthens.** Each generation that the grain had is still there, with the same tracks,
@@ -70,6 +84,7 @@ pub fn Crystal.new(take kinetics: Frozen<Kinetics>, rate: TracksPerMyr) -> Cryst
 pub spec fn Crystal.has_only_faded_since(self, before: Crystal) -> Bool {
   identical(@kinetics, before.kinetics)
     and @rate == before.rate
+    and @source_years == before.source_years
     and @age >= before.age
     and @generations.size >= before.generations.size
     and every i, was in before.generations { has_only_faded(was, @generations[i]) }
@@ -88,8 +103,8 @@ pub spec fn has_only_faded(was: Generation, now: Generation) -> Bool {
 
 // Holds the grain at one temperature until it reaches a new age. Its tracks shorten, and it gains a
 // generation that belongs to `period`.
-pub fn Crystal.grow_to(edit self, age: Years, celsius: F64, period: Size) {
-  require age > @age
+pub fn Crystal.grow_to(edit self, age: Age, celsius: F64, period: Size) {
+  require @age < age <= max_years - @source_years
 
   claim @has_only_faded_since(old self)
   claim @age == age and @rate == old @rate
@@ -101,8 +116,8 @@ pub fn Crystal.grow_to(edit self, age: Years, celsius: F64, period: Size) {
   years = F64(age - @age)
   fade_all(edit @generations, annealing, annealing.exposure(celsius, years))
 
-  first = tracks_formed(@rate, @age)
-  count = tracks_formed(@rate, age) - first
+  first = tracks_formed(@rate, @source_years + @age)
+  count = tracks_formed(@rate, @source_years + age) - first
   if count > 0 {
     // New tracks form throughout the step, so on average they see half of it.
     fade = annealing.first_fade(annealing.exposure(celsius, years / 2.0))
@@ -122,8 +137,17 @@ fn fade_all(edit generations: [Generation], annealing: Annealing, exposure: Expo
 }
 
 // Rounding the total, and not each step's share, keeps short steps from losing tracks.
-pub fn tracks_formed(rate: TracksPerMyr, age: Years) -> Size {
-  (rate * age + years_per_myr / 2) / years_per_myr
+fn tracks_formed(rate: TracksPerMyr, years: Years) -> Size {
+  (rate * years + years_per_myr / 2) / years_per_myr
+}
+
+// Returns the age at which the grain forms its first track.
+pub fn Crystal.first_track_at(self) -> Age {
+  claim every age: Int {
+    (age >= result) == (@rate * (@source_years + age) >= 500_000)
+  }
+
+  (years_per_myr / 2).ceil_div(@rate) - @source_years
 }
 
 // Counts the first `formed` tracks that are of one kind, by dealing the kinds out in turn.

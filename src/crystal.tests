@@ -56,3 +56,16 @@ test "a generation's kinds are those of its tracks, one by one" (first: u8, coun
     expect tracks_of_kind(generation, lengths, kind).count == each
   }
 }
+
+test "a grain's tracks are the same wherever in its life it's laid down" (laid_down_after: u8) {
+  source_years = Int(laid_down_after) * 10_000
+  var whole_life = blank(3), crystal = Crystal.new(whole_life.kinetics, 3, source_years)
+  for step in 1..=20 {
+    whole_life.grow_to(step * 140_000, 60.0, step)
+    crystal.grow_to(step * 140_000 - source_years, 60.0, step)
+  }
+
+  expect crystal.detectable_tracks() == whole_life.detectable_tracks().map(tracks => {
+    Tracks { ..tracks, formed_at: tracks.formed_at - source_years }
+  })
+}

@@ -6,11 +6,11 @@ import ./crystal { Crystal, Tracks }
 import ./histogram { Histogram, tally }
 import ./reset { Reset, last_reset }
 import ./specimen { Specimen }
-import ./units { Nanometers, Span, Years }
+import ./units { Nanometers, Span, Years, max_years }
 
 // How far back a sample's detectable tracks go.
 pub data Memory {
-  // The index of the oldest event that still has a detectable track.
+  // The period of the oldest detectable track, or the lowest such period if there's a tie.
   period: Size,
 
   // How many years ago the oldest one's time step began.
@@ -48,21 +48,19 @@ pub spec fn Reading.is_of(self, all: [Tracks]) -> Bool {
   // **Histogram.**
   @histogram.is_of(all)
     and @track_count == all.sum(tracks => tracks.count)
-    // **Memory.**
-    and match @memory {
-      none => all.size == 0
-      some(memory) => {
-        (any tracks in all { tracks.period == memory.period })
-          and every tracks in all { tracks.period >= memory.period }
-      }
-    }
+    and (@memory is none) == (all.size == 0)
 }
 
-// Whether this goes back just as far as the oldest of its period's tracks, in a sample of this age.
+// **Memory.** Whether this goes back just as far as the oldest track, in a sample of this age, and
+// names the lowest period that has one so old.
 pub spec fn Memory.is_dated_by(self, all: [Tracks], age: Int) -> Bool {
   (any tracks in all {
     tracks.period == @period and age - tracks.formed_at == @years
-  }) and every tracks in all { tracks.period != @period or age - tracks.formed_at <= @years }
+  })
+    and every tracks in all {
+      age - tracks.formed_at < @years
+        or (age - tracks.formed_at == @years and tracks.period >= @period)
+    }
 }
 
 // Reads a sample, with a row in its histogram for each of the history's periods.
@@ -139,8 +137,8 @@ fn measured_shares(all: [Tracks], histogram: Histogram) -> List<F64> {
 }
 
 fn memory_of(all: [Tracks], sample_age: Years) -> Memory? {
-  proved require every tracks in all { tracks.formed_at < sample_age }
+  proved require every tracks in all { 0 < sample_age - tracks.formed_at <= max_years }
 
-  oldest = try all.min_by(tracks => (tracks.period, tracks.formed_at))
+  oldest = try all.min_by(tracks => (tracks.formed_at, tracks.period))
   Memory { period: oldest.period, years: sample_age - oldest.formed_at }
 }

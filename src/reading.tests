@@ -61,3 +61,15 @@ test "a sample that's still hot has an age of zero, and nothing to measure" {
   expect reading.lengths is none and reading.memory is none
   expect reading.reset == Reset { period: 1, years: 0 }
 }
+
+// A grain of apatite that spent some millions of years in one cool period before it was laid down.
+fn inheriting(period: Size, myrs: Int) -> Crystal {
+  var crystal = Crystal.new(Frozen.of(Kinetics.new(apatite)), 300, myrs * myr)
+  crystal.grow_to(0, 20.0, period)
+  crystal
+}
+
+test "a sample remembers its oldest track, and the lowest period if two are as old" {
+  specimen = Specimen.new(0, 0, [inheriting(3, 60), inheriting(1, 20), inheriting(2, 60)])
+  expect measure(specimen, 4, 10_000, myr).memory == Memory { period: 2, years: 60 * myr }
+}

@@ -2,7 +2,7 @@
 // mineral's longest fresh length. Trial tracks are only followed when a sample is read, so that a
 // run doesn't have to fade one for every step.
 
-import ./crystal { Kinetics, Tracks, no_track_lengthens_or_returns, tracks_formed }
+import ./crystal { Kinetics, Tracks, no_track_lengthens_or_returns }
 import ./fading { whole }
 import ./specimen { Specimen, Step, are_in_order }
 import ./units { Span, Years }
@@ -21,7 +21,9 @@ pub data Reset {
 pub spec fn Reset.is_of(self, specimen: Specimen, all: [Tracks]) -> Bool {
   end = specimen.crystals[0].age - @years
   (any step in specimen.steps { step.period == @period and step.end == end })
-    and (any crystal in specimen.crystals { crystal.rate * end >= 500_000 })
+    and (any crystal in specimen.crystals {
+      crystal.rate * (crystal.source_years + end) >= 500_000
+    })
     and every tracks in all { tracks.formed_at >= end }
 }
 
@@ -30,10 +32,11 @@ pub fn last_reset(specimen: Specimen, all: [Tracks], span: Span) -> Reset? {
   claim if result is some(reset) { reset.is_of(specimen, all) }
 
   // Only the steps from the sample's first track until its oldest detectable one can have reset it.
+  // An inherited track is older than every step, so it leaves none.
   age = specimen.crystals[0].age
-  fastest = specimen.crystals.max_by(crystal => crystal.rate) else panic("a sample has a grain")
-  first = specimen.steps.partition_point(step => tracks_formed(fastest.rate, step.end) == 0)
-  steps = specimen.steps[first..]
+  earliest =
+    specimen.crystals.min_by(crystal => crystal.first_track_at()) else panic("a sample has a grain")
+  steps = specimen.steps[count_until(specimen.steps, earliest.first_track_at() - 1)..]
   oldest = all.min_by(tracks => tracks.formed_at)?.formed_at else age
   var left = count_until(steps, oldest)
 

@@ -80,3 +80,23 @@ test "a grain that shows no track even when it's cold doesn't stop a reset" {
   expect reset_after([blind, grain(apatite)], [20.0, 150.0, 20.0]) == ago(10, period: 1)
   expect reset_after([blind], [20.0, 20.0]) == ago(0, period: 1)
 }
+
+// A grain that has spent some years in a source, in one step.
+fn from_source(celsius: F64, years: Years, rate: Int = 100) -> Crystal {
+  var crystal = Crystal.new(Frozen.of(Kinetics.new(apatite)), rate, years)
+  crystal.grow_to(0, celsius, 9)
+  crystal
+}
+
+test "heat in a source doesn't reset a sample, and heat that erases its inherited tracks does" {
+  expect reset_after([from_source(200.0, 10 * myr)], [20.0]) is none
+  expect reset_after([from_source(20.0, 10 * myr)], [150.0, 20.0]) == ago(10, period: 0)
+}
+
+test "time in a source counts toward a sample's first track, even in its slowest grain" {
+  // The sample has 100,000 years of heat, which is too few for either grain alone.
+  years = each(399_999, 400_000, 10 * myr)
+  crystals = [grain(apatite, 2), from_source(20.0, years, rate: 1)]
+  reset = reset_after(crystals, [200.0, 20.0], deposit: 9_900_000)
+  expect reset == if years < 400_000 { none } else { some(ago(10, period: 0)) }
+}

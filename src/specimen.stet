@@ -2,7 +2,7 @@
 
 import ./crystal { Crystal, Tracks }
 import ./history { Period, is_deposit }
-import ./units { Height, Years, max_grains }
+import ./units { Height, Years, max_grains, max_years }
 
 // A time step as one sample spent it. `start` and `end` are the sample's ages.
 pub data Step { period: Size, start: Years, end: Years, celsius: F64 }
@@ -27,11 +27,15 @@ pub type Specimen {
 }
   claim 1 <= @crystals.size <= max_grains
 
+  // Its grains have come to the end of their sources.
+  claim every crystal in @crystals { crystal.age >= 0 }
+
   // The steps are in order, and none is in the sample's future.
   claim are_in_order(@steps) and every step in @steps { step.end <= @crystals[0].age }
 
 pub fn Specimen.new(height: Height, deposit: Years, take crystals: List<Crystal>) -> Specimen {
   require 1 <= crystals.size <= max_grains
+  proved require every crystal in crystals { crystal.age == 0 }
 
   Specimen { height, deposit, crystals }
 }
@@ -62,7 +66,9 @@ pub spec fn Specimen.has_lived(self, periods: [Period], time: Int) -> Bool {
 // Holds the sample at one temperature until `time`, as a step of `period`. Nothing happens to it
 // before it's laid down.
 pub fn Specimen.hold_until(edit self, time: Years, celsius: F64, period: Size) {
-  proved require every crystal in @crystals { time <= @deposit or crystal.age < time - @deposit }
+  proved require every crystal in @crystals {
+    time <= @deposit or crystal.age < time - @deposit <= max_years - crystal.source_years
+  }
 
   claim @has_only_faded_since(old self)
   claim if time <= @deposit { identical(self, old self) }

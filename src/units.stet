@@ -10,6 +10,9 @@ pub type Years = Int where 0 <= it <= max_years
 // How long something lasts.
 pub type Span = Int where 1 <= it <= max_years
 
+// The time since a sample's rock was laid down. It's negative while a grain is in its source.
+pub type Age = Int where -max_years <= it <= max_years
+
 pub const years_per_myr = 1_000_000
 pub const seconds_per_year = 31_557_600.0
 pub const kelvin_at_zero_celsius = 273.15
