@@ -344,4 +344,6 @@ test "each problem is put in words, with the index that's at fault" {
   expect describe(:unknown_sample(6)) == "there's no samples[6]"
   expect describe(:too_many_grains(7)) == "samples[7] has more than a million grains"
   expect describe(:too_thick) == "the column gets more than 72 billion kilometers thick"
+  expect describe(:no_stages(8)) == "sources[8] has no stages"
+  expect describe(:source_too_long(9)) == "sources[9] and the events last over 5 billion years"
 }

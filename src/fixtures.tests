@@ -4,6 +4,7 @@ import ./column { Boundary, Layer, Rock }
 import ./crystal { Mineral }
 import ./fading { Curve }
 import ./history { Event }
+import ./source { Stage }
 
 // Durango apatite, from Laslett and others (1987).
 pub const durango = Curve {
@@ -55,4 +56,9 @@ pub fn erode(thickness: Int, duration: Int) -> Event {
 // A rest with the surface at another temperature.
 pub fn rest_at(surface_temperature: F64, duration: Int) -> Event {
   Event { ..rest(duration), boundary: Boundary { ..mild, surface_temperature } }
+}
+
+// A stage of a source at one temperature.
+pub fn steady(celsius: F64, duration: Int) -> Stage {
+  Stage { duration, start_temperature: celsius, end_temperature: celsius }
 }

@@ -194,8 +194,15 @@ pub fn Period.end_of_step(self, time: Years, last_step: Span, resolution: Resolu
     min(resolution.step, min(@longest_step(resolution.cell), last_step + last_step.ceil_div(4)))
 
   // Even steps leave no sliver at the end, which the next period would have to grow from.
-  left = @end - time
-  time + left.ceil_div(left.ceil_div(limit))
+  time + even_step(@end - time, limit)
+}
+
+// Returns the first of the fewest steps that take `left` years, are equal to within a year, and
+// are no longer than `limit`.
+pub fn even_step(left: Span, limit: Span) -> Span {
+  claim result <= left and result <= limit
+
+  left.ceil_div(left.ceil_div(limit))
 }
 
 // Whether a surface that moves at a steady speed is at or above a height.

@@ -1,4 +1,5 @@
-// Why a call was refused. A case's number is the index of the event or the sample that's at fault.
+// Why a call was refused. A case's number is the index of the event, the source or the sample
+// that's at fault.
 pub type Problem =
   | no_layers
   | no_events
@@ -10,6 +11,8 @@ pub type Problem =
   | unknown_sample(Size)
   | too_many_grains(Size)
   | too_thick
+  | no_stages(Size)
+  | source_too_long(Size)
 
 pub Problem is Shown {
   fn text(self) -> Text {
@@ -24,6 +27,8 @@ pub Problem is Shown {
       :unknown_sample(sample) => "there's no samples[{sample}]"
       :too_many_grains(sample) => "samples[{sample}] has more than a million grains"
       :too_thick => "the column gets more than 72 billion kilometers thick"
+      :no_stages(source) => "sources[{source}] has no stages"
+      :source_too_long(source) => "sources[{source}] and the events last over 5 billion years"
     }
   }
 }
