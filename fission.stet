@@ -9,15 +9,16 @@ import ./src/crystal { Crystal, Kinetics, Mineral }
 import ./src/history { Event, Period, Resolution, lay_out, time_of_deposit }
 import ./src/history { can_happen, is_history, is_history_of, is_moment, surface_after }
 import ./src/problem { Problem }
-import ./src/reading { Reading, measure }
+import ./src/reading { Reading, measure, measure_nothing }
+import ./src/source { Source, lay_out_sources }
 import ./src/specimen { Specimen }
 import ./src/units {
   Height, Nanometers, Span, TracksPerMyr, Years, max_grains, millimeters_per_meter,
 }
 
 // `mineral` is an index into the study's minerals. `rate` is how many tracks form in a million
-// years.
-pub data Grain { mineral: Size, rate: TracksPerMyr }
+// years. `source` is an index into the study's sources, or none for a grain that starts blank.
+pub data Grain { mineral: Size, rate: TracksPerMyr, source: Size? = none }
 
 pub type Depth = Int where 0 <= it <= 1_000_000_000
 
@@ -38,6 +39,10 @@ pub data Study {
   // sample if, in every grain, a track that formed in it with the longest fresh length would be
   // undetectable within this long of its end.
   reset_span: Span,
+
+  // Where grains were before their rock was laid down. As periods, the first source's stages follow
+  // the events, then the second's, and so on.
+  sources: List<Source> = [],
 }
 
 spec fn Study.first_surface(self) -> Int { 1000 * @layers.sum(layer => layer.thickness) }
@@ -46,16 +51,21 @@ spec fn Study.height_of(self, sample: Sample) -> Int {
   surface_after(@events, @first_surface()) - 1000 * sample.depth
 }
 
-// Whether the history can happen, and each sample is in the column and has grains of known
-// minerals.
+// Whether the history can happen after each source, and each sample is in the column and has grains
+// of known minerals and sources.
 spec fn Study.is_possible(self) -> Bool {
   @layers.size > 0
     and @first_surface() <= 1 << 56
     and can_happen(@events, @first_surface())
-    and every sample in @samples {
-      @height_of(sample) >= 0
-        and 1 <= sample.grains.size <= 1_000_000
-        and every grain in sample.grains { grain.mineral < @minerals.size }
+    and (every source in @sources { source.can_precede(@events.sum(event => event.duration)) })
+    and every sample in @samples { @can_have(sample) }
+}
+
+spec fn Study.can_have(self, sample: Sample) -> Bool {
+  @height_of(sample) >= 0
+    and 1 <= sample.grains.size <= 1_000_000
+    and every grain in sample.grains {
+      grain.mineral < @minerals.size and if grain.source is some(index) { index < @sources.size }
     }
 }
 
@@ -76,6 +86,9 @@ pub data Position { depth: F64, celsius: F64 }
 // A study, at some moment of its history.
 pub type Model {
   periods: List<Period>,
+
+  // How many formation periods there are, counting the sources' stages.
+  period_count: Size,
   resolution: Resolution,
   reset_span: Span,
   column: Column,
@@ -115,8 +128,8 @@ spec fn Model.is_start_of(self, study: Study) -> Bool {
     and every i, sample in study.samples { study.describes(sample, @specimens[i]) }
 }
 
-// Starts a study's history, with no tracks, and with the column in balance with the first event's
-// boundary. The model keeps nothing that the study points to.
+// Takes each grain through its source, and starts a study's history with the column in balance with
+// the first event's boundary. The model keeps nothing that the study points to.
 export fn Model.new(study: Study) -> Model fails Problem {
   // A study is refused if it's impossible, and only then.
   claim succeeds == study.is_possible()
@@ -133,19 +146,35 @@ export fn Model.new(study: Study) -> Model fails Problem {
   }
 
   periods = lay_out(study.events, surface)
+  last = periods[periods.size - 1]
+  (origins, period_count) = lay_out_sources(study.sources, periods.size, last.end)
+
+  // A source can take a long time, so every sample is checked before any grain goes through one.
+  for index, sample in study.samples {
+    if sample.depth * millimeters_per_meter > last.last_surface { fail :below_column(index) }
+    if sample.grains.is_empty() { fail :no_grains(index) }
+    if sample.grains.size > max_grains { fail :too_many_grains(index) }
+    if sample.grains.any(grain => grain.mineral >= study.minerals.size) {
+      fail :unknown_mineral(index)
+    }
+
+    if sample.grains.any(grain => grain.source is some(source) and source >= origins.size) {
+      fail :unknown_source(index)
+    }
+  }
 
   kinetics = study.minerals.map(mineral => Frozen.of(Kinetics.new(mineral)))
-  last_surface = periods[periods.size - 1].last_surface
   var specimens = List<Specimen>()
   for index, sample in study.samples {
     invariant specimens.size == index
 
-    height =
-      Height.of(last_surface - sample.depth * millimeters_per_meter) else fail :below_column(index)
-    if sample.grains.is_empty() { fail :no_grains(index) }
-    if sample.grains.size > max_grains { fail :too_many_grains(index) }
-    if sample.grains.any(grain => grain.mineral >= kinetics.size) { fail :unknown_mineral(index) }
-    crystals = sample.grains.map(grain => Crystal.new(kinetics[grain.mineral], grain.rate))
+    height: Height = last.last_surface - sample.depth * millimeters_per_meter
+    crystals = sample.grains.map(grain => match grain.source {
+      none => Crystal.new(kinetics[grain.mineral], grain.rate)
+      some(source) =>
+        origins[source].grow(kinetics[grain.mineral], grain.rate, study.resolution.step)
+    })
+
     specimens.push(Specimen.new(height, time_of_deposit(periods, height), crystals))
   }
 
@@ -156,6 +185,7 @@ export fn Model.new(study: Study) -> Model fails Problem {
 
   Model {
     periods,
+    period_count,
     resolution: study.resolution,
     reset_span: study.reset_span,
     column,
@@ -264,7 +294,7 @@ export fn Model.read(self, sample: Size, bin_width: Nanometers) -> Reading fails
   claim fails == (sample >= @specimens.size)
   claim if succeeds {
     result.is_of(@specimens[sample].detectable_tracks())
-      and result.histogram.counts.size == @periods.size
+      and result.histogram.counts.size == @period_count
       and result.histogram.bin_width == bin_width
   }
 
@@ -285,7 +315,11 @@ export fn Model.read(self, sample: Size, bin_width: Nanometers) -> Reading fails
   }
 
   specimen = @specimens.get(sample) else fail :unknown_sample(sample)
-  measure(specimen, @periods.size, bin_width, @reset_span)
+  if @time < specimen.deposit {
+    return measure_nothing(specimen.crystals.size, @period_count, bin_width)
+  }
+
+  measure(specimen, @period_count, bin_width, @reset_span)
 }
 
 // Returns a problem in words.

@@ -58,7 +58,9 @@ pub fn rest_at(surface_temperature: F64, duration: Int) -> Event {
   Event { ..rest(duration), boundary: Boundary { ..mild, surface_temperature } }
 }
 
-// A stage of a source at one temperature.
-pub fn steady(celsius: F64, duration: Int) -> Stage {
-  Stage { duration, start_temperature: celsius, end_temperature: celsius }
+// A stage of a source that warms or cools.
+pub fn ramp(start_temperature: F64, end_temperature: F64, duration: Int) -> Stage {
+  Stage { duration, start_temperature, end_temperature }
 }
+
+pub fn steady(celsius: F64, duration: Int) -> Stage { ramp(celsius, celsius, duration) }

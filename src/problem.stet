@@ -13,6 +13,7 @@ pub type Problem =
   | too_thick
   | no_stages(Size)
   | source_too_long(Size)
+  | unknown_source(Size)
 
 pub Problem is Shown {
   fn text(self) -> Text {
@@ -29,6 +30,7 @@ pub Problem is Shown {
       :too_thick => "the column gets more than 72 billion kilometers thick"
       :no_stages(source) => "sources[{source}] has no stages"
       :source_too_long(source) => "sources[{source}] and the events last over 5 billion years"
+      :unknown_source(sample) => "samples[{sample}] has a grain whose source isn't in the list"
     }
   }
 }

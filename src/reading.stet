@@ -63,7 +63,7 @@ pub spec fn Memory.is_dated_by(self, all: [Tracks], age: Int) -> Bool {
     }
 }
 
-// Reads a sample, with a row in its histogram for each of the history's periods.
+// Reads a sample, with a row in its histogram for each formation period.
 pub fn measure(
   specimen: Specimen,
   periods: Size,
@@ -95,6 +95,20 @@ pub fn measure(
     reset: last_reset(specimen, all, reset_span),
     measured_shares: measured_shares(all, histogram),
     histogram,
+  }
+}
+
+// Reads a sample that hasn't been laid down yet.
+pub fn measure_nothing(grains: Size, periods: Size, bin_width: Nanometers) -> Reading {
+  Reading {
+    age: 0.0,
+    grain_ages: List.filled(grains, 0.0),
+    track_count: 0,
+    lengths: none,
+    memory: none,
+    reset: none,
+    histogram: tally([], periods, bin_width),
+    measured_shares: [],
   }
 }
 

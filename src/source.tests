@@ -1,4 +1,4 @@
-import ./fixtures { apatite, myr, steady }
+import ./fixtures { apatite, myr, ramp, steady }
 
 fn grain_from(stages: List<Stage>, step: Span, rate: Int = 1_000_000) -> Crystal {
   (origins, _) = lay_out_sources([Source { stages }], 1, 1)
@@ -8,10 +8,6 @@ fn grain_from(stages: List<Stage>, step: Span, rate: Int = 1_000_000) -> Crystal
 // At one track a year, each generation's count is its step's length.
 fn steps_of(stage: Stage, step: Span) -> List<Int> {
   grain_from([stage], step).generations.map(generation => generation.count)
-}
-
-fn ramp(start_temperature: F64, end_temperature: F64, duration: Int) -> Stage {
-  Stage { duration, start_temperature, end_temperature }
 }
 
 test "a stage's steps are even, and keep within the study's step and within 2 degrees" {

@@ -96,7 +96,7 @@ test "any values in range give a refusal or a consistent reading" (
     layers,
     events,
     minerals: [mineral],
-    samples: [Sample { depth, grains: [Grain { ..grain, mineral: 0 }] }],
+    samples: [Sample { depth, grains: [Grain { ..grain, mineral: 0, source: none }] }],
     resolution: Resolution { step: 500 * myr, cell: 200_000 },
     reset_span,
   }) catch problem {
