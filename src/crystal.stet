@@ -49,6 +49,9 @@ pub data Generation { period: Size, formed_at: Age, first: Size, count: Size, fa
 // The tracks of one generation that have the same length, in nanometers.
 pub data Tracks { period: Size, formed_at: Age, length: Length, count: Size }
 
+// Whether they formed in the grain's source.
+pub fn Tracks.is_inherited(self) -> Bool { @formed_at < 0 }
+
 // A grain keeps time by its sample's age, so that tracks from different sources can be compared.
 pub type Crystal {
   pub readonly kinetics: Frozen<Kinetics>,
@@ -296,6 +299,16 @@ pub fn Crystal.detectable_tracks(self) -> List<Tracks> {
   }
 
   found
+}
+
+// Counts the detectable tracks that formed in the grain's source.
+pub fn Crystal.inherited_count(self) -> Int {
+  claim result
+    == @detectable_tracks().sum(tracks => if tracks.formed_at < 0 { tracks.count } else { 0 })
+
+  // This spares a study with no sources from listing each grain's tracks again.
+  if @source_years == 0 { return 0 }
+  @detectable_tracks().sum(tracks => if tracks.is_inherited() { tracks.count } else { 0 })
 }
 
 // **No track lengthens or returns,** as a microscope sees it. Whatever is detectable now is either

@@ -41,6 +41,13 @@ pub data Reading {
 
   // For each bin, the fraction of a laboratory's length measurements that would fall in it.
   measured_shares: List<F64>,
+
+  // How many of each grain's detectable tracks formed in its source.
+  inherited_counts: List<Int>,
+
+  // How many years ago the sample's rock was laid down, or none if it hasn't been. The first column
+  // counts as laid down when the history starts.
+  years_since_deposit: Years?,
 }
 
 // Whether this is the right reading of a sample that has these detectable tracks.
@@ -95,6 +102,8 @@ pub fn measure(
     reset: last_reset(specimen, all, reset_span),
     measured_shares: measured_shares(all, histogram),
     histogram,
+    inherited_counts: specimen.crystals.map(crystal => crystal.inherited_count()),
+    years_since_deposit: specimen.crystals[0].age,
   }
 }
 
@@ -109,6 +118,8 @@ pub fn measure_nothing(grains: Size, periods: Size, bin_width: Nanometers) -> Re
     reset: none,
     histogram: tally([], periods, bin_width),
     measured_shares: [],
+    inherited_counts: List.filled(grains, 0),
+    years_since_deposit: none,
   }
 }
 

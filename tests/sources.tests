@@ -56,6 +56,8 @@ test "a cool bed's grains date from their sources" {
   totals = row_totals(reading)
   expect totals == [45_000, 180_000, 300_000, 0, totals[4], 30_000]
   expect (totals[4] - 70_800).abs() <= 1000
+  expect reading.inherited_counts == [0, 300_000, totals[4] + 30_000]
+  expect reading.years_since_deposit == 25 * myr
   expect reading.memory == Memory { period: 2, years: 125 * myr } and reading.reset is none
 }
 
@@ -73,7 +75,7 @@ test "burial shortens inherited tracks" {
 test "deep burial erases inherited tracks, and resets the sample" {
   reading = read_today(buried_sand(4100))
   expect_ages(reading.grain_ages, [24.9, 24.9, 24.9])
-  expect row_totals(reading)[5..] == [0, 0, 0, 0]
+  expect row_totals(reading)[5..] == [0, 0, 0, 0] and reading.inherited_counts == [0, 0, 0]
 
   reset = reading.reset else panic("it wasn't reset")
   expect reset.period == 2 and 25_500_000 <= reset.years <= 26_500_000
@@ -86,10 +88,21 @@ test "river sand is empty until it's laid down, and then has its sources' ages" 
     expect early.track_count == 0 and early.memory is none and early.reset is none
     expect early.age == 0.0 and early.grain_ages == [0.0, 0.0, 0.0] and early.lengths is none
     expect early.histogram.counts == [[], [], [], [], []] and early.measured_shares.is_empty()
+    expect early.inherited_counts == [0, 0, 0] and early.years_since_deposit is none
     _ = model.step()
   }
 
-  expect_ages(model.read(0, 1000).grain_ages, [0.0, 102.85, 31.3])
+  today = model.read(0, 1000)
+  expect today.years_since_deposit == 0
+  expect_ages(today.grain_ages, [0.0, 102.85, 31.3])
+}
+
+test "one source feeds beds of different ages, and the first column" {
+  (depth, myrs) = each((250, 2.5), (730, 7.3), (1000, 10.0), (1200, 10.0))
+  reading = read_today(study_of([bury(1000, 10 * myr)], [cool(40 * myr)], [some(0)], depth))
+  years = reading.years_since_deposit else panic("it has been laid down")
+  expect F64(years) == myrs * 1e6 and reading.inherited_counts == [120_000]
+  expect reading.memory == Memory { period: 1, years: years + 40 * myr }
 }
 
 // Returns the period and the bin of each track.
@@ -110,10 +123,12 @@ test "the rounding and the turn through the fresh lengths carry on when a grain 
 
   first = model.read(0, 1000)
   expect first.track_count == 1 and cells(first) == [(1, 11)]
+  expect first.inherited_counts == [1] and first.years_since_deposit == 0
 
   model.run()
   today = model.read(0, 1000)
   expect today.track_count == 3 and cells(today) == [(0, 8), (0, 14), (1, 11)]
+  expect today.inherited_counts == [1] and today.years_since_deposit == 1_400_000
 }
 
 test "a sample remembers its oldest source, and the lower of two that are as old" {
