@@ -6,7 +6,7 @@ import ../fission { Model, Study }
 import ../src/reading { Reading }
 import ./plain_heat { PlainColumn, deposit_of, height_of, period_ending, start_of, surface_at }
 import ./plain_tracks { PlainSample, Seen }
-import ./studies { deep_basin, simmering_study, varied_study }
+import ./studies { deep_basin, simmering_study, varied_study, with_sources }
 
 // How many degrees the two models may differ by, since their grids do.
 const tolerance = 0.1
@@ -86,7 +86,7 @@ fn expect_lengths(reading: Reading, warm: [Seen], cool: [Seen]) {
 
 // Returns the years and the period that a sample remembers, in a form that's less for less memory.
 fn plain_memory(tracks: [Seen], time: Int) -> (Int, Int) {
-  oldest = tracks.min_by(track => track.since) else return (0, 0)
+  oldest = tracks.min_by(track => (track.since, track.period)) else return (0, 0)
   (time - oldest.since, -oldest.period)
 }
 
@@ -95,12 +95,28 @@ fn expect_memory(reading: Reading, warm: [Seen], cool: [Seen], time: Int) {
   expect plain_memory(warm, time) <= found <= plain_memory(cool, time)
 }
 
+fn expect_inherited(reading: Reading, warm: [Seen], cool: [Seen], deposit: Int) {
+  expect reading.inherited_counts.size == reading.grain_ages.size
+  for grain, count in reading.inherited_counts {
+    fewest = warm.count(track => track.grain == grain and track.since < deposit)
+    expect fewest <= count <= cool.count(track => track.grain == grain and track.since < deposit)
+  }
+}
+
 // A sample in the plain model, as it would be a little warmer and a little cooler.
 data Bounds { warmer: PlainSample, cooler: PlainSample }
 
 fn expect_reading(model: Model, study: Study, sample: Size, bounds: Bounds, time: Int) {
   reading = model.read(sample, bin_width) catch _ { panic("the study has this sample") }
-  (warm, cool) = (bounds.warmer.seen(), bounds.cooler.seen())
+  deposit = deposit_of(study, sample)
+  expect reading.years_since_deposit.map(years => Int(years))
+    == if time < deposit { none } else { some(time - deposit) }
+  expect reading.histogram.counts.size
+    == study.events.size + study.sources.sum(source => source.stages.size)
+
+  var warm = List<Seen>(), cool = List<Seen>()
+  if time >= deposit { (warm, cool) = (bounds.warmer.seen(), bounds.cooler.seen()) }
+  expect_inherited(reading, warm, cool, deposit)
   expect_ages(reading, plain_ages(study, sample, warm), plain_ages(study, sample, cool))
   expect_bins(reading, warm, cool)
   expect_lengths(reading, warm, cool)
@@ -145,6 +161,14 @@ test "a study agrees with the plain model" (seed: u64) { expect_agreement(varied
 
 test "a sample on the edge of a reset agrees with the plain model" (seed: u64) {
   expect_agreement(simmering_study(seed))
+}
+
+test "a study with sources agrees with the plain model" (seed: u64) {
+  expect_agreement(with_sources(varied_study(seed), seed))
+}
+
+test "a sample with sources on the edge of a reset agrees with the plain model" (seed: u64) {
+  expect_agreement(with_sources(simmering_study(seed), seed))
 }
 
 test "a deep basin agrees with the plain model" {

@@ -1,9 +1,10 @@
 // The plain model's tracks, each followed by itself. It calls none of the library's code, and it
 // solves each curve for a length or a time, where the library counts down a table of doses.
 
-import ../fission { Study }
+import ../fission { Grain, Study }
 import ../src/crystal { Mineral }
 import ../src/fading { Curve }
+import ../src/source { Stage }
 import ../src/units { Nanometers }
 import ./plain_heat { deposit_of, period_ending, seconds_per_year }
 
@@ -31,7 +32,7 @@ fn fresh_length(rising: [Nanometers], turn: Int) -> Int {
   fresh_length(if turn % 2 == 1 { rising[middle + 1..] } else { rising[..middle] }, (turn - 1) / 2)
 }
 
-// `since` is when its step began, or when its rock was laid down if that's later.
+// `since` is when its step began, or when its rock was laid down if that was during the step.
 data Track { period: Int, since: Int, fresh: Int, fraction: F64 }
 
 fn Track.fade(edit self, curve: Curve, seconds: F64, kelvin: F64) {
@@ -47,18 +48,80 @@ fn Track.length(self, curve: Curve) -> Int {
 
 // A track of the longest fresh length that each step would form, and when it became undetectable.
 data Trial { track: Track, lost_at: Int? = none }
-data PlainGrain { mineral: Mineral, rate: Int, tracks: List<Track>, trials: List<Trial> }
+
+// `began` is when it was blank, which may be before the history.
+data PlainGrain {
+  mineral: Mineral,
+  rate: Int,
+  began: Int,
+  tracks: List<Track> = [],
+  trials: List<Trial> = [],
+}
+
+// Fades the grain's tracks for one step, and forms the new ones.
+fn PlainGrain.hold(edit self, period: Int, since: Int, end: Int, kelvin: F64) {
+  seconds = F64(end - since) * seconds_per_year
+  curve = @mineral.curve
+  for edit track in @tracks { track.fade(curve, seconds, kelvin) }
+
+  // A track forms in the middle of its share of the time.
+  rising = @mineral.fresh_lengths.sorted()
+  fraction = fraction_after(curve, seconds / 2.0, kelvin)
+  while @tracks.size * 1_000_000 + 500_000 <= @rate * (end - @began) {
+    fresh = fresh_length(rising, @tracks.size % rising.size)
+    @tracks.push(Track { period, since, fresh, fraction })
+  }
+}
+
+// Returns the lengths of a stage's steps, by trying one more step until the longest will do.
+fn steps_of(stage: Stage, step: Int) -> List<Int> {
+  change = (stage.end_temperature - stage.start_temperature).abs()
+  var count = 1
+  loop {
+    years = List.filled_by(count, i => stage.duration / count + Int(i < stage.duration % count))
+    is_fine = years[0] <= step and change * F64(years[0]) <= 2.0 * F64(stage.duration)
+    if is_fine or years[0] == 1 { return years }
+    count += 1
+  }
+}
+
+// Returns a grain as it is when it's laid down.
+fn PlainGrain.new(study: Study, given: Grain, deposit: Int) -> PlainGrain {
+  var grain = PlainGrain {
+    mineral: study.minerals[given.mineral],
+    rate: given.rate,
+    began: deposit,
+  }
+
+  source = given.source else return grain
+  stages = study.sources[source].stages
+  grain.began -= stages.sum(stage => stage.duration)
+
+  var time = grain.began
+  var period = study.events.size + study.sources[..source].sum(each => each.stages.size)
+  for stage in stages {
+    per_year = (stage.end_temperature - stage.start_temperature) / F64(stage.duration)
+    var kelvin = stage.start_temperature + 273.15
+    for years in steps_of(stage, study.resolution.step) {
+      grain.hold(period, time, time + years, kelvin + per_year * F64(years) / 2.0)
+      time += years
+      kelvin += per_year * F64(years)
+    }
+
+    period += 1
+  }
+
+  grain
+}
 
 pub data Seen { grain: Int, period: Int, since: Int, length: Int }
 
 pub type PlainSample { deposit: Int, grains: List<PlainGrain>, step_ends: List<Int> = [] }
 
 pub fn PlainSample.new(study: Study, sample: Size) -> PlainSample {
-  grains = study.samples[sample].grains.map(grain => {
-    PlainGrain { mineral: study.minerals[grain.mineral], rate: grain.rate, tracks: [], trials: [] }
-  })
-
-  PlainSample { deposit: deposit_of(study, sample), grains }
+  deposit = deposit_of(study, sample)
+  grains = study.samples[sample].grains.map(grain => PlainGrain.new(study, grain, deposit))
+  PlainSample { deposit, grains }
 }
 
 // Spends a step at one temperature.
@@ -69,8 +132,9 @@ pub fn PlainSample.hold(edit self, study: Study, start: Int, end: Int, celsius: 
   seconds = F64(end - since) * seconds_per_year
   kelvin = celsius + 273.15
   for edit grain in @grains {
+    grain.hold(period, since, end, kelvin)
+
     curve = grain.mineral.curve
-    for edit track in grain.tracks { track.fade(curve, seconds, kelvin) }
     for edit trial in grain.trials { trial.track.fade(curve, seconds, kelvin) }
 
     rising = grain.mineral.fresh_lengths.sorted()
@@ -81,12 +145,6 @@ pub fn PlainSample.hold(edit self, study: Study, start: Int, end: Int, celsius: 
       if trial.lost_at is none and trial.track.length(curve) < grain.mineral.detection_limit {
         trial.lost_at = end
       }
-    }
-
-    // A track forms in the middle of its share of the time.
-    while grain.tracks.size * 1_000_000 + 500_000 <= grain.rate * (end - @deposit) {
-      fresh = fresh_length(rising, grain.tracks.size % rising.size)
-      grain.tracks.push(Track { period, since, fresh, fraction })
     }
   }
 

@@ -6,8 +6,9 @@ import ../fission { Grain, Sample, Study }
 import ../src/column { Boundary, Layer, Rock }
 import ../src/crystal { Mineral }
 import ../src/fading { Curve }
-import ../src/fixtures { apatite, durango, fluorapatite, myr, rest_at, sandstone }
+import ../src/fixtures { apatite, durango, fluorapatite, myr, ramp, rest_at, sandstone }
 import ../src/history { Event, Motion, Resolution }
+import ../src/source { Source, Stage }
 
 const rocks = [
   sandstone,
@@ -98,6 +99,34 @@ pub fn simmering_study(seed: u64) -> Study {
     resolution: Resolution { step: 300_000 + rng.below(myr), cell: 100 },
     reset_span: 1 + rng.below(12 * myr),
   }
+}
+
+// Gives a study some sources, and has most of its grains name one.
+pub fn with_sources(take study: Study, seed: u64) -> Study {
+  var rng = random.new(~seed)
+  study.sources = List.filled_by(1 + rng.below(3), _ => {
+    Source { stages: List.filled_by(1 + rng.below(3), _ => stage(edit rng)) }
+  })
+
+  for edit each in study.samples {
+    for edit grain in each.grains {
+      if rng.below(4) > 0 { grain.source = rng.below(study.sources.size) }
+    }
+  }
+
+  study
+}
+
+// Round durations let two sources' tracks be just as old, and short ones make steps of a year.
+fn stage(edit rng: Rng) -> Stage {
+  duration = match rng.below(6) {
+    0 => 1 + rng.below(100)
+    1 | 2 => 1 + rng.below(6 * myr)
+    else => myr * (1 + rng.below(2))
+  }
+
+  start = 160.0 * rng.float()
+  ramp(start, if rng.below(2) == 0 { start } else { 160.0 * rng.float() }, duration)
 }
 
 fn layer(edit rng: Rng, thickness: Int) -> Layer {
