@@ -4,10 +4,12 @@
 import ../fission { Grain, Model, Sample, Study }
 import ../src/column { Layer }
 import ../src/crystal { Mineral }
-import ../src/fixtures { apatite, fluorapatite, mild, myr, sandstone }
+import ../src/fixtures { apatite, bury, fluorapatite, mild, myr, sandstone }
 import ../src/history { Event, Motion, Resolution }
 import ../src/reading { Reading }
+import ../src/source { Source, Stage }
 import ../src/units { Span }
+import ./studies { simmering_study, varied_study, with_sources }
 
 type Few<T> = List<T> where 1 <= it.size <= 4
 type Kilometers = Int where 1 <= it <= 5
@@ -30,13 +32,20 @@ fn at_least(reading: Reading, period: Size, bin: Size) -> Int {
   row[min(bin, row.size)..].sum()
 }
 
-fn expect_consistent(reading: Reading) {
+fn expect_consistent(reading: Reading, event_count: Size) {
   totals = reading.histogram.counts.map(row => row.sum())
-  oldest = totals.find_where(total => total > 0)
-  expect totals.sum() == reading.track_count
-  expect reading.memory?.period == oldest
+  inherited = totals[event_count..].sum()
+  expect totals.sum() == reading.track_count and reading.inherited_counts.sum() == inherited
+  if inherited == 0 {
+    expect reading.memory?.period == totals.find_where(total => total > 0)
+  } else {
+    expect reading.memory is some(memory)
+      and memory.period >= event_count
+      and totals[memory.period] > 0
+  }
+
   if reading.reset is some(reset) {
-    expect totals[..reset.period].sum() == 0
+    expect totals[..reset.period].sum() == 0 and inherited == 0
     expect (reading.memory?.years else 0) <= reset.years
   }
 
@@ -69,7 +78,7 @@ test "once a period is over, its tracks only get shorter and fewer" (
     if not model.step() { break }
 
     after = model.read(0, 250)
-    expect_consistent(after)
+    expect_consistent(after, events.size)
     for period in 0..finished {
       for bin in 0..after.histogram.bins {
         expect at_least(after, period, bin) <= at_least(before, period, bin)
@@ -105,7 +114,95 @@ test "any values in range give a refusal or a consistent reading" (
   }
 
   model.run()
-  expect_consistent(model.read(0, 5000))
+  expect_consistent(model.read(0, 5000), events.size)
   today = model.position(0) else panic("every sample exists today")
   expect today.depth == F64(depth) and today.celsius.is_finite()
+}
+
+type Two<T> = List<T> where it.size <= 2
+
+test "any source in range gives a refusal or a consistent reading" (
+  stages: Two<Stage>,
+  change: Change,
+  mineral: Mineral,
+  grain: Grain,
+  reset_span: Span,
+) {
+  var model = Model.new(Study {
+    layers: [Layer { thickness: 30_000, rock: sandstone }],
+    events: [event_of(change, 1)],
+    minerals: [mineral],
+    samples: [Sample { depth: 0, grains: [Grain { ..grain, mineral: 0, source: 0 }] }],
+    resolution: Resolution { step: 500 * myr, cell: 1000 },
+    reset_span,
+    sources: [Source { stages }],
+  }) catch problem {
+    expect problem == if stages.is_empty() { :no_stages(0) } else { :source_too_long(0) }
+    expect stages.is_empty() or stages.sum(stage => stage.duration) > 4999 * myr
+    return
+  }
+
+  model.run()
+  expect_consistent(model.read(0, 5000), 1)
+}
+
+fn study_with_sources(seed: u64) -> Study {
+  with_sources(each(varied_study(seed), simmering_study(seed)), seed)
+}
+
+test "once a sample is laid down, its inherited tracks only get shorter and fewer" (seed: u64) {
+  study = study_with_sources(seed)
+  var model = Model.new(study)
+  loop {
+    earlier = List.filled_by(study.samples.size, sample => model.read(sample, 1000))
+    if not model.step() { break }
+
+    for sample, before in earlier {
+      after = model.read(sample, 1000)
+      expect_consistent(after, study.events.size)
+      if before.years_since_deposit is none { continue }
+      for period in study.events.size..after.histogram.counts.size {
+        for bin in 0..after.histogram.bins {
+          expect at_least(after, period, bin) <= at_least(before, period, bin)
+        }
+      }
+    }
+  }
+}
+
+// The first sample is the last rock to be laid down, so no step has touched it.
+test "a grain is laid down with the same tracks in any bed, in its own source's rows" (seed: u64) {
+  study = with_sources(varied_study(seed), seed)
+  grain = study.samples[0].grains[0]
+  samples = [0, 100].map(depth => Sample { depth, grains: [grain] })
+  var model = Model.new(Study { ..study, events: [bury(100, myr)], samples })
+  basement = model.read(1, 100)
+  model.run()
+  expect model.read(0, 100) == basement
+
+  owners = [none]
+    + List
+      .filled_by(study.sources.size, source => {
+        List.filled(study.sources[source].stages.size, some(source))
+      })
+      .join([])
+
+  for period, row in basement.histogram.counts {
+    expect row.sum() == 0 or (period > 0 and owners[period] == grain.source)
+  }
+}
+
+test "sources change no step or position, and nothing in a sample that names none" (seed: u64) {
+  plain = varied_study(seed)
+  study = with_sources(plain, seed)
+  var before = Model.new(plain)
+  var after = Model.new(Study { ..study, samples: study.samples[..2] + plain.samples[2..] })
+  while before.step() {
+    expect after.step() and after.years_left() == before.years_left()
+    for sample in 0..3 { expect after.position(sample) == before.position(sample) }
+  }
+
+  var found = after.read(2, 1000)
+  found.histogram.counts.truncate(plain.events.size)
+  expect found == before.read(2, 1000)
 }
