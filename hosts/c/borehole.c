@@ -1,5 +1,5 @@
 // Predicts what a laboratory would measure down a borehole in a basin that was filled and then
-// uplifted. The basin is made up.
+// uplifted. Its sand came from an old craton and from young hills. All of them are made up.
 #include <stdio.h>
 #include <stdlib.h>
 #include "fission.h"
@@ -10,8 +10,14 @@
 
 enum { MYR = 1000000, BIN_WIDTH = 1000, BAR_WIDTH = 100 };
 
-static const char *const period_names[] = {"old land", "sand basin", "mud basin", "uplift", "quiet"};
-static const char period_marks[] = "osmuq";
+// How many meters of sediment are left on the granite today.
+enum { SEDIMENT = 1500 };
+
+// The events, and then each source's stages.
+static const char *const period_names[] = {
+  "old land", "sand basin", "mud basin", "uplift", "quiet", "craton", "rising hills", "hilltops",
+};
+static const char period_marks[] = "osmuqcrh";
 
 static void give_up(const fission_Problem *problem) {
   fission_Text message = fission_describe(problem);
@@ -21,7 +27,11 @@ static void give_up(const fission_Problem *problem) {
 }
 
 static void print_row(int64_t depth, double peak, const fission_Reading *reading) {
-  printf("%5d m  %3.0f C  %5.1f Ma", (int)depth, peak, reading->age);
+  printf("%5d m  %3.0f C", (int)depth, peak);
+  if (depth < SEDIMENT) printf("  %5.1f Ma", (double)reading->years_since_deposit.value / MYR);
+  else printf("  %8s", "granite");
+
+  printf("  %5.1f Ma", reading->age);
   if (reading->lengths.is_some) printf("  %4.1f um", reading->lengths.value.mean / 1000);
   else printf("  %7s", "-");
 
@@ -38,6 +48,13 @@ static void print_row(int64_t depth, double peak, const fission_Reading *reading
   }
   fission_Memory memory = reading->memory.value;
   printf("  %s, %.0f Ma\n", period_names[memory.period], (double)memory.years / MYR);
+}
+
+static void print_grains(const fission_Reading *reading) {
+  for (size_t i = 0; i < reading->grain_ages.size; i++) {
+    printf("  %5.1f Ma, with %5d inherited tracks\n", reading->grain_ages.data[i],
+           (int)reading->inherited_counts.data[i]);
+  }
 }
 
 // Draws a mark for each percent of the tracks, with the first letter of the period that formed it.
@@ -79,10 +96,23 @@ int main(void) {
     .standard_length = 14900,
   }};
 
-  fission_Grain grains[] = {{.mineral = 0, .rate = 120}, {.mineral = 0, .rate = 45}};
+  fission_Stage craton[] = {{.duration = 200 * MYR, .start_temperature = 40, .end_temperature = 10}};
+  fission_Stage hills[] = {
+    {.duration = 15 * MYR, .start_temperature = 160, .end_temperature = 10},
+    {.duration = 5 * MYR, .start_temperature = 10, .end_temperature = 10},
+  };
+  fission_Source sources[] = {{.stages = LIST(craton)}, {.stages = LIST(hills)}};
+
+  // The granite's grains name no source, so they start blank.
+  fission_Grain granite_grains[] = {{.mineral = 0, .rate = 120}, {.mineral = 0, .rate = 45}};
+  fission_Grain sand_grains[] = {
+    {.mineral = 0, .rate = 120, .source = {.is_some = true, .value = 0}},
+    {.mineral = 0, .rate = 45, .source = {.is_some = true, .value = 1}},
+  };
   fission_Sample samples[8];
   for (size_t i = 0; i < COUNT(samples); i++) {
-    samples[i] = (fission_Sample){.depth = 300 + 800 * (int64_t)i, .grains = LIST(grains)};
+    samples[i] = (fission_Sample){.depth = 300 + 800 * (int64_t)i, .grains = LIST(granite_grains)};
+    if (samples[i].depth < SEDIMENT) samples[i].grains = (fission_GrainList)LIST(sand_grains);
   }
 
   fission_Study study = {
@@ -92,6 +122,7 @@ int main(void) {
     .samples = LIST(samples),
     .resolution = {.step = MYR / 2, .cell = 100},
     .reset_span = 10 * MYR,
+    .sources = LIST(sources),
   };
   fission_ModelOrProblem made = fission_Model_new(&study);
   if (made.kind == fission_ModelOrProblem_failed) give_up(&made.failed);
@@ -108,13 +139,16 @@ int main(void) {
   }
 
   fission_Reading readings[COUNT(samples)];
-  puts("  Depth   Peak       Age   Length  Reset in          Remembers");
+  puts("  Depth   Peak   Bed age       Age   Length  Reset in          Remembers");
   for (size_t i = 0; i < COUNT(samples); i++) {
     fission_ReadingOrProblem read = fission_Model_read(model, (int64_t)i, BIN_WIDTH);
     if (read.kind == fission_ReadingOrProblem_failed) give_up(&read.failed);
     readings[i] = read.ok;
     print_row(samples[i].depth, peaks[i], &readings[i]);
   }
+
+  printf("\nGrains at %d m, from the craton and from the hills:\n", (int)samples[0].depth);
+  print_grains(&readings[0]);
 
   printf("\nTrack lengths at %d m, marked by the period that formed them:\n", (int)samples[1].depth);
   print_histogram(&readings[1]);
