@@ -19,6 +19,8 @@ typedef struct {
   fission_Mineral mineral;
   fission_Grain grain;
   fission_Sample sample;
+  fission_Stage stage;
+  fission_Source source;
   fission_Study study;
 } Inputs;
 
@@ -54,13 +56,21 @@ static void fill(Inputs *in) {
   };
 }
 
+// Has the grain spend some years in a cool source first.
+static void add_source(Inputs *in, int64_t years) {
+  in->stage = (fission_Stage){.duration = years, .start_temperature = 10, .end_temperature = 10};
+  in->source = (fission_Source){.stages = {&in->stage, 1, 0}};
+  in->study.sources = (fission_SourceList){&in->source, 1, 0};
+  in->grain.source = (fission_IntOrNone){.is_some = true, .value = 0};
+}
+
 static fission_Model start(const fission_Study *study) {
   fission_ModelOrProblem made = fission_Model_new(study);
   EXPECT(made.kind == fission_ModelOrProblem_ok);
   return made.ok;
 }
 
-// Reads a sample, and checks that its histogram agrees with the rest of the reading.
+// Reads a sample that has no source, and checks that its histogram agrees with the rest of the reading.
 static fission_Reading read_sample(const fission_Model *model, int64_t sample, int64_t bin_width) {
   fission_ReadingOrProblem read = fission_Model_read(model, sample, bin_width);
   EXPECT(read.kind == fission_ReadingOrProblem_ok);
@@ -75,6 +85,8 @@ static fission_Reading read_sample(const fission_Model *model, int64_t sample, i
     if (reading.reset.is_some && period < reading.reset.value.period) EXPECT(total == 0);
   }
   EXPECT(total == reading.track_count);
+  EXPECT(reading.inherited_counts.size == reading.grain_ages.size);
+  for (size_t i = 0; i < reading.inherited_counts.size; i++) EXPECT(reading.inherited_counts.data[i] == 0);
   return reading;
 }
 
@@ -95,6 +107,45 @@ static void the_model_and_its_readings_own_their_memory(void) {
   fission_drop_Reading(&reading);
 }
 
+static void a_grain_inherits_tracks_from_a_source_that_the_caller_has_freed(void) {
+  Inputs in;
+  fill(&in);
+  add_source(&in, 100 * MYR);
+  in.study.events.size = 1;
+  in.sample.depth = 200;
+  fission_Model model = start(&in.study);
+  memset(&in, 0xff, sizeof in);
+
+  fission_ReadingOrProblem read = fission_Model_read(&model, 0, 1000);
+  EXPECT(read.kind == fission_ReadingOrProblem_ok);
+  EXPECT(read.ok.track_count == 0 && !read.ok.years_since_deposit.is_some);
+  fission_drop_Reading(&read.ok);
+
+  fission_Model_run(&model);
+  read = fission_Model_read(&model, 0, 1000);
+  fission_drop_Model(&model);
+  EXPECT(read.kind == fission_ReadingOrProblem_ok);
+  EXPECT(read.ok.years_since_deposit.is_some && read.ok.years_since_deposit.value == MYR);
+  EXPECT(read.ok.inherited_counts.size == 1 && read.ok.inherited_counts.data[0] == 10000);
+  EXPECT(read.ok.memory.value.period == 1 && read.ok.memory.value.years == 101 * MYR);
+  fission_drop_Reading(&read.ok);
+}
+
+static void a_source_that_is_zeroed_or_unknown_is_refused(void) {
+  Inputs in;
+  fill(&in);
+  add_source(&in, MYR);
+  in.grain.source.value = 1;
+  fission_ModelOrProblem made = fission_Model_new(&in.study);
+  EXPECT(made.kind == fission_ModelOrProblem_failed);
+  EXPECT(made.failed.kind == fission_Problem_unknown_source && made.failed.unknown_source == 0);
+
+  in.source = (fission_Source){0};
+  made = fission_Model_new(&in.study);
+  EXPECT(made.kind == fission_ModelOrProblem_failed);
+  EXPECT(made.failed.kind == fission_Problem_no_stages && made.failed.no_stages == 0);
+}
+
 static void an_impossible_history_is_refused_in_words(void) {
   Inputs in;
   fill(&in);
@@ -112,8 +163,9 @@ static void an_impossible_history_is_refused_in_words(void) {
 static void a_value_out_of_range_stops_only_its_call(void) {
   Inputs in;
   fission_ModelOrProblem made;
-  for (int fault = 0; fault < 7; fault++) {
+  for (int fault = 0; fault < 11; fault++) {
     fill(&in);
+    if (fault >= 7) add_source(&in, MYR);
     if (fault == 0) in.layer.rock.conductivity = NAN;
     if (fault == 1) in.events[2].duration = 0;
     if (fault == 2) in.mineral.curve.kappa = 0;
@@ -121,6 +173,10 @@ static void a_value_out_of_range_stops_only_its_call(void) {
     if (fault == 4) in.sample.depth = -1;
     if (fault == 5) in.study.reset_span = 0;
     if (fault == 6) in.study.reset_span = 5000000001;
+    if (fault == 7) in.stage.duration = 0;
+    if (fault == 8) in.stage.start_temperature = NAN;
+    if (fault == 9) in.stage.end_temperature = 2001;
+    if (fault == 10) in.grain.source.value = -1;
     EXPECT(fission_try_Model_new(NULL, &in.study, &made) == fission_PANICKED);
   }
 
@@ -255,12 +311,38 @@ static void the_most_tracks_that_a_sample_can_have_are_counted(void) {
   fission_drop_Model(&model);
 }
 
+static void the_most_tracks_that_a_sample_can_inherit_are_counted(void) {
+  enum { MOST = 1000000 };
+  static fission_Grain grains[MOST];
+  Inputs in;
+  fill(&in);
+  add_source(&in, 4999999999);
+  in.grain.rate = 1000000000;
+  for (int i = 0; i < MOST; i++) grains[i] = in.grain;
+  in.sample.grains = (fission_GrainList){grains, MOST, 0};
+  in.events[2].duration = 1;
+  in.study.events = (fission_EventList){&in.events[2], 1, 0};
+  in.study.resolution.step = 5000000000;
+
+  fission_Model model = start(&in.study);
+  fission_Model_run(&model);
+  fission_ReadingOrProblem read = fission_Model_read(&model, 0, 1000);
+  EXPECT(read.kind == fission_ReadingOrProblem_ok && read.ok.track_count == MOST * 5000000000000);
+  EXPECT(read.ok.inherited_counts.data[MOST - 1] == 4999999999000);
+  EXPECT(read.ok.memory.value.years == 5000000000);
+  fission_drop_Reading(&read.ok);
+  fission_drop_Model(&model);
+}
+
 int main(void) {
   the_model_and_its_readings_own_their_memory();
+  a_grain_inherits_tracks_from_a_source_that_the_caller_has_freed();
+  a_source_that_is_zeroed_or_unknown_is_refused();
   an_impossible_history_is_refused_in_words();
   a_value_out_of_range_stops_only_its_call();
   a_large_study_runs();
   many_fresh_lengths_dont_slow_a_run();
   a_long_reset_span_doesnt_slow_a_study();
   the_most_tracks_that_a_sample_can_have_are_counted();
+  the_most_tracks_that_a_sample_can_inherit_are_counted();
 }
