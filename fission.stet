@@ -5,12 +5,12 @@
 must not panic
 
 import ./src/column { Column, Layer }
-import ./src/crystal { Crystal, Kinetics, Mineral }
+import ./src/crystal { Crystal, Kinetics, Mineral, Tracks }
 import ./src/history { Event, Period, Resolution, lay_out, time_of_deposit }
 import ./src/history { can_happen, is_history, is_history_of, is_moment, surface_after }
 import ./src/problem { Problem }
 import ./src/reading { Reading, measure, measure_nothing }
-import ./src/source { Source, lay_out_sources }
+import ./src/source { Origin, Source, lay_out_sources, stage_count }
 import ./src/specimen { Specimen }
 import ./src/units {
   Height, Nanometers, Span, TracksPerMyr, Years, max_grains, millimeters_per_meter,
@@ -69,12 +69,32 @@ spec fn Study.can_have(self, sample: Sample) -> Bool {
     }
 }
 
+// Whether a period is the stage of a grain's own source that it was in at some age.
+spec fn Study.was_in_stage(self, grain: Grain, period: Int, age: Int) -> Bool {
+  grain.source is some(source)
+    and source < @sources.size
+    and @sources[source].was_in(period - @events.size - stage_count(@sources[..source]), age)
+}
+
+// Whether a crystal has been through a grain's source and no further, at the grain's rate.
+spec fn Study.has_grown(self, grain: Grain, crystal: Crystal) -> Bool {
+  crystal.rate == grain.rate
+    and crystal.age == 0
+    and match grain.source {
+      none => crystal.source_years == 0
+      some(source) => source < @sources.size and crystal.source_years == @sources[source].years()
+    }
+    and every generation in crystal.generations {
+      @was_in_stage(grain, generation.period, generation.formed_at)
+    }
+}
+
 // Whether a specimen is at a sample's depth, and has each of its grains, in order.
 spec fn Study.describes(self, sample: Sample, specimen: Specimen) -> Bool {
   specimen.height == @height_of(sample)
     and specimen.crystals.size == sample.grains.size
     and every i, grain in sample.grains {
-      specimen.crystals[i].rate == grain.rate
+      @has_grown(grain, specimen.crystals[i])
         and grain.mineral < @minerals.size
         and specimen.crystals[i].kinetics.is_of(@minerals[grain.mineral])
     }
@@ -102,8 +122,10 @@ pub type Model {
   // The model is in the period that its time falls in, and the surface is where that period has it.
   claim is_history(@periods) and is_moment(@periods, @periods_done, @time, @column.surface)
 
+  claim @periods.size <= @period_count
+
   // Each grain has recorded since its rock was laid down, and marked its tracks with their period.
-  claim every specimen in @specimens { specimen.has_lived(@periods, @time) }
+  claim every specimen in @specimens { specimen.has_lived(@periods, @period_count, @time) }
 
   // No track lengthens, whatever is called. Stet's header lists any claim of this form as not
   // proved, even when it is, so `step` and `run` each repeat it.
@@ -111,6 +133,7 @@ pub type Model {
 
 spec fn Model.has_only_faded_since(self, before: Model) -> Bool {
   identical(@periods, before.periods)
+    and @period_count == before.period_count
     and @resolution == before.resolution
     and @reset_span == before.reset_span
     and @specimens.size == before.specimens.size
@@ -122,6 +145,7 @@ spec fn Model.today(self) -> Int { @periods[@periods.size - 1].end }
 spec fn Model.is_start_of(self, study: Study) -> Bool {
   @time == 0
     and is_history_of(@periods, study.events, study.first_surface())
+    and @period_count == study.events.size + stage_count(study.sources)
     and @resolution == study.resolution
     and @reset_span == study.reset_span
     and @specimens.size == study.samples.size
@@ -134,7 +158,7 @@ export fn Model.new(study: Study) -> Model fails Problem {
   // A study is refused if it's impossible, and only then.
   claim succeeds == study.is_possible()
 
-  // The model has the study's events, resolution, reset span, samples and grains.
+  // The model has the study's events, resolution, reset span, sources, samples and grains.
   claim if succeeds { result.is_start_of(study) }
 
   if study.layers.is_empty() { fail :no_layers }
@@ -167,14 +191,10 @@ export fn Model.new(study: Study) -> Model fails Problem {
   var specimens = List<Specimen>()
   for index, sample in study.samples {
     invariant specimens.size == index
+    invariant every i in 0..index { study.describes(study.samples[i], specimens[i]) }
 
     height: Height = last.last_surface - sample.depth * millimeters_per_meter
-    crystals = sample.grains.map(grain => match grain.source {
-      none => Crystal.new(kinetics[grain.mineral], grain.rate)
-      some(source) =>
-        origins[source].grow(kinetics[grain.mineral], grain.rate, study.resolution.step)
-    })
-
+    crystals = sample.grains.map(grain => study.grow(grain, kinetics[grain.mineral], origins))
     specimens.push(Specimen.new(height, time_of_deposit(periods, height), crystals))
   }
 
@@ -194,10 +214,29 @@ export fn Model.new(study: Study) -> Model fails Problem {
   }
 }
 
+// Returns a grain as it is when it's laid down.
+fn Study.grow(self, grain: Grain, take kinetics: Frozen<Kinetics>, origins: [Origin]) -> Crystal {
+  proved require if grain.source is some(source) {
+    source < origins.size
+      and origins[source].is_of(@sources, source, @events.size)
+      and origins[source].first_period + origins[source].source.stages.size <= 1 << 56
+  }
+
+  claim @has_grown(grain, result) and identical(result.kinetics, old kinetics)
+
+  source = grain.source else return Crystal.new(kinetics, grain.rate)
+  origins[source].grow(kinetics, grain.rate, @resolution.step)
+}
+
 // Takes one time step. Returns false, and does nothing, if the history was already over.
 export fn Model.step(edit self) -> Bool {
   // No track lengthens.
   claim @has_only_faded_since(old self)
+
+  // Being laid down changes no track, and nor does the wait for it.
+  claim every i, was in old @specimens {
+    if @time <= was.deposit { identical(@specimens[i], was) }
+  }
 
   // Until today, each step takes some time, and stays within its period.
   claim result == (old @time < @today())
@@ -214,9 +253,9 @@ export fn Model.step(edit self) -> Bool {
   middle = @time + (end - @time).ceil_div(2)
   advance(edit @column, period, @time, middle)
   for at, edit specimen in @specimens {
-    invariant every i in 0..at { @specimens[i].has_lived(@periods, end) }
+    invariant every i in 0..at { @specimens[i].has_lived(@periods, @period_count, end) }
 
-    prove specimen.has_lived(@periods, @time)
+    prove specimen.has_lived(@periods, @period_count, @time)
 
     // Rock that's laid down later in the step is at the surface.
     celsius = @column.temperature_at(min(specimen.height, @column.surface))
@@ -289,13 +328,35 @@ export fn Model.position(self, sample: Size) -> Position? fails Problem {
   }
 }
 
+// Returns the tracks that a sample shows now, which are none until it's laid down.
+spec fn Model.tracks_of(self, specimen: Specimen) -> [Tracks] {
+  if @time < specimen.deposit { [] } else { specimen.detectable_tracks() }
+}
+
 // Returns what a laboratory would measure if it collected a sample now. Bins are in nanometers.
 export fn Model.read(self, sample: Size, bin_width: Nanometers) -> Reading fails Problem {
   claim fails == (sample >= @specimens.size)
   claim if succeeds {
-    result.is_of(@specimens[sample].detectable_tracks())
+    result.is_of(@tracks_of(@specimens[sample]))
       and result.histogram.counts.size == @period_count
       and result.histogram.bin_width == bin_width
+  }
+
+  // Once it's laid down, a reading says when that was, and counts each grain's inherited tracks.
+  claim if succeeds {
+    match result.years_since_deposit {
+      none =>
+        @time < @specimens[sample].deposit and result.inherited_counts.all(count => count == 0)
+      some(years) => {
+        years == @time - @specimens[sample].deposit
+          and result.counts_inherited(@specimens[sample].crystals)
+      }
+    }
+  }
+
+  // A sample with an inherited track is never called reset.
+  claim if succeeds and result.reset is not none {
+    every tracks in @specimens[sample].detectable_tracks() { not tracks.is_inherited() }
   }
 
   // A sample is called reset only if it had formed a track by then, and none of those is
@@ -305,13 +366,16 @@ export fn Model.read(self, sample: Size, bin_width: Nanometers) -> Reading fails
       and @periods[reset.period].start < @time - reset.years <= @periods[reset.period].end
   }
 
-  // A memory goes back to the step of its oldest track, which is within the period that it names,
-  // and not before the sample was laid down.
+  // A memory goes back to the step of its oldest track. It names a source's stage if that's before
+  // the sample was laid down, and otherwise the event that it's within.
   claim if succeeds and result.memory is some(memory) {
     since = @time - memory.years
     memory.is_dated_by(@specimens[sample].detectable_tracks(), @time - @specimens[sample].deposit)
-      and @periods[memory.period].start <= since < @periods[memory.period].end
-      and since >= @specimens[sample].deposit
+      and if since < @specimens[sample].deposit {
+        @periods.size <= memory.period < @period_count
+      } else {
+        @periods[memory.period].start <= since < @periods[memory.period].end
+      }
   }
 
   specimen = @specimens.get(sample) else fail :unknown_sample(sample)
@@ -320,6 +384,24 @@ export fn Model.read(self, sample: Size, bin_width: Nanometers) -> Reading fails
   }
 
   measure(specimen, @period_count, bin_width, @reset_span)
+}
+
+// **Inherited tracks.** At every moment, each is in the stage of its own grain's source that formed
+// it, so a grain with no source has none. No other track is in any stage.
+pub proof fn inherited_tracks_are_in_their_stages(study: Study, start: Model, now: Model) {
+  require start.is_start_of(study) and now.has_only_faded_since(start)
+
+  claim every at, sample in study.samples {
+    every i, grain in sample.grains {
+      every tracks in now.specimens[at].crystals[i].detectable_tracks() {
+        if tracks.is_inherited() {
+          study.was_in_stage(grain, tracks.period, tracks.formed_at)
+        } else {
+          tracks.period < study.events.size
+        }
+      }
+    }
+  }
 }
 
 // Returns a problem in words.

@@ -308,7 +308,15 @@ pub fn Crystal.inherited_count(self) -> Int {
 
   // This spares a study with no sources from listing each grain's tracks again.
   if @source_years == 0 { return 0 }
-  @detectable_tracks().sum(tracks => if tracks.is_inherited() { tracks.count } else { 0 })
+  all = @detectable_tracks()
+  var count = 0
+  for at, tracks in all {
+    invariant 0 <= count <= all[..at].sum(each => each.count)
+
+    if tracks.is_inherited() { count += tracks.count }
+  }
+
+  count
 }
 
 // **No track lengthens or returns,** as a microscope sees it. Whatever is detectable now is either

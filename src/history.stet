@@ -83,6 +83,9 @@ pub fn lay_out(events: [Event], surface: Height) -> List<Period> fails Problem {
 
   claim succeeds == can_happen(events, surface)
   claim if succeeds { is_history_of(result, events, surface) }
+  claim if succeeds {
+    result[result.size - 1].end == events.sum(event => event.duration)
+  }
 
   if events.is_empty() { fail :no_events }
   var periods = List<Period>(), start: Years = 0, first_surface = surface

@@ -58,6 +58,12 @@ pub spec fn Reading.is_of(self, all: [Tracks]) -> Bool {
     and (@memory is none) == (all.size == 0)
 }
 
+// Whether this counts the detectable tracks that each grain formed in its source.
+pub spec fn Reading.counts_inherited(self, crystals: [Crystal]) -> Bool {
+  @inherited_counts.size == crystals.size
+    and every i, crystal in crystals { @inherited_counts[i] == crystal.inherited_count() }
+}
+
 // **Memory.** Whether this goes back just as far as the oldest track, in a sample of this age, and
 // names the lowest period that has one so old.
 pub spec fn Memory.is_dated_by(self, all: [Tracks], age: Int) -> Bool {
@@ -89,6 +95,8 @@ pub fn measure(
   }
 
   claim result.histogram.counts.size == periods and result.histogram.bin_width == bin_width
+  claim result.counts_inherited(specimen.crystals)
+  claim result.years_since_deposit is some(years) and years == specimen.crystals[0].age
 
   all = specimen.detectable_tracks()
   histogram = tally(all, periods, bin_width)

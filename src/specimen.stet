@@ -47,15 +47,22 @@ pub spec fn Specimen.has_only_faded_since(self, before: Specimen) -> Bool {
     and every i, was in before.crystals { @crystals[i].has_only_faded_since(was) }
 }
 
-// Whether the sample has been through a history until `time`.
-pub spec fn Specimen.has_lived(self, periods: [Period], time: Int) -> Bool {
+// Whether the sample has been through a history until `time`. The sources' stages are the periods
+// after the history's, up to `period_count`.
+pub spec fn Specimen.has_lived(self, periods: [Period], period_count: Int, time: Int) -> Bool {
   is_deposit(periods, @height, @deposit)
     and every crystal in @crystals {
-      crystal.age == max(0, time - @deposit) and every generation in crystal.generations {
-        generation.period < periods.size
-          and periods[generation.period].start <= @deposit + generation.formed_at
-          and @deposit + generation.formed_at < periods[generation.period].end
-      }
+      crystal.age == max(0, time - @deposit)
+        and crystal.source_years + periods[periods.size - 1].end <= 5_000_000_000
+        and every generation in crystal.generations {
+          if generation.formed_at < 0 {
+            periods.size <= generation.period < period_count
+          } else {
+            generation.period < periods.size
+              and periods[generation.period].start <= @deposit + generation.formed_at
+              and @deposit + generation.formed_at < periods[generation.period].end
+          }
+        }
     }
     and every step in @steps {
       step.period < periods.size
