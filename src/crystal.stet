@@ -301,18 +301,18 @@ pub fn Crystal.detectable_tracks(self) -> List<Tracks> {
   found
 }
 
+pub spec fn count_inherited(all: [Tracks]) -> Int {
+  all.sum(tracks => if tracks.formed_at < 0 { tracks.count } else { 0 })
+}
+
 // Counts the detectable tracks that formed in the grain's source.
 pub fn Crystal.inherited_count(self) -> Int {
-  claim result
-    == @detectable_tracks().sum(tracks => if tracks.formed_at < 0 { tracks.count } else { 0 })
+  claim result == count_inherited(@detectable_tracks())
 
   // This spares a study with no sources from listing each grain's tracks again.
   if @source_years == 0 { return 0 }
-  all = @detectable_tracks()
   var count = 0
-  for at, tracks in all {
-    invariant 0 <= count <= all[..at].sum(each => each.count)
-
+  for tracks in @detectable_tracks() {
     if tracks.is_inherited() { count += tracks.count }
   }
 

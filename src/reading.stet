@@ -2,7 +2,7 @@
 // surface or be reached by the etchant, so each measurement weighs a track by its length.
 
 import math
-import ./crystal { Crystal, Tracks }
+import ./crystal { Crystal, Tracks, count_inherited }
 import ./histogram { Histogram, tally }
 import ./reset { Reset, last_reset }
 import ./specimen { Specimen }
@@ -60,8 +60,9 @@ pub spec fn Reading.is_of(self, all: [Tracks]) -> Bool {
 
 // Whether this counts the detectable tracks that each grain formed in its source.
 pub spec fn Reading.counts_inherited(self, crystals: [Crystal]) -> Bool {
-  @inherited_counts.size == crystals.size
-    and every i, crystal in crystals { @inherited_counts[i] == crystal.inherited_count() }
+  @inherited_counts.size == crystals.size and every i, crystal in crystals {
+    @inherited_counts[i] == count_inherited(crystal.detectable_tracks())
+  }
 }
 
 // **Memory.** Whether this goes back just as far as the oldest track, in a sample of this age, and
@@ -99,6 +100,10 @@ pub fn measure(
   claim result.years_since_deposit is some(years) and years == specimen.crystals[0].age
 
   all = specimen.detectable_tracks()
+
+  // The limit on grains keeps the count within 64 bits.
+  prove all.sum(tracks => tracks.count) <= 5_000_000_000_000_000_000
+
   histogram = tally(all, periods, bin_width)
   grain_ages = specimen.crystals.map(apparent_age)
   Reading {

@@ -63,21 +63,13 @@ pub fn lay_out_sources(
   // Counting the stages in one list shows that their number fits, with no limit of our own.
   period_count = event_count + sources.flat_map(source => source.stages).size
 
-  prove period_count == event_count + stage_count(sources)
-
   var origins = List<Origin>(), first_period = event_count
   for index, source in sources {
     invariant origins.size == index and first_period == event_count + stage_count(sources[..index])
-    invariant every i in 0..index { sources[i].can_precede(history_years) }
-    invariant every i, origin in origins {
-      origin.is_of(sources, i, event_count)
-        and origin.first_period + origin.source.stages.size <= first_period
-    }
 
     if source.stages.is_empty() { fail :no_stages(index) }
     var years: Years = 0
-    for at, stage in source.stages {
-      invariant years == source.stages[..at].sum(each => each.duration)
+    for stage in source.stages {
       invariant history_years + years <= max_years
 
       if history_years + years + stage.duration > max_years { fail :source_too_long(index) }
@@ -111,9 +103,6 @@ pub fn Origin.grow(
   var crystal = Crystal.new(kinetics, rate, @years)
   for at, stage in @source.stages {
     invariant @years + crystal.age == @source.stages[..at].sum(each => each.duration)
-    invariant every generation in crystal.generations {
-      @source.was_in(generation.period - @first_period, generation.formed_at)
-    }
 
     stage.hold(edit crystal, step, @first_period + at)
   }
@@ -134,7 +123,6 @@ fn Stage.hold(self, edit crystal: Crystal, step: Span, period: Size) {
   limit = @longest_step(step)
   var time: Years = 0
   while time < @duration {
-    invariant crystal.age == start + time and time <= @duration
     decreases @duration - time
 
     end = time + even_step(@duration - time, limit)
