@@ -1,10 +1,10 @@
 # Tracks in a cooling crystal
 
 A library for C that predicts fission-track ages. You give it a rock column, a history of burial and
-erosion, fading curves and samples. It conducts heat through the column, adds a generation of tracks
-to each grain at each time step, and shortens the older ones. For each sample it returns apparent
-ages, a histogram by length and formation period, the oldest period that it remembers, and when it was
-last reset.
+erosion, fading curves, samples and any sources that their grains came from. It conducts heat through
+the column, adds a generation of tracks to each grain at each time step, and shortens the older ones.
+For each sample it returns apparent ages, a histogram by length and formation period, the oldest period
+that it remembers, and when it was last reset.
 
 ## Build it and run the demo
 
@@ -14,14 +14,15 @@ cc -O2 -iquote out hosts/c/borehole.c out/fission_rt.c out/libfission.a -pthread
 out/borehole
 ```
 
-The demo drills into a basin that was filled and then uplifted. Its output begins:
+The demo drills into a basin that was filled and then uplifted. Its sand has grains from two sources,
+so it dates as older than its beds. The output begins:
 
 ```text
-  Depth   Peak       Age   Length  Reset in          Remembers
-  300 m   80 C   62.7 Ma  13.9 um  -                 sand basin, 68 Ma
- 1100 m   98 C   71.4 Ma  12.2 um  -                 sand basin, 89 Ma
- 1900 m  113 C   71.5 Ma   9.8 um  -                 old land, 160 Ma
- 2700 m  128 C   23.2 Ma  12.6 um  uplift, 28 Ma     uplift, 28 Ma
+  Depth   Peak   Bed age       Age   Length  Reset in          Remembers
+  300 m   80 C   68.0 Ma  189.1 Ma  13.0 um  -                 craton, 268 Ma
+ 1100 m   98 C   89.3 Ma  178.0 Ma  11.3 um  -                 craton, 289 Ma
+ 1900 m  113 C   granite   71.5 Ma   9.8 um  -                 old land, 160 Ma
+ 2700 m  128 C   granite   23.2 Ma  12.6 um  uplift, 28 Ma     uplift, 28 Ma
 ```
 
 ## Call it
@@ -30,7 +31,7 @@ Start from [hosts/c/borehole.c](hosts/c/borehole.c). out/fission.h describes eac
 
 | Call | What it does |
 |-|-|
-| `fission_Model_new` | Checks a study and starts its history, or returns a problem |
+| `fission_Model_new` | Checks a study, takes its grains through their sources and starts its history, or returns a problem |
 | `fission_Model_run`, `fission_Model_step` | Go on to today, or by one time step |
 | `fission_Model_read` | Returns what a laboratory would measure in a sample, at any step |
 | `fission_Model_position`, `fission_Model_years_left` | Give a sample's depth and temperature, and the time, for plots |
@@ -39,7 +40,9 @@ Start from [hosts/c/borehole.c](hosts/c/borehole.c). out/fission.h describes eac
 
 - **Units.** Times are whole years, depths and thicknesses whole meters, track lengths nanometers and
   temperatures degrees Celsius. Apparent ages are in millions of years.
-- **Periods.** Each event is one formation period, named by its index.
+- **Periods.** Each event is one formation period, named by its index. So is each stage of a source.
+  The first source's stages follow the events, then the second's, and so on. A histogram has a row for
+  every one, and a memory can name any, so a higher period isn't always a later one.
 - **Resets.** A study's `reset_span`, from 1 year to 5 billion, says how quickly heat has to erase a
   new track to count as a reset. A reading's `reset` is the latest time step whose longest new track
   would be lost that quickly in every grain. It gives the step's event, and how long ago the step ended.
@@ -70,6 +73,40 @@ Start from [hosts/c/borehole.c](hosts/c/borehole.c). out/fission.h describes eac
   lava flow or a pulse of heat peaked up to 6% too cool, which moved ages by up to 5%. A thin flow that
   lasts a year can be 40% too cool 10 m down, since no step is shorter than a year.
 
+## Sources
+
+Sand arrives with the tracks that it formed in the rock that it came from. To model that, list
+`sources` in the study, and set a grain's `source` to the index of one. A grain that names none starts
+blank. If you leave both zeroed, you get the same answers as without sources, as quickly.
+
+```c
+// 15 million years of cooling, and then 5 at the surface.
+fission_Stage stages[] = {{15000000, 160, 10}, {5000000, 10, 10}};
+fission_Source sources[] = {{.stages = {stages, 2, 0}}};
+study.sources = (fission_SourceList){sources, 1, 0};
+grain.source = (fission_IntOrNone){.is_some = true, .value = 0};
+```
+
+- **Stages** are oldest first. Each has a duration, and a temperature at its start and at its end. The
+  grain is blank when the first begins. The last ends when the sample's rock is laid down, or when the
+  history starts if the sample is in the first column. So one source can feed beds of different ages.
+- **Readings.** A sample is empty until it's laid down. From then on its inherited tracks count in
+  every measurement. `inherited_counts` says how many each grain still shows, and `years_since_deposit`
+  is the bed's own age, to compare with `grain_ages`. It's in years, where they're in millions.
+- **Resets.** Heat in a source erases tracks, but is never reported as a reset.
+- **Refusals.** A source needs a stage, and may last at most 5 billion years together with all of the
+  events, even if no grain names it.
+- **Steps.** A stage takes a step for each `step` of its duration, or for each 2 degrees that it changes
+  by, whichever is more, and sometimes a few extra since steps are whole years. So cooling by 190 degrees
+  takes at least 95, unless it's over in fewer years than that.
+- **Time.** A source's steps cost a grain as much as the history's, so its time grows with the square of
+  the two counts together. `fission_Model_new` takes each grain through its source separately, even if
+  others share it, and the run then has the inherited tracks to fade. 200 grains over 1,000 steps take
+  about 2.5 seconds with no source, 3.5 with a source of 200 steps, and 10 with one of 1,000. A source
+  that's much longer than the history costs the most: 4,900 million years in steps of 500,000 take about
+  a second for each grain, and half the `step` takes four times as long. A source that no grain names
+  costs only its rows in each histogram.
+
 [NOTES.md](NOTES.md) has the model's other rules, and what it leaves out.
 
 ## What's proved
@@ -78,22 +115,30 @@ These hold for every study and at every step.
 
 - No step makes a track longer or brings an erased one back. A track that's detectable after a step is
   new, or was detectable before it and at least as long.
-- A histogram counts each of the sample's detectable tracks once, in the bin of its length and the row
-  of the period that formed it, and counts nothing else.
+- Once a sample is laid down, a histogram counts each of its detectable tracks once, in the bin of its
+  length and the row of the period that formed it, and counts nothing else. Until then it counts none.
+  It has a row for each event and each stage.
+- An inherited track belongs to the stage of its own grain's source that it formed in, and no other
+  track belongs to any stage. A grain with no source has none.
+- No step changes a sample's tracks until time has passed since it was laid down. From that moment, a
+  reading gives that time, and counts each grain's detectable inherited tracks.
+- A sample with a detectable inherited track is never reported as reset.
 - If a sample is reported as reset, it had formed a track by the reported time, and no track from before
   that time is detectable, then or ever after. The time is the end of one of its steps, in the event
   that's named. Which step that is, and that there's one to report, is only tested.
-- The oldest remembered period has a detectable track, and no older one has. The years remembered go
-  back to a time within that period, and never to before the sample's rock was laid down. A sample
-  remembers nothing only if it has no detectable track.
+- A sample remembers the period of its oldest detectable track, or the lowest if there's a tie. The
+  years remembered go back to a time within that period, which is before the rock was laid down only if
+  the period is a stage. Once it's laid down, it remembers nothing only if it has no detectable track.
 - Each grain has the rate and the mineral that the study gives it. It has formed as many tracks as its
-  rate times the time since its rock was laid down, to the nearest one.
+  rate times its whole life, to the nearest one. That's its source's duration, if it has one, and the
+  time since its rock was laid down.
 - A mineral's fresh lengths are put in one order, whatever order they're given in. No entry is lost or
   repeated, and the middle one is first. That takes Stet's own sorting on trust.
 - A sample's rock is laid down in the first year from which the surface is never below it.
 - A study is refused if it has no layers or no events, lasts over 5 billion years, erodes its whole
   column, or passes a limit on size in NOTES.md. So is one with a sample that's below the column, has no
-  grains or names an unknown mineral. No other study is refused.
+  grains or names an unknown mineral or source, and one with a source that has no stages or lasts over
+  5 billion years together with the events. No other study is refused.
 - No call panics if its numbers are in their ranges, and a run always reaches today. Running out of
   memory isn't covered.
 
@@ -113,8 +158,10 @@ lists every claim as not proved, since a build runs no proofs.
   They're compared with exact solutions for layers, radioactive rock, a change at either end, burial,
   erosion and a sudden sheet of hot or cold rock.
 - How far a track fades, against the published formulas.
-- That new tracks take the ordered fresh lengths in turn, that 20 or more are within 0.15 of the list's
-  shares, and that whole readings are identical for any order of the list.
+- That new tracks take the ordered fresh lengths in turn, across a deposit too, that 20 or more are
+  within 0.15 of the list's shares, and that whole readings are identical for any order of the list.
+- The number, lengths and temperatures of a stage's steps, and that sources change none of the model's
+  steps or positions.
 - That the reported reset is the latest step whose new track is erased within the span, however the
   events are divided and whatever the grains' rates, and that the span changes nothing else.
 - Ages, mean lengths, measured shares, depths and the exact years remembered.
@@ -123,11 +170,12 @@ lists every claim as not proved, since a build runs no proofs.
 - Which problem a refusal names, and its words.
 - The C callers, by test/hosts.sh.
 
-Generated studies with several rocks, boundaries, minerals and grains are also compared at every step
-with a plain model, in tests/. It conducts heat on its own grid and follows each track by itself. Every
-part of a reading has to lie between its answers for a tenth of a degree warmer and cooler. It takes the
-same time steps as the library, so the error that those cause shows only against the exact solutions,
-and where a short event is compared with the same one in 200 parts.
+Generated studies with several rocks, boundaries, minerals, sources and grains are also compared at
+every step with a plain model, in tests/. It conducts heat on its own grid, works out a source's steps
+for itself and follows each track by itself. Every part of a reading has to lie between its answers for
+a column that's a tenth of a degree warmer and cooler. Through the history it takes the same time steps
+as the library, so the error that those cause shows only against the exact solutions, and where a short
+event is compared with the same one in 200 parts.
 
 Nothing here has been compared with real samples or with another laboratory's program.
 
