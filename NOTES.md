@@ -1,5 +1,13 @@
 # Notes
 
+## Open question
+What should happen to a detectable track that's outside the bins that a caller gives? The ticket on the
+laboratory's own bins doesn't say, and none of its cases has one. Dropping it would break rule 2, and a
+refusal would let one stray track cost a sample its plot and its age. So **the first bin also takes the
+tracks that are shorter than its start, and the last bin takes all the longer ones.** An end bin can then
+be taller than a measured one that leaves such tracks out. Would you rather have a refusal, or separate
+counts for them?
+
 ## Rules that must always hold
 1. A track never lengthens, and an erased one never returns.
 2. Every track in a histogram belongs to exactly one bin and one formation period, and no detectable
@@ -19,12 +27,20 @@
     no source has none.
 11. Being laid down changes no track. From then on, an inherited one never lengthens or returns.
 12. A sample with a detectable inherited track is never called reset.
+13. Histograms from one study that were read on the same given bins have the same shape, whatever the
+    sample and the step.
+14. The choice of bins changes no age, mean length, deviation, memory or reset.
 
 ## Other rules
 - Each event is one formation period, and so is each stage of a source. A laboratory that wants finer
   periods splits one in two.
 - Events keep their numbers as periods. The first source's stages follow them, then the second's, and
   so on. Every histogram has a row for each, used or not.
+- A caller gives either a bin width or the bins themselves. With just a width, the bins run from 0 to the
+  longest track's, so an empty sample has none. Given bins have a start, a width and a number, and every
+  row and the measured shares have just that many, even if the sample is empty or isn't laid down yet.
+- A track on the edge between two bins belongs to the higher one. One that's outside the given bins
+  belongs to the nearest, in the counts and in the measured shares.
 - A fading curve is the coefficients of a fanning Arrhenius fit, and not a table of measured points.
 - A grain starts blank when its source begins, or when its rock is laid down if it names no source. The
   first column counts as laid down when the history starts.
