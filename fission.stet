@@ -339,7 +339,7 @@ export fn Model.read(self, sample: Size, bin_width: Nanometers) -> Reading fails
   claim if succeeds {
     result.is_of(@tracks_of(@specimens[sample]))
       and result.histogram.counts.size == @period_count
-      and result.histogram.bin_width == bin_width
+      and result.histogram.has_bins(:to_longest(bin_width), @tracks_of(@specimens[sample]))
   }
 
   // Once it's laid down, a reading says when that was, and counts each grain's inherited tracks.
@@ -380,10 +380,10 @@ export fn Model.read(self, sample: Size, bin_width: Nanometers) -> Reading fails
 
   specimen = @specimens.get(sample) else fail :unknown_sample(sample)
   if @time < specimen.deposit {
-    return measure_nothing(specimen.crystals.size, @period_count, bin_width)
+    return measure_nothing(specimen.crystals.size, @period_count, :to_longest(bin_width))
   }
 
-  measure(specimen, @period_count, bin_width, @reset_span)
+  measure(specimen, @period_count, :to_longest(bin_width), @reset_span)
 }
 
 // **Inherited tracks.** At every moment, each is in the stage of its own grain's source that formed

@@ -1,14 +1,28 @@
 // Counts tracks by formation period and length.
 
 import ./crystal { Tracks }
-import ./units { Nanometers }
+import ./units { Length, Nanometers }
 
-// `counts[period][bin]` is how many tracks of that period are at least `bin * bin_width` nanometers
-// long, and shorter than `(bin + 1) * bin_width`. Every row ends at the bin of the longest track.
-pub data Histogram { bin_width: Nanometers, bins: Size, counts: List<List<Int>> }
+pub type BinCount = Int where 1 <= it <= 1_000_000
 
-pub spec fn belongs(tracks: Tracks, period: Int, bin: Int, bin_width: Int) -> Bool {
-  tracks.period == period and bin * bin_width <= tracks.length < (bin + 1) * bin_width
+// A laboratory's own bins, in nanometers. The first begins at `start`, and each later one begins
+// `width` after the one before. A track that's outside them is counted in the nearest.
+pub data Bins { start: Length, width: Nanometers, count: BinCount }
+
+// A histogram's bins either have some width and run from 0 to the longest track, or are given.
+pub type Binning = to_longest(Nanometers) | given(Bins)
+
+// `counts[period][bin]` is how many tracks of that period are at least `start + bin * bin_width`
+// nanometers long, and shorter than where the next bin begins. So that no track is left out, the
+// first bin also has any that are shorter than `start`, and the last has all the longer ones.
+pub data Histogram { bin_width: Nanometers, bins: Size, counts: List<List<Int>>, start: Length }
+
+spec fn Histogram.edge(self, bin: Int) -> Int { @start + bin * @bin_width }
+
+spec fn Histogram.takes(self, tracks: Tracks, period: Int, bin: Int) -> Bool {
+  tracks.period == period
+    and (bin == 0 or @edge(bin) <= tracks.length)
+    and (bin == @bins - 1 or tracks.length < @edge(bin + 1))
 }
 
 // Each cell counts just the tracks that belong in it, and the cells add up to all the tracks, so
@@ -17,30 +31,57 @@ pub spec fn Histogram.is_of(self, all: [Tracks]) -> Bool {
   @counts.sum(row => row.sum()) == all.sum(tracks => tracks.count)
     and every period, row in @counts {
       row.size == @bins and every bin, count in row {
-        count
-          == all.sum(each => if belongs(each, period, bin, @bin_width) { each.count } else { 0 })
+        count == all.sum(each => if @takes(each, period, bin) { each.count } else { 0 })
       }
     }
 }
 
-pub fn tally(all: [Tracks], periods: Size, bin_width: Nanometers) -> Histogram {
+// Whether it has the bins that were asked for. No track is outside those that run to the longest.
+pub spec fn Histogram.has_bins(self, binning: Binning, all: [Tracks]) -> Bool {
+  match binning {
+    :given(bins) => @start == bins.start and @bin_width == bins.width and @bins == bins.count
+    :to_longest(width) => {
+      @start == 0
+        and @bin_width == width
+        and (every tracks in all { tracks.length / width < @bins })
+        and (@bins == 0 or any tracks in all { tracks.length / width == @bins - 1 })
+    }
+  }
+}
+
+// Returns the bin that a length is in, or the nearest if it's outside them all.
+pub fn Histogram.bin_of(self, length: Length) -> Size {
+  proved require @bins > 0
+
+  min(max(length - @start, 0) / @bin_width, @bins - 1)
+}
+
+pub fn tally(all: [Tracks], periods: Size, binning: Binning) -> Histogram {
   proved require all.all(tracks => tracks.period < periods)
   proved require all.sum(tracks => tracks.count) <= Int.max_value()
 
   claim result.is_of(all)
-  claim result.counts.size == periods and result.bin_width == bin_width
+  claim result.counts.size == periods and result.has_bins(binning, all)
 
-  // The last bin is the longest track's.
-  claim every tracks in all { tracks.length / bin_width < result.bins }
-  claim result.bins == 0 or any tracks in all { tracks.length / bin_width == result.bins - 1 }
-
-  var bins: Size = 0
-  for tracks in all { bins = max(bins, tracks.length / bin_width + 1) }
-
-  var counts = List.filled(periods, List.filled(bins, 0))
-  for tracks in all {
-    counts[tracks.period][tracks.length / bin_width] += tracks.count
+  var histogram = match binning {
+    :given(bins) => blank(periods, bins.start, bins.width, bins.count)
+    :to_longest(width) => blank(periods, 0, width, bins_to_longest(all, width))
   }
 
-  Histogram { bin_width, bins, counts }
+  for tracks in all {
+    bin = histogram.bin_of(tracks.length)
+    histogram.counts[tracks.period][bin] += tracks.count
+  }
+
+  histogram
+}
+
+fn blank(periods: Size, start: Length, bin_width: Nanometers, bins: Size) -> Histogram {
+  Histogram { bin_width, bins, counts: List.filled(periods, List.filled(bins, 0)), start }
+}
+
+fn bins_to_longest(all: [Tracks], width: Nanometers) -> Size {
+  var bins: Size = 0
+  for tracks in all { bins = max(bins, tracks.length / width + 1) }
+  bins
 }

@@ -3,10 +3,10 @@
 
 import math
 import ./crystal { Crystal, Tracks, count_inherited }
-import ./histogram { Histogram, tally }
+import ./histogram { Binning, Histogram, tally }
 import ./reset { Reset, last_reset }
 import ./specimen { Specimen }
-import ./units { Nanometers, Span, Years, max_years }
+import ./units { Span, Years, max_years }
 
 // How far back a sample's detectable tracks go.
 pub data Memory {
@@ -78,12 +78,7 @@ pub spec fn Memory.is_dated_by(self, all: [Tracks], age: Int) -> Bool {
 }
 
 // Reads a sample, with a row in its histogram for each formation period.
-pub fn measure(
-  specimen: Specimen,
-  periods: Size,
-  bin_width: Nanometers,
-  reset_span: Span,
-) -> Reading {
+pub fn measure(specimen: Specimen, periods: Size, binning: Binning, reset_span: Span) -> Reading {
   proved require every crystal in specimen.crystals {
     crystal.age == specimen.crystals[0].age
       and every generation in crystal.generations { generation.period < periods }
@@ -95,7 +90,8 @@ pub fn measure(
     memory.is_dated_by(specimen.detectable_tracks(), specimen.crystals[0].age)
   }
 
-  claim result.histogram.counts.size == periods and result.histogram.bin_width == bin_width
+  claim result.histogram.counts.size == periods
+  claim result.histogram.has_bins(binning, specimen.detectable_tracks())
   claim result.counts_inherited(specimen.crystals)
   claim result.years_since_deposit is some(years) and years == specimen.crystals[0].age
 
@@ -104,7 +100,7 @@ pub fn measure(
   // The limit on grains keeps the count within 64 bits.
   prove all.sum(tracks => tracks.count) <= 5_000_000_000_000_000_000
 
-  histogram = tally(all, periods, bin_width)
+  histogram = tally(all, periods, binning)
   grain_ages = specimen.crystals.map(apparent_age)
   Reading {
     age: pooled_age(specimen.crystals, grain_ages),
@@ -121,7 +117,8 @@ pub fn measure(
 }
 
 // Reads a sample that hasn't been laid down yet.
-pub fn measure_nothing(grains: Size, periods: Size, bin_width: Nanometers) -> Reading {
+pub fn measure_nothing(grains: Size, periods: Size, binning: Binning) -> Reading {
+  histogram = tally([], periods, binning)
   Reading {
     age: 0.0,
     grain_ages: List.filled(grains, 0.0),
@@ -129,8 +126,8 @@ pub fn measure_nothing(grains: Size, periods: Size, bin_width: Nanometers) -> Re
     lengths: none,
     memory: none,
     reset: none,
-    histogram: tally([], periods, bin_width),
-    measured_shares: [],
+    measured_shares: List.filled(histogram.bins, 0.0),
+    histogram,
     inherited_counts: List.filled(grains, 0),
     years_since_deposit: none,
   }
@@ -163,12 +160,12 @@ fn measured_lengths(all: [Tracks]) -> Lengths? {
 }
 
 fn measured_shares(all: [Tracks], histogram: Histogram) -> List<F64> {
-  proved require every tracks in all { tracks.length / histogram.bin_width < histogram.bins }
+  proved require all.is_empty() or histogram.bins > 0
 
   total = math.sum_of(all, weight)
   var shares = List.filled(histogram.bins, 0.0)
   for tracks in all {
-    shares[tracks.length / histogram.bin_width] += weight(tracks) / total
+    shares[histogram.bin_of(tracks.length)] += weight(tracks) / total
   }
 
   shares

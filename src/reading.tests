@@ -1,6 +1,7 @@
 import ./crystal { Kinetics, Mineral }
 import ./fading { Curve }
 import ./fixtures { apatite, durango, myr }
+import ./units { Nanometers }
 
 // A mineral whose tracks never fade, so that its readings can be worked out by hand.
 fn unfading(fresh_lengths: List<Nanometers>, rate: Int) -> Crystal {
@@ -18,7 +19,7 @@ fn reading_after(crystals: [Crystal], temperatures: [F64]) -> Reading {
     }
   }
 
-  measure(specimen, temperatures.size, 10_000, 10 * myr)
+  measure(specimen, temperatures.size, :to_longest(10_000), 10 * myr)
 }
 
 fn apatite_after(temperatures: [F64]) -> Reading {
@@ -71,5 +72,6 @@ fn inheriting(period: Size, myrs: Int) -> Crystal {
 
 test "a sample remembers its oldest track, and the lowest period if two are as old" {
   specimen = Specimen.new(0, 0, [inheriting(3, 60), inheriting(1, 20), inheriting(2, 60)])
-  expect measure(specimen, 4, 10_000, myr).memory == Memory { period: 2, years: 60 * myr }
+  expect measure(specimen, 4, :to_longest(10_000), myr).memory
+    == Memory { period: 2, years: 60 * myr }
 }
