@@ -6,10 +6,12 @@ must not panic
 
 import ./src/column { Column, Layer }
 import ./src/crystal { Crystal, Kinetics, Mineral, Tracks }
+import ./src/histogram { Binning, Bins }
 import ./src/history { Event, Period, Resolution, lay_out, time_of_deposit }
 import ./src/history { can_happen, is_history, is_history_of, is_moment, surface_after }
 import ./src/problem { Problem }
-import ./src/reading { Reading, measure, measure_nothing }
+import ./src/reading { Memory, Reading, measure, measure_nothing }
+import ./src/reset { Reset }
 import ./src/source { Origin, Source, lay_out_sources, stage_count }
 import ./src/specimen { Specimen }
 import ./src/units {
@@ -333,57 +335,76 @@ spec fn Model.tracks_of(self, specimen: Specimen) -> [Tracks] {
   if @time < specimen.deposit { [] } else { specimen.detectable_tracks() }
 }
 
-// Returns what a laboratory would measure if it collected a sample now. Bins are in nanometers.
+// Whether this is what a sample shows now, on any bins.
+spec fn Model.is_reading_of(self, specimen: Specimen, reading: Reading) -> Bool {
+  reading.is_of(@tracks_of(specimen))
+    and reading.histogram.counts.size == @period_count
+    and @has_deposit_of(specimen, reading)
+    and (if reading.reset is some(reset) { @is_reset_of(specimen, reset) })
+    and (if reading.memory is some(memory) { @is_memory_of(specimen, memory) })
+}
+
+// Once it's laid down, a reading says when that was, and counts each grain's inherited tracks.
+spec fn Model.has_deposit_of(self, specimen: Specimen, reading: Reading) -> Bool {
+  match reading.years_since_deposit {
+    none => @time < specimen.deposit and reading.inherited_counts.all(count => count == 0)
+    some(years) => years == @time - specimen.deposit and reading.counts_inherited(specimen.crystals)
+  }
+}
+
+// A sample is called reset only if it had formed a track by then, and none of those is detectable.
+// That time is within the period that it names. One with an inherited track is never called reset.
+spec fn Model.is_reset_of(self, specimen: Specimen, reset: Reset) -> Bool {
+  reset.is_of(specimen, specimen.detectable_tracks())
+    and reset.period < @periods.size
+    and @periods[reset.period].start < @time - reset.years <= @periods[reset.period].end
+    and every tracks in specimen.detectable_tracks() { not tracks.is_inherited() }
+}
+
+// A memory goes back to the step of its oldest track. It names a source's stage if that's before
+// the sample was laid down, and otherwise the event that it's within.
+spec fn Model.is_memory_of(self, specimen: Specimen, memory: Memory) -> Bool {
+  since = @time - memory.years
+  memory.is_dated_by(specimen.detectable_tracks(), @time - specimen.deposit)
+    and if since < specimen.deposit {
+      @periods.size <= memory.period < @period_count
+    } else {
+      memory.period < @periods.size
+        and @periods[memory.period].start <= since < @periods[memory.period].end
+    }
+}
+
+// Returns what a laboratory would measure if it collected a sample now. Bins are in nanometers, and
+// run from 0 to the longest track.
 export fn Model.read(self, sample: Size, bin_width: Nanometers) -> Reading fails Problem {
   claim fails == (sample >= @specimens.size)
   claim if succeeds {
-    result.is_of(@tracks_of(@specimens[sample]))
-      and result.histogram.counts.size == @period_count
+    @is_reading_of(@specimens[sample], result)
       and result.histogram.has_bins(:to_longest(bin_width), @tracks_of(@specimens[sample]))
   }
 
-  // Once it's laid down, a reading says when that was, and counts each grain's inherited tracks.
+  @read_by(sample, :to_longest(bin_width))
+}
+
+// Reads a sample on the caller's own bins. The first also takes any track that's shorter than its
+// start, and the last takes all the longer ones.
+export fn Model.read_on(self, sample: Size, bins: Bins) -> Reading fails Problem {
+  claim fails == (sample >= @specimens.size)
   claim if succeeds {
-    match result.years_since_deposit {
-      none =>
-        @time < @specimens[sample].deposit and result.inherited_counts.all(count => count == 0)
-      some(years) => {
-        years == @time - @specimens[sample].deposit
-          and result.counts_inherited(@specimens[sample].crystals)
-      }
-    }
+    @is_reading_of(@specimens[sample], result)
+      and result.histogram.has_bins(:given(bins), @tracks_of(@specimens[sample]))
   }
 
-  // A sample with an inherited track is never called reset.
-  claim if succeeds and result.reset is not none {
-    every tracks in @specimens[sample].detectable_tracks() { not tracks.is_inherited() }
-  }
+  @read_by(sample, :given(bins))
+}
 
-  // A sample is called reset only if it had formed a track by then, and none of those is
-  // detectable. That time is within the period that it names.
-  claim if succeeds and result.reset is some(reset) {
-    reset.is_of(@specimens[sample], @specimens[sample].detectable_tracks())
-      and @periods[reset.period].start < @time - reset.years <= @periods[reset.period].end
-  }
-
-  // A memory goes back to the step of its oldest track. It names a source's stage if that's before
-  // the sample was laid down, and otherwise the event that it's within.
-  claim if succeeds and result.memory is some(memory) {
-    since = @time - memory.years
-    memory.is_dated_by(@specimens[sample].detectable_tracks(), @time - @specimens[sample].deposit)
-      and if since < @specimens[sample].deposit {
-        @periods.size <= memory.period < @period_count
-      } else {
-        @periods[memory.period].start <= since < @periods[memory.period].end
-      }
-  }
-
+fn Model.read_by(self, sample: Size, binning: Binning) -> Reading fails Problem {
   specimen = @specimens.get(sample) else fail :unknown_sample(sample)
   if @time < specimen.deposit {
-    return measure_nothing(specimen.crystals.size, @period_count, :to_longest(bin_width))
+    return measure_nothing(specimen.crystals.size, @period_count, binning)
   }
 
-  measure(specimen, @period_count, :to_longest(bin_width), @reset_span)
+  measure(specimen, @period_count, binning, @reset_span)
 }
 
 // **Inherited tracks.** At every moment, each is in the stage of its own grain's source that formed

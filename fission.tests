@@ -2,7 +2,6 @@ import math { pi }
 import ./src/column { Boundary, Rock }
 import ./src/fading { Curve }
 import ./src/fixtures { apatite, bury, durango, erode, mild, myr, rest, sandstone }
-import ./src/reading { Memory }
 
 // A study of 20 km of sandstone, with one grain of apatite in a sample at each depth.
 fn study_of(events: [Event], depths: [Int]) -> Study {
