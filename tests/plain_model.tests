@@ -2,11 +2,13 @@
 // ends, and works out the rest from the study.
 
 import math
+import random
 import ../fission { Model, Study }
+import ../src/histogram { Bins }
 import ../src/reading { Reading }
 import ./plain_heat { PlainColumn, deposit_of, height_of, period_ending, start_of, surface_at }
 import ./plain_tracks { PlainSample, Seen }
-import ./studies { deep_basin, simmering_study, varied_study, with_sources }
+import ./studies { deep_basin, simmering_study, some_bins, varied_study, with_sources }
 
 // How many degrees the two models may differ by, since their grids do.
 const tolerance = 0.1
@@ -54,10 +56,13 @@ fn expect_ages(reading: Reading, warm: [F64], cool: [F64]) {
 }
 
 // Compares each bin together with the longer ones, since warmth only takes tracks out of those.
-fn expect_bins(reading: Reading, warm: [Seen], cool: [Seen]) {
-  for bin in 0..=reading.histogram.bins {
-    long_warm = warm.filter(track => track.length >= bin * bin_width)
-    long_cool = cool.filter(track => track.length >= bin * bin_width)
+// `edges` has the shortest length that each bin takes, and then one that's too long for the last.
+fn expect_bins(reading: Reading, edges: [Int], warm: [Seen], cool: [Seen]) {
+  expect reading.measured_shares.size == edges.size - 1
+  expect reading.histogram.counts.all(row => row.size == edges.size - 1)
+  for bin, edge in edges {
+    long_warm = warm.filter(track => track.length >= edge)
+    long_cool = cool.filter(track => track.length >= edge)
     for period, row in reading.histogram.counts {
       fewest = long_warm.count(track => track.period == period)
       expect fewest <= row[bin..].sum() <= long_cool.count(track => track.period == period)
@@ -72,6 +77,17 @@ fn expect_bins(reading: Reading, warm: [Seen], cool: [Seen]) {
       )
     }
   }
+}
+
+// The first bin takes any track that's too short for the others, and the last any that's too long.
+fn edges_of(bins: Bins) -> List<Int> {
+  var edges: List<Int> = [0], begins: Int = bins.start
+  for _ in 1..bins.count {
+    begins += bins.width
+    edges.push(begins)
+  }
+
+  edges + [Int.max_value()]
 }
 
 fn expect_lengths(reading: Reading, warm: [Seen], cool: [Seen]) {
@@ -106,7 +122,7 @@ fn expect_inherited(reading: Reading, warm: [Seen], cool: [Seen], deposit: Int) 
 // A sample in the plain model, as it would be a little warmer and a little cooler.
 data Bounds { warmer: PlainSample, cooler: PlainSample }
 
-fn expect_reading(model: Model, study: Study, sample: Size, bounds: Bounds, time: Int) {
+fn expect_reading(model: Model, study: Study, sample: Size, bounds: Bounds, time: Int, bins: Bins) {
   reading = model.read(sample, bin_width) catch _ { panic("the study has this sample") }
   deposit = deposit_of(study, sample)
   expect reading.years_since_deposit.map(years => Int(years))
@@ -118,9 +134,14 @@ fn expect_reading(model: Model, study: Study, sample: Size, bounds: Bounds, time
   if time >= deposit { (warm, cool) = (bounds.warmer.seen(), bounds.cooler.seen()) }
   expect_inherited(reading, warm, cool, deposit)
   expect_ages(reading, plain_ages(study, sample, warm), plain_ages(study, sample, cool))
-  expect_bins(reading, warm, cool)
   expect_lengths(reading, warm, cool)
   expect_memory(reading, warm, cool, time)
+
+  edges = List.filled_by(reading.histogram.bins + 1, bin => bin * bin_width)
+  expect_bins(reading, edges, warm, cool)
+
+  on_bins = model.read_on(sample, bins) catch _ { panic("the study has this sample") }
+  expect_bins(on_bins, edges_of(bins), warm, cool)
 
   reset_at = reading.reset.map(reset => time - reset.years)
   expect reading.reset?.period == reset_at.map(end => period_ending(study, end))
@@ -135,10 +156,11 @@ fn expect_agreement(study: Study) {
   })
 
   today = start_of(study, study.events.size)
+  var rng = random.new(u64(today))
   loop {
     for sample, bounds in samples {
       expect_position(model, study, sample, column, time)
-      expect_reading(model, study, sample, bounds, time)
+      expect_reading(model, study, sample, bounds, time, some_bins(edit rng))
     }
 
     if not model.step() { break }

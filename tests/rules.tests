@@ -1,15 +1,17 @@
 // Watches the rules from outside, through the calls that C makes, at each step of generated
 // studies.
 
+import random
 import ../fission { Grain, Model, Sample, Study }
 import ../src/column { Layer }
 import ../src/crystal { Mineral }
 import ../src/fixtures { apatite, bury, fluorapatite, mild, myr, sandstone }
+import ../src/histogram { Bins }
 import ../src/history { Event, Motion, Resolution }
 import ../src/reading { Reading }
 import ../src/source { Source, Stage }
 import ../src/units { Span }
-import ./studies { simmering_study, varied_study, with_sources }
+import ./studies { simmering_study, some_bins, varied_study, with_sources }
 
 type Few<T> = List<T> where 1 <= it.size <= 4
 type Kilometers = Int where 1 <= it <= 5
@@ -205,4 +207,37 @@ test "sources change no step or position, and nothing in a sample that names non
   var found = after.read(2, 1000)
   found.histogram.counts.truncate(plain.events.size)
   expect found == before.read(2, 1000)
+}
+
+// Checks that a reading has the shape of its bins, and is otherwise the same as by a width.
+fn expect_only_rebinned(model: Model, study: Study, sample: Size, bins: Bins) {
+  found = model.read_on(sample, bins) catch _ { panic("the study has this sample") }
+  histogram = found.histogram
+  periods = study.events.size + study.sources.sum(source => source.stages.size)
+  expect (histogram.start, histogram.bin_width) == (bins.start, bins.width)
+  expect histogram.bins == bins.count and found.measured_shares.size == bins.count
+  expect histogram.counts.size == periods and histogram.counts.all(row => row.size == bins.count)
+  expect_consistent(found, study.events.size)
+
+  plain = model.read(sample, 1000) catch _ { panic("the study has this sample") }
+  expect histogram.counts.map(row => row.sum()) == plain.histogram.counts.map(row => row.sum())
+  expect Reading { ..found, histogram: plain.histogram, measured_shares: plain.measured_shares }
+    == plain
+}
+
+test "given bins set a histogram's shape at every step, and change nothing else" (seed: u64) {
+  study = study_with_sources(seed)
+  var model = Model.new(study), rng = random.new(seed)
+  bins = some_bins(edit rng)
+  loop {
+    for sample in 0..study.samples.size { expect_only_rebinned(model, study, sample, bins) }
+    if not model.step() { break }
+  }
+}
+
+test "any bins in range keep all of a sample's tracks" (seed: u64, bins: Bins) {
+  study = with_sources(varied_study(seed), seed)
+  var model = Model.new(study)
+  model.run()
+  expect_only_rebinned(model, study, 0, bins)
 }

@@ -7,6 +7,7 @@ import ../src/column { Boundary, Layer, Rock }
 import ../src/crystal { Mineral }
 import ../src/fading { Curve }
 import ../src/fixtures { apatite, durango, fluorapatite, myr, ramp, rest_at, sandstone }
+import ../src/histogram { Bins }
 import ../src/history { Event, Motion, Resolution }
 import ../src/source { Source, Stage }
 
@@ -115,6 +116,11 @@ pub fn with_sources(take study: Study, seed: u64) -> Study {
   }
 
   study
+}
+
+// Returns bins that may span all of a sample's tracks, some of them or none.
+pub fn some_bins(edit rng: Rng) -> Bins {
+  Bins { start: rng.below(18_000), width: 1 + rng.below(2500), count: 1 + rng.below(12) }
 }
 
 // Round durations let two sources' tracks be just as old, and short ones make steps of a year.
