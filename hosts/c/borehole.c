@@ -8,7 +8,10 @@
 // A capacity of 0 tells the library that the memory is the caller's.
 #define LIST(array) {array, COUNT(array), 0}
 
-enum { MYR = 1000000, BIN_WIDTH = 1000, BAR_WIDTH = 100 };
+enum { MYR = 1000000, BAR_WIDTH = 100 };
+
+// The laboratory's axis, from 7 to 18 micrometers.
+static const fission_Bins bins = {.start = 7000, .width = 1000, .count = 11};
 
 // How many meters of sediment are left on the granite today.
 enum { SEDIMENT = 1500 };
@@ -60,11 +63,12 @@ static void print_grains(const fission_Reading *reading) {
 // Draws a mark for each percent of the tracks, with the first letter of the period that formed it.
 static void print_histogram(const fission_Reading *reading) {
   const fission_Histogram *histogram = &reading->histogram;
-  for (int64_t bin = 7; bin < histogram->bins; bin++) {
-    printf("%2d um |", (int)bin);
+  for (int64_t bin = 0; bin < histogram->bins; bin++) {
+    printf("%2g um |", (double)(histogram->start + bin * histogram->bin_width) / 1000);
     int64_t tracks = 0, drawn = 0;
     for (size_t period = 0; period < histogram->counts.size; period++) {
       tracks += histogram->counts.data[period].data[bin];
+      if (tracks == 0) continue;  // An empty sample has bins too, and no count to divide by.
       for (; drawn < tracks * BAR_WIDTH / reading->track_count; drawn++) putchar(period_marks[period]);
     }
     putchar('\n');
@@ -141,7 +145,7 @@ int main(void) {
   fission_Reading readings[COUNT(samples)];
   puts("  Depth   Peak   Bed age       Age   Length  Reset in          Remembers");
   for (size_t i = 0; i < COUNT(samples); i++) {
-    fission_ReadingOrProblem read = fission_Model_read(model, (int64_t)i, BIN_WIDTH);
+    fission_ReadingOrProblem read = fission_Model_read_on(model, (int64_t)i, &bins);
     if (read.kind == fission_ReadingOrProblem_failed) give_up(&read.failed);
     readings[i] = read.ok;
     print_row(samples[i].depth, peaks[i], &readings[i]);

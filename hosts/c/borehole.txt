@@ -23,3 +23,4 @@ Track lengths at 1100 m, marked by the period that formed them:
 14 um |uqqq
 15 um |qqq
 16 um |
+17 um |
