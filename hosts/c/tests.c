@@ -70,12 +70,8 @@ static fission_Model start(const fission_Study *study) {
   return made.ok;
 }
 
-// Reads a sample that has no source, and checks that its histogram agrees with the rest of the reading.
-static fission_Reading read_sample(const fission_Model *model, int64_t sample, int64_t bin_width) {
-  fission_ReadingOrProblem read = fission_Model_read(model, sample, bin_width);
-  EXPECT(read.kind == fission_ReadingOrProblem_ok);
-  fission_Reading reading = read.ok;
-
+// Checks that the histogram of a sample that has no source agrees with the rest of its reading.
+static void expect_consistent(fission_Reading reading) {
   int64_t total = 0;
   for (int64_t period = 0; period < (int64_t)reading.histogram.counts.size; period++) {
     fission_IntList row = reading.histogram.counts.data[period];
@@ -87,7 +83,13 @@ static fission_Reading read_sample(const fission_Model *model, int64_t sample, i
   EXPECT(total == reading.track_count);
   EXPECT(reading.inherited_counts.size == reading.grain_ages.size);
   for (size_t i = 0; i < reading.inherited_counts.size; i++) EXPECT(reading.inherited_counts.data[i] == 0);
-  return reading;
+}
+
+static fission_Reading read_sample(const fission_Model *model, int64_t sample, int64_t bin_width) {
+  fission_ReadingOrProblem read = fission_Model_read(model, sample, bin_width);
+  EXPECT(read.kind == fission_ReadingOrProblem_ok);
+  expect_consistent(read.ok);
+  return read.ok;
 }
 
 static void the_model_and_its_readings_own_their_memory(void) {
@@ -184,7 +186,40 @@ static void a_value_out_of_range_stops_only_its_call(void) {
   fission_Model model = start(&in.study);
   fission_ReadingOrProblem read;
   EXPECT(fission_try_Model_read(NULL, &model, 0, 0, &read) == fission_PANICKED);
+  const fission_Bins bad[] = {{-1, 1, 1}, {1000001, 1, 1}, {0, 0, 1}, {0, 1000001, 1}, {0, 1, 0}, {0, 1, 1000001}};
+  for (int i = 0; i < 6; i++) {
+    EXPECT(fission_try_Model_read_on(NULL, &model, 0, &bad[i], &read) == fission_PANICKED);
+  }
   EXPECT(fission_Model_step(&model));
+  fission_drop_Model(&model);
+}
+
+// The sample's tracks are all below the first of these, within the second and above the third.
+static void bins_at_the_ends_of_their_ranges_keep_every_track(void) {
+  const fission_Bins choices[] = {{1000000, 1000000, 1000000}, {0, 1, 1000000}, {0, 1, 1}};
+  Inputs in;
+  fill(&in);
+  fission_Model model = start(&in.study);
+  fission_Model_run(&model);
+  fission_Reading plain = read_sample(&model, 0, 1000);
+  EXPECT(plain.histogram.start == 0 && plain.track_count > 0);
+
+  for (int i = 0; i < 3; i++) {
+    fission_ReadingOrProblem read = fission_Model_read_on(&model, 0, &choices[i]);
+    EXPECT(read.kind == fission_ReadingOrProblem_ok);
+    fission_Histogram histogram = read.ok.histogram;
+    EXPECT(histogram.start == choices[i].start && histogram.bin_width == choices[i].width);
+    EXPECT(histogram.bins == choices[i].count && histogram.counts.size == 3);
+    EXPECT((int64_t)read.ok.measured_shares.size == choices[i].count);
+    expect_consistent(read.ok);
+    EXPECT(read.ok.track_count == plain.track_count && read.ok.age == plain.age);
+    fission_drop_Reading(&read.ok);
+  }
+
+  fission_ReadingOrProblem read = fission_Model_read_on(&model, 1, &choices[0]);
+  EXPECT(read.kind == fission_ReadingOrProblem_failed);
+  EXPECT(read.failed.kind == fission_Problem_unknown_sample && read.failed.unknown_sample == 1);
+  fission_drop_Reading(&plain);
   fission_drop_Model(&model);
 }
 
@@ -308,6 +343,12 @@ static void the_most_tracks_that_a_sample_can_have_are_counted(void) {
   fission_Reading reading = read_sample(&model, 0, 1000);
   EXPECT(reading.track_count == MOST * 5000000000000);
   fission_drop_Reading(&reading);
+
+  // They're all too long for these bins, so the last one has them.
+  fission_ReadingOrProblem read = fission_Model_read_on(&model, 0, &(fission_Bins){0, 1000, 2});
+  EXPECT(read.kind == fission_ReadingOrProblem_ok);
+  EXPECT(read.ok.histogram.counts.data[0].data[1] == MOST * 5000000000000);
+  fission_drop_Reading(&read.ok);
   fission_drop_Model(&model);
 }
 
@@ -340,6 +381,7 @@ int main(void) {
   a_source_that_is_zeroed_or_unknown_is_refused();
   an_impossible_history_is_refused_in_words();
   a_value_out_of_range_stops_only_its_call();
+  bins_at_the_ends_of_their_ranges_keep_every_track();
   a_large_study_runs();
   many_fresh_lengths_dont_slow_a_run();
   a_long_reset_span_doesnt_slow_a_study();
