@@ -407,6 +407,31 @@ fn Model.read_by(self, sample: Size, binning: Binning) -> Reading fails Problem 
   measure(specimen, @period_count, binning, @reset_span)
 }
 
+// **Same shape.** Given bins settle a histogram's shape, whatever the sample and the step.
+pub proof fn given_bins_give_one_shape(
+  study: Study,
+  start: Model,
+  now: Model,
+  sample: Size,
+  bins: Bins,
+) {
+  require start.is_start_of(study) and now.has_only_faded_since(start)
+
+  claim if now.read_on(sample, bins) returns reading {
+    reading.histogram.counts.size == study.events.size + stage_count(study.sources)
+      and reading.measured_shares.size == bins.count
+      and every row in reading.histogram.counts { row.size == bins.count }
+  }
+}
+
+// **Bins change nothing else,** whether they're given or only their width is.
+pub proof fn bins_change_nothing_else(model: Model, sample: Size, bins: Bins, width: Nanometers) {
+  claim if model.read_on(sample, bins) returns given
+      and model.read(sample, width) returns by_width {
+    given.is_rebinned(by_width)
+  }
+}
+
 // **Inherited tracks.** At every moment, each is in the stage of its own grain's source that formed
 // it, so a grain with no source has none. No other track is in any stage.
 pub proof fn inherited_tracks_are_in_their_stages(study: Study, start: Model, now: Model) {

@@ -56,6 +56,15 @@ pub spec fn Reading.is_of(self, all: [Tracks]) -> Bool {
   @histogram.is_of(all)
     and @track_count == all.sum(tracks => tracks.count)
     and (@memory is none) == (all.size == 0)
+    and @measured_shares.size == @histogram.bins
+    and if all.size == 0 {
+      every share in @measured_shares { identical(share, 0.0) }
+    }
+}
+
+// Whether two readings are the same in all but their histograms and measured shares.
+pub spec fn Reading.is_rebinned(self, other: Reading) -> Bool {
+  identical(self, Reading { ..other, histogram: @histogram, measured_shares: @measured_shares })
 }
 
 // Whether this counts the detectable tracks that each grain formed in its source.
