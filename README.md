@@ -33,7 +33,8 @@ Start from [hosts/c/borehole.c](hosts/c/borehole.c). out/fission.h describes eac
 |-|-|
 | `fission_Model_new` | Checks a study, takes its grains through their sources and starts its history, or returns a problem |
 | `fission_Model_run`, `fission_Model_step` | Go on to today, or by one time step |
-| `fission_Model_read` | Returns what a laboratory would measure in a sample, at any step |
+| `fission_Model_read` | Returns what a laboratory would measure in a sample, at any step. Its bins have the width that you give, and run from 0 to the longest track |
+| `fission_Model_read_on` | Does the same on your own bins, so that every histogram has one shape |
 | `fission_Model_position`, `fission_Model_years_left` | Give a sample's depth and temperature, and the time, for plots |
 | `fission_describe` | Puts a problem in words |
 | `fission_drop_Model`, `fission_drop_Reading`, `fission_drop_Text` | Free what you were given |
@@ -72,6 +73,31 @@ Start from [hosts/c/borehole.c](hosts/c/borehole.c). out/fission.h describes eac
   in and just after a sudden event, which are already shorter than `step`. In trials, the rock near a
   lava flow or a pulse of heat peaked up to 6% too cool, which moved ages by up to 5%. A thin flow that
   lasts a year can be 40% too cool 10 m down, since no step is shorter than a year.
+
+## Your own bins
+
+To plot predictions over a measured histogram, read each sample on the laboratory's axis, at any step.
+
+```c
+// Eleven bins of 1 micrometer, from 7 to 18.
+fission_Bins bins = {.start = 7000, .width = 1000, .count = 11};
+fission_ReadingOrProblem read = fission_Model_read_on(model, sample, &bins);
+```
+
+- **Ranges.** `start` is from 0 to 1,000,000 nanometers, and needn't be a multiple of `width`. `width`
+  and `count` are each from 1 to 1,000,000.
+- **Edges.** Bin `i` begins at `histogram.start + i * histogram.bin_width`, which is how to label an
+  axis. `start` is 0 from `fission_Model_read`. A track on the edge between two bins is in the higher.
+- **Shape.** There's a row for each period. Every row has `count` bins, and so do the measured shares.
+  They're all zeros if the sample has no tracks or hasn't been laid down.
+- **Tracks outside your bins aren't dropped.** The first bin also takes any that are shorter than its
+  start, and the last takes all the longer ones, in the counts and in the shares. No track is outside if
+  the bins start at or below the detection limit and end above the longest fresh length. To keep such
+  tracks apart on a narrower axis, ask for one more bin at each end, and don't plot those two.
+- **Nothing else changes.** Ages, mean lengths, deviations, memories and resets come from the tracks
+  themselves, and not from the bins.
+- **Memory.** A reading takes 8 bytes for each bin of each row, even an empty one. A million bins for
+  100 periods take 800 MB, and about 0.6 seconds.
 
 ## Sources
 
@@ -117,7 +143,12 @@ These hold for every study and at every step.
   new, or was detectable before it and at least as long.
 - Once a sample is laid down, a histogram counts each of its detectable tracks once, in the bin of its
   length and the row of the period that formed it, and counts nothing else. Until then it counts none.
-  It has a row for each event and each stage.
+  It has a row for each event and each stage. A track that's outside your own bins is counted in the
+  nearest one, and no track is outside those of `fission_Model_read`, which start at 0.
+- On your own bins, a histogram has the start and the width that you gave. Every row and the measured
+  shares have the number of bins that you gave, whatever the sample and the step. They're all zeros if
+  the sample shows no tracks.
+- The choice of bins changes nothing in a reading but its histogram and its measured shares.
 - An inherited track belongs to the stage of its own grain's source that it formed in, and no other
   track belongs to any stage. A grain with no source has none.
 - No step changes a sample's tracks until time has passed since it was laid down. From that moment, a
@@ -173,9 +204,9 @@ lists every claim as not proved, since a build runs no proofs.
 Generated studies with several rocks, boundaries, minerals, sources and grains are also compared at
 every step with a plain model, in tests/. It conducts heat on its own grid, works out a source's steps
 for itself and follows each track by itself. Every part of a reading has to lie between its answers for
-a column that's a tenth of a degree warmer and cooler. Through the history it takes the same time steps
-as the library, so the error that those cause shows only against the exact solutions, and where a short
-event is compared with the same one in 200 parts.
+a column that's a tenth of a degree warmer and cooler, and so does a histogram on random bins. Through
+the history it takes the same time steps as the library, so the error that those cause shows only
+against the exact solutions, and where a short event is compared with the same one in 200 parts.
 
 Nothing here has been compared with real samples or with another laboratory's program.
 
