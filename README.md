@@ -137,51 +137,68 @@ grain.source = (fission_IntOrNone){.is_some = true, .value = 0};
 
 ## What's proved
 
-These hold for every study and at every step.
+These hold for every study and at every step. The proofs say nothing about how hot a sample gets or how
+far a track fades, so they'd also hold if tracks never faded, or were all erased at once. Ages, mean
+lengths and the values of the measured shares aren't proved either.
 
-- No step makes a track longer or brings an erased one back. A track that's detectable after a step is
-  new, or was detectable before it and at least as long.
-- Once a sample is laid down, a histogram counts each of its detectable tracks once, in the bin of its
-  length and the row of the period that formed it, and counts nothing else. Until then it counts none.
-  It has a row for each event and each stage. A track that's outside your own bins is counted in the
-  nearest one, and no track is outside those of `fission_Model_read`, which start at 0.
+**Tracks**
+
+- No step makes a track longer or brings an erased one back.
+- Each grain has the rate and the mineral that the study gives it. It has formed its rate times its life
+  in tracks, to the nearest one. Its life is its source's duration, if it has one, plus the time since
+  its rock was laid down.
+- A mineral's fresh lengths are put in the same order however you list them, with the middle one first
+  and none lost or repeated. That takes Stet's own sorting on trust.
+
+**Histograms**
+
+- A histogram has a row for each event and each stage. It counts each detectable track once, in the bin
+  of its length and the row of the period that formed it, and counts nothing else. It counts none until
+  the sample is laid down.
+- The bins of `fission_Model_read` start at 0 and cover every track. A track that's outside your own
+  bins is counted in the nearest one.
 - On your own bins, a histogram has the start and the width that you gave. Every row and the measured
-  shares have the number of bins that you gave, whatever the sample and the step. They're all zeros if
-  the sample shows no tracks.
+  shares have the number of bins that you gave, and are all zeros if the sample shows no tracks.
 - The choice of bins changes nothing in a reading but its histogram and its measured shares.
-- An inherited track belongs to the stage of its own grain's source that it formed in, and no other
-  track belongs to any stage. A grain with no source has none.
-- No step changes a sample's tracks until time has passed since it was laid down. From that moment, a
-  reading gives that time, and counts each grain's detectable inherited tracks.
-- A sample with a detectable inherited track is never reported as reset.
-- If a sample is reported as reset, it had formed a track by the reported time, and no track from before
-  that time is detectable, then or ever after. The time is the end of one of its steps, in the event
-  that's named. Which step that is, and that there's one to report, is only tested.
-- A sample remembers the period of its oldest detectable track, or the lowest if there's a tie. The
-  years remembered go back to a time within that period, which is before the rock was laid down only if
-  the period is a stage. Once it's laid down, it remembers nothing only if it has no detectable track.
-- Each grain has the rate and the mineral that the study gives it. It has formed as many tracks as its
-  rate times its whole life, to the nearest one. That's its source's duration, if it has one, and the
-  time since its rock was laid down.
-- A mineral's fresh lengths are put in one order, whatever order they're given in. No entry is lost or
-  repeated, and the middle one is first. That takes Stet's own sorting on trust.
+
+**Deposits and sources**
+
 - A sample's rock is laid down in the first year from which the surface is never below it.
-- A study is refused if it has no layers or no events, lasts over 5 billion years, erodes its whole
-  column, or passes a limit on size in NOTES.md. So is one with a sample that's below the column, has no
-  grains or names an unknown mineral or source, and one with a source that has no stages or lasts over
-  5 billion years together with the events. No other study is refused.
-- No call panics if its numbers are in their ranges, and a run always reaches today. Running out of
-  memory isn't covered.
+- Neither waiting to be laid down nor being laid down changes a grain's tracks.
+- Once a sample is laid down, a reading says how long ago that was, and counts each grain's detectable
+  inherited tracks.
+- An inherited track belongs to the stage that formed it, in its own grain's source. No other track
+  belongs to a stage, and a grain with no source inherits none.
 
-The proofs stop at floating point. They say nothing about how hot a sample gets or how far a track
-fades, so they'd also hold if tracks never faded, or were all erased at once.
+**Resets and memories**
 
-**fission.h lists one proved claim as "not proved".** That's the one on `fission_Model`, that no method
-lengthens a track. Stet's header says that of every claim of the form `every pub method`, though
-`stet prove --list-claims` shows this one as proved. It stays because it covers any method that's added
-later. `fission_Model_step` and `fission_Model_run`, the only calls that change a model, each repeat it,
-and the header lists it as proved there. That's the header from `stet release`. One from `stet build`
-lists every claim as not proved, since a build runs no proofs.
+- If a reading reports a reset, the sample had formed a track by the reset's time. No track from before
+  that time is detectable in that reading, or in any later one. A reading taken at the reset's own time
+  may still show such tracks, since heat has the reset span to erase them.
+- A reset's time is the end of one of the sample's steps, in the event that's named. That it's the right
+  step, and that no reset is missed, is only tested.
+- A sample with a detectable inherited track is never reported as reset.
+- A sample remembers the period of its oldest detectable track, going by when that track's step began. A
+  tie goes to the lowest period. The years remembered go back to a time within that period.
+- Once it's laid down, a sample remembers nothing only if it has no detectable track.
+
+**Refusals and crashes**
+
+- No call aborts if its inputs are in the ranges that fission.h gives, unless memory runs out. Those
+  ranges include at least one fresh length for every mineral, even one that no grain uses. An input
+  outside them isn't refused with a problem: it aborts the process, unless you use a `fission_try_` call.
+- Within those ranges, a study is refused if any of these is so, and never otherwise:
+  - It has no layers or no events, lasts over 5 billion years, erodes its whole column, or passes a limit
+    on size in NOTES.md.
+  - A sample is below the column, has no grains, or names an unknown mineral or source.
+  - A source has no stages, or lasts over 5 billion years together with the events.
+- A run always reaches today.
+
+**fission.h lists one proved claim as "not proved":** that no call on a `fission_Model` lengthens a track.
+Stet's header says that of any claim about all of a type's calls, and `stet prove --list-claims` shows
+this one as proved. The header does list it as proved for `fission_Model_step` and `fission_Model_run`,
+the only calls that change a model. A header from `stet build`, which runs no proofs, lists every claim
+as not proved.
 
 ## What's only tested
 
