@@ -70,3 +70,82 @@ README.md or NOTES.md gives each of these as a rule or a limit. Each could still
   ends of their ranges. Overwriting a study's layers, events and fresh lengths once its model is made, and
   running a model twice. Four threads reading one model, also under AddressSanitizer.
 - A million grains at the highest rate, 10,000 events, and 50,000 steps on the edge of a reset.
+
+## 2027-01-09, a second review, at 5dfc939
+
+Two more bugs, both seen through a C caller of the release build, and both still there with a cell of
+1 m. The code hasn't changed since the review above. Unless a case says otherwise, it has the settings
+of the cases in TICKET.md.
+
+### Bugs
+
+**1. A grain inside a thin lava flow keeps all of its inherited tracks.**
+
+- Input: rest 1 Myr, bury 100 m in 1 Myr, bury 2 m in 1 year with the surface at 1100 degrees, and rest
+  10 Myr. The grain's source is 100 Myr at 10 degrees. The sample is at 1 m, in the middle of the flow.
+- Right answer: 10.44 Ma, no inherited tracks, and a reset. The rock arrives at 1100 degrees, where the
+  mineral's curve erases a track in under a second. The library gives that answer for a sample at 2 m or
+  3 m, in the cooler ground under the flow.
+- What it did: it kept all 300,000 inherited tracks, reported no reset, and remembered the source.
+
+  | `step` | `cell` | Hottest `position` | Age |
+  |-|-|-|-|
+  | 500,000 | 100 | 691 C | 112.4 Ma |
+  | 250,000 | 50 | 771 C | 108.6 Ma |
+  | 125,000 | 1 | 964 C | 113.0 Ma |
+
+- README.md warns that rock 10 m down can be too cool. Here the library itself reports the heat, and the
+  tracks don't show it. With a cell of 1 m, a sample at 1 m gives 112 Ma in a flow of 5 m, and 100 Ma in
+  one of 20 m.
+
+**2. Near lava or a pulse of heat, an age can be four times too old, where README.md says up to 5%.**
+
+- Input: rest 100 Myr, rest 2,000 years with the surface at 1100 degrees, and rest 10 Myr. The sample is
+  at 630 m, and the cell is 10 m.
+- Right answer: 10.2 Ma and a reset. The exact solution for a half-space peaks at 178.1 degrees, and
+  leaves the longest old track at 6,700 nm, under the detection limit. The library agrees when the pulse
+  and the 15,000 years after it are written as events of 10 years.
+- What it did: 42.97 Ma, no reset, and a peak of 174.6 degrees. Halving `step` and `cell` twice gives
+  42.97 Ma again. At 640 m it gives 63.9 Ma, where the short events give 44.6.
+- Lava does the same. In place of the pulse, bury 50 m in 100 years at 1100 degrees, with the sample at
+  175 m and a cell of 1 m. That gives 44.1 Ma and no reset. With the next 2,000 years as events of one
+  year, it gives 10.4 Ma and a reset.
+- The peaks are within README.md's 6%, and the large errors are in a narrow band at the edge of the reset
+  rock: about 20 m for the pulse, and a few meters for the lava. But README.md says that halving doesn't
+  test these steps, so its 5% is all that a user has to go by.
+
+### For the owner to decide
+
+Each of these follows from a rule or a limit in README.md or NOTES.md, and could still hurt a user.
+
+- **Sudden beds are very slow, even cold ones.** Rest 1 Myr and bury 20 m in 1 year, 100 times over, with
+  200 grains at 2000 m. That takes 5,349 steps and 66 seconds, and gives 91.6 Ma. Burying each bed over
+  its million years takes 200 steps and 0.1 seconds, and gives 91.5. Should README.md's Speed say so?
+- **Grains that share a source each pay for it.** 100 identical grains from a source of 2 billion years
+  take 25 seconds in `fission_Model_new`, so a borehole of 20 such samples would take about 8 minutes.
+- **More grains don't make up for few tracks,** since each grain rounds and takes its lengths alike.
+  Rest 2 Myr, with 1,000 grains of rate 1 at 0 m, fresh lengths from 12000 to 20000 by 100, and a
+  standard of 16000. They give 2.07 Ma and a deviation of 1004 nm. One grain of rate 1,000 has the same
+  2,000 tracks, and gives 1.95 Ma and 2253 nm. After 400,000 years, the 1,000 grains have no track at all.
+- **A span that's shorter than a step can give a false reset.** README.md's reason for a long span
+  suggests only missed ones. Rest 1 Myr with the surface at 140 degrees, the sample at 0 m and a span of
+  10,000 years. It's reset 0 years ago, though a track lasts over 100,000 years there. With a step of
+  50,000 it isn't reset.
+- **A stage of one year is held at its middle temperature.** After 100 Myr at 10 degrees, a source cools
+  from 400 to 10 in a year. With 1 Myr of rest to follow, the grain dates at 81.7 Ma. If the cooling takes
+  two years, it dates at 1.06.
+- **Heat in the usual published units is accepted.** A heat flow of 60, meant as mW/m^2, puts a sample at
+  100 m at 2,510 degrees. A heat production of 1, meant as microwatts, puts it at over a million. Both
+  give an age of 0 and a reset, with no refusal.
+
+### What else was tried, and found right
+
+- 400 random layered studies, each also written another way: samples, grains and minerals reversed, each
+  grain doubled, a layer cut in two, and a sample and an unused source added. All 1,600 pairs of readings
+  agreed.
+- The rule of 0.15, worked out apart from the library for every list of up to 699 different lengths and
+  20 to 89 tracks. The worst gap was under 0.1.
+- 20,000 models and 20,000 refusals in one process, with no leak. Four threads making their own models on
+  stacks of 80 KB. Reading a model that had been moved into read-only memory. A caller with another
+  rounding mode, or with floating-point traps on. Running out of memory under 583 different heap limits.
+- 100,000 samples, 10,000 sources, 10,000 minerals and 30,000 layers, each in under 8 seconds.
