@@ -1,13 +1,5 @@
 # Notes
 
-## Open question
-What should happen to a detectable track that's outside the bins that a caller gives? The ticket on the
-laboratory's own bins doesn't say, and none of its cases has one. Dropping it would break rule 2, and a
-refusal would let one stray track cost a sample its plot and its age. So **the first bin also takes the
-tracks that are shorter than its start, and the last bin takes all the longer ones.** An end bin can then
-be taller than a measured one that leaves such tracks out. Would you rather have a refusal, or separate
-counts for them?
-
 ## Rules that must always hold
 1. A track never lengthens, and an erased one never returns.
 2. Every track in a histogram belongs to exactly one bin and one formation period, and no detectable
@@ -40,7 +32,7 @@ counts for them?
   longest track's, so an empty sample has none. Given bins have a start, a width and a number, and every
   row and the measured shares have just that many, even if the sample is empty or isn't laid down yet.
 - A track on the edge between two bins belongs to the higher one. One that's outside the given bins
-  belongs to the nearest, in the counts and in the measured shares.
+  belongs to the nearest, in the counts and in the measured shares, with no refusal and no separate count.
 - A fading curve is the coefficients of a fanning Arrhenius fit, and not a table of measured points.
 - A grain starts blank when its source begins, or when its rock is laid down if it names no source. The
   first column counts as laid down when the history starts.
