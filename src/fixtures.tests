@@ -58,6 +58,11 @@ pub fn rest_at(surface_temperature: F64, duration: Int) -> Event {
   Event { ..rest(duration), boundary: Boundary { ..mild, surface_temperature } }
 }
 
+// A burial by hot rock.
+pub fn lava(thickness: Int, duration: Int, surface_temperature: F64 = 1100.0) -> Event {
+  Event { ..bury(thickness, duration), boundary: Boundary { ..mild, surface_temperature } }
+}
+
 // A stage of a source that warms or cools.
 pub fn ramp(start_temperature: F64, end_temperature: F64, duration: Int) -> Stage {
   Stage { duration, start_temperature, end_temperature }

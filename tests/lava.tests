@@ -1,0 +1,62 @@
+// Checks samples in and near lava and pulses of heat, through the calls that C makes. The expected
+// ages come from the exact solution for a half-space.
+
+import ../fission { Grain, Model, Sample, Study }
+import ../src/column { Layer }
+import ../src/fixtures { apatite, erode, lava, myr, rest, sandstone }
+import ../src/history { Event, Resolution }
+import ../src/reading { Reading }
+
+// A study with one grain of apatite in a sample at each depth.
+fn study_of(events: [Event], depths: [Int], cell: Int) -> Study {
+  Study {
+    layers: [Layer { thickness: 30_000, rock: sandstone }],
+    events,
+    minerals: [apatite],
+    samples: depths.map(depth => Sample { depth, grains: [Grain { mineral: 0, rate: 3000 }] }),
+    resolution: Resolution { step: 500_000, cell },
+    reset_span: 10 * myr,
+  }
+}
+
+fn readings(study: Study) -> List<Reading> {
+  var model = Model.new(study)
+  model.run()
+  List.filled_by(study.samples.size, sample => model.read(sample, 1000))
+}
+
+// Expects a reset 10 million years ago.
+fn expect_reset(reading: Reading, age: F64) {
+  expect reading.age.is_near(age, 0.005 * age)
+  expect reading.reset is some(reset) and (reset.years - 10 * myr).abs() <= 10_000
+}
+
+fn expect_no_reset(reading: Reading, youngest: F64, oldest: F64) {
+  expect 0.995 * youngest <= reading.age <= 1.005 * oldest
+  expect reading.reset is none
+}
+
+test "a thin flow doesn't reset rock that it barely warms" {
+  set_time_limit(120s)
+  events = [rest(50 * myr), erode(60, myr), lava(5, 1), rest(10 * myr)]
+  found = readings(study_of(events, [8, 30, 60], each(100, 50, 25, 1)))
+  expect_reset(found[0], 10.44)
+  for reading in found[1..] {
+    expect_no_reset(reading, 62.8, 62.8)
+    expect reading.memory?.period is some(0)
+  }
+}
+
+test "a thin flow resets the rock that it bakes" {
+  found = readings(study_of([rest(100 * myr), lava(5, 1), rest(10 * myr)], [8, 30], 100))
+  expect_reset(found[0], 10.44)
+  expect_no_reset(found[1], 112.9, 112.9)
+}
+
+test "a thick flow resets rock only as far down as it bakes it" {
+  set_time_limit(120s)
+  events = [rest(100 * myr), lava(50, 100), rest(10 * myr)]
+  found = readings(study_of(events, [170, 180, 190, 200], each(100, 10, 1)))
+  expect_reset(found[0], 10.38)
+  expect found[1..].all(reading => reading.reset is none)
+}
