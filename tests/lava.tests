@@ -1,9 +1,10 @@
 // Checks samples in and near lava and pulses of heat, through the calls that C makes. The expected
 // ages come from the exact solution for a half-space.
 
+import random { Rng }
 import ../fission { Grain, Model, Sample, Study }
-import ../src/column { Layer }
-import ../src/fixtures { apatite, erode, lava, myr, rest, sandstone }
+import ../src/column { Layer, Rock }
+import ../src/fixtures { apatite, bury, erode, lava, myr, rest, sandstone }
 import ../src/history { Event, Resolution }
 import ../src/reading { Reading }
 
@@ -59,4 +60,47 @@ test "a thick flow resets rock only as far down as it bakes it" {
   found = readings(study_of(events, [170, 180, 190, 200], each(100, 10, 1)))
   expect_reset(found[0], 10.38)
   expect found[1..].all(reading => reading.reset is none)
+}
+
+const basalt = Rock { conductivity: 1.7, heat_capacity: 2.9e6, heat_production: 3e-7 }
+
+// Returns a cold event of some years, which moves the surface by up to 60 m.
+fn interval(edit rng: Rng, years: Int) -> Event {
+  meters = 1 + rng.below(60)
+  [rest(years), bury(meters, years), erode(meters, years)][rng.below(3)]
+}
+
+// Returns a history with one or two flows, whose contacts fall anywhere among the cells.
+fn volcanic_events(seed: u64, celsius: F64) -> List<Event> {
+  var rng = random.new(seed), events: List<Event> = [rest(20 * myr), interval(edit rng, myr)]
+  for _ in 0..1 + rng.below(2) {
+    thickness = 1 + rng.below(1 << rng.below(8))
+    rock = if rng.below(2) == 0 { sandstone } else { basalt }
+    flow = lava(thickness, 1 + rng.below(1 << rng.below(8)), celsius)
+    events.push(Event { ..flow, motion: :bury(Layer { thickness, rock }) })
+    events.push(interval(edit rng, 100 + rng.below(1 << rng.below(20))))
+  }
+
+  events + [rest(10 * myr)]
+}
+
+// Reads samples from the surface down to 400 m, which are closer together near the top.
+fn down_the_pile(events: [Event], cell: Int) -> List<Reading> {
+  readings(Study {
+    ..study_of(events, List.filled_by(40, i => i + i * i / 4), cell),
+    layers: [Layer { thickness: 800, rock: sandstone }],
+    resolution: Resolution { step: 2 * myr, cell },
+  })
+}
+
+test "where the cells fall matters less than 1% of the lava's heat" (seed: u64) {
+  set_time_limit(120s)
+  hotter = down_the_pile(volcanic_events(seed, 1111.0), 1)
+  cooler = down_the_pile(volcanic_events(seed, 1089.0), 1)
+  var rng = random.new(~seed)
+  for i, reading in down_the_pile(volcanic_events(seed, 1100.0), 1 + rng.below(100)) {
+    expect 0.995 * hotter[i].age <= reading.age <= 1.005 * cooler[i].age
+    if cooler[i].reset is not none { expect reading.reset is not none }
+    if hotter[i].reset is none { expect reading.reset is none }
+  }
 }
