@@ -22,6 +22,8 @@
 13. Histograms from one study that were read on the same given bins have the same shape, whatever the
     sample and the step.
 14. The choice of bins changes no age, mean length, deviation, memory or reset.
+15. Whether lava resets a sample depends on the heat that reached it, and not on where the cells happen
+    to fall.
 
 ## Other rules
 - Each event is one formation period, and so is each stage of a source. A laboratory that wants finer
@@ -60,6 +62,12 @@
   most a quarter longer than the one before, rounded up to a year.
 - An event gets at least a step for each 10 degrees that its surface temperature jumps by, and at least
   one for each 0.01 W/m^2 that its heat flow jumps by, up to 100.
+- An event is a *shock* if its surface temperature is 40 degrees or more from that of any event since
+  the last shock began, or since the history did. So lava or a pulse of heat is one, and so is the event
+  that ends it.
+- At a shock, and whenever there's erosion after one, cells are divided until none is thicker than 5 cm
+  plus a twentieth of its base's depth. Rock that's laid down later has cells that thicken upward in the
+  same way. Thin cells are joined again, up to the study's `cell`, once the heat has spread.
 - No step is shorter than a year, and there's no setting for how steps grow.
 - A grain uses each entry of its mineral's fresh lengths once before it uses any again. Its first track
   takes the middle entry by length, or the shorter of the two middle ones. Then the longer and the

@@ -280,6 +280,7 @@ fn advance(edit column: Column, period: Period, from: Years, to: Years) {
 
   claim period.has_surface(to, column.surface)
 
+  if period.is_shock and from == period.start { column.brace_for_shock() }
   match period.event.motion {
     :rest => {}
     :bury(layer) => {

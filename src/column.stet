@@ -39,6 +39,10 @@ pub type Column {
   cell_size: Meters,
   pub readonly surface: Height,
   surface_celsius: F64,
+
+  // The height that cells get thinner toward, or none until there's been a shock.
+  focus: Height? = none,
+  years_since_shock: F64 = 0.0,
 }
   // The cells fill the column, and each has some thickness, so that nothing divides by zero.
   claim if @surface > 0 { @cells.size > 0 and @cells[0].base == 0 }
@@ -85,15 +89,71 @@ fn Column.fill_to(edit self, height: Height, rock: Rock, celsius: F64) {
   require height >= @surface
 
   // The top cell fills up before another starts, so that short steps don't make many thin cells.
-  size = @cell_size * millimeters_per_meter
   var base: Int = @surface
-  if @cells.last() is some(top) and top.rock == rock { base = top.base + size }
+  if @cells.last() is some(top) and top.rock == rock {
+    base = max(base, top.base + @thickest_from(top.base))
+  }
+
   while base < height {
     @cells.push(Cell { base, rock, celsius })
-    base += size
+    base += @thickest_from(base)
   }
 
   (@surface, @surface_celsius) = (height, celsius)
+}
+
+// Heat that has spread over some distance is followed by at least this many cells.
+const cells_across = 20
+
+// Returns how many millimeters thick a cell may be, given its base. The extra meter stops cells
+// from thinning far below what a sample's depth, in whole meters, can show.
+fn Column.thickest_from(self, base: Height) -> Int {
+  claim 50 <= result <= 1000 * @cell_size
+
+  size = @cell_size * millimeters_per_meter
+  focus = @focus else return size
+  min(size, ((base - focus).abs() + millimeters_per_meter) / cells_across)
+}
+
+// Gets ready for a large jump in the surface's temperature. Its heat begins in a skin that's far
+// thinner than a usual cell, which would smear it over rock that it never reaches.
+pub fn Column.brace_for_shock(edit self) {
+  require @surface > 0
+
+  @refine()
+  @years_since_shock = 0.0
+}
+
+// Makes the cells get thinner toward the surface. Thin ones from earlier shocks are joined again
+// once their heat has spread, or else each lava flow would slow all the later steps.
+fn Column.refine(edit self) {
+  require @surface > 0
+
+  @focus = @surface
+  var cells = List<Cell>()
+  for i, cell in @cells {
+    top = @top_of(i).0
+    if cells.last() is some(below) and below.rock == cell.rock and @can_reach(below, top) {
+      continue
+    }
+
+    cells.push(cell)
+    var base = cell.base
+    while top - base > @thickest_from(base) {
+      base += min(@thickest_from(base), (top - base) / 2)
+      cells.push(Cell { ..cell, base, celsius: @temperature_at(base) })
+    }
+  }
+
+  @cells = cells
+}
+
+// Whether a cell could reach up to a height, and still follow what's left of the last shock.
+fn Column.can_reach(self, cell: Cell, top: Height) -> Bool {
+  diffusivity = cell.rock.conductivity / cell.rock.heat_capacity
+  spread = (diffusivity * @years_since_shock * seconds_per_year).sqrt()
+  meters = F64(top - cell.base) / F64(millimeters_per_meter)
+  top - cell.base <= @thickest_from(cell.base) and meters * F64(cells_across) <= spread
 }
 
 // Returns the heat capacity that a cell's base stands for, in J/(m^2 K). That's half of the cell
@@ -120,10 +180,14 @@ pub fn Column.erode_to(edit self, height: Height) {
   @surface_celsius = @temperature_at(height)
   @cells.truncate(@cells.partition_point(cell => cell.base < height))
   @surface = height
+
+  // The surface would otherwise leave its thin cells behind, while the rock may still be hot.
+  if @focus is not none { @refine() }
 }
 
 pub fn Column.conduct(edit self, boundary: Boundary, years: Span) {
   @solve(boundary, per_second: 1.0 / (F64(years) * seconds_per_year))
+  @years_since_shock += F64(years)
 }
 
 // Takes one backward Euler step, which is stable however long it is. `per_second` is one over its

@@ -139,6 +139,39 @@ test "many thin deposits make few cells" {
   expect column.cells.size == 15
 }
 
+// Lays down 5 m of lava, and leaves it for some years.
+fn Column.erupt(edit self, years: Span) {
+  @brace_for_shock()
+  @bury_to(@surface + 5000, sandstone, 1100.0)
+  @conduct(Boundary { ..mild, surface_temperature: 1100.0 }, 1)
+  @brace_for_shock()
+  @conduct(mild, years)
+}
+
+test "a shock thins the cells toward the surface, even after erosion, and moves no heat or contact" {
+  shale = Rock { ..sandstone, conductivity: 1.2 }
+  layers = [Layer { thickness: 33, rock: shale }, Layer { thickness: 3000, rock: sandstone }]
+  var column = Column.new(layers, each(7, 100, 5000), mild)
+  heat = column.heat()
+  column.brace_for_shock()
+  expect column.heat().is_near(heat, 1.0)
+
+  column.erode_to(column.surface - each(0, 20_000, 1_000_000))
+  for i, cell in column.cells {
+    thickness = column.top_of(i).0 - cell.base
+    expect thickness <= min(1000 * column.cell_size, 50 + (column.surface - cell.base) / 20)
+    expect (cell.rock == shale) == (cell.base >= 3_000_000)
+  }
+}
+
+test "lava that has cooled leaves no thin cells behind" {
+  var column = thick_sandstone()
+  column.erupt(100_000)
+  after_one = column.cells.size
+  for _ in 0..100 { column.erupt(100_000) }
+  expect column.cells.size < after_one + 100
+}
+
 test "no rock gets colder than the coldest surface, or overflows" (
   first: Layer,
   second: Layer,
@@ -148,6 +181,7 @@ test "no rock gets colder than the coldest surface, or overflows" (
   film: u8,
 ) {
   var column = Column.new([first, second], 50_000, before)
+  if each(false, true) { column.brace_for_shock() }
   column.bury_to(column.surface + film, second.rock, after.surface_temperature)
   column.conduct(after, years)
   coldest = min(before.surface_temperature, after.surface_temperature)

@@ -12,7 +12,8 @@ pub type Motion = rest | bury(Layer) | erode(Meters)
 pub data Event { duration: Span, motion: Motion, boundary: Boundary }
 
 // How finely to work. A time step is at most `step` years, and no cell of rock is thicker than
-// `cell` meters. Steps are shorter during and after a sudden event.
+// `cell` meters. Steps are shorter during and after a sudden event, and cells are thinner near lava
+// or a pulse of heat.
 pub data Resolution { step: Span, cell: Meters }
 
 // An event in its place. Times are in years since the history began.
@@ -25,6 +26,10 @@ pub data Period {
 
   // How many steps it takes to follow the change of boundary that the period begins with.
   fewest_steps: Span,
+
+  // Whether it begins with a large jump in the surface's temperature, as lava or a pulse of heat
+  // does, and the event after one.
+  is_shock: Bool,
 } where start < end
 
 pub spec fn millimeters_added(event: Event) -> Int {
@@ -89,6 +94,7 @@ pub fn lay_out(events: [Event], surface: Height) -> List<Period> fails Problem {
 
   if events.is_empty() { fail :no_events }
   var periods = List<Period>(), start: Years = 0, first_surface = surface
+  var climate = Climate.at(events[0].boundary.surface_temperature)
   for index, event in events {
     invariant start == events[..index].sum(each => each.duration)
     invariant first_surface == surface_after(events[..index], surface)
@@ -104,11 +110,30 @@ pub fn lay_out(events: [Event], surface: Height) -> List<Period> fails Problem {
     if Height.of(last_surface) is none { fail :too_thick }
     before = periods.last()?.event else event
     fewest_steps = steps_for_jump(before.boundary, event.boundary)
-    periods.push(Period { event, start, end, first_surface, last_surface, fewest_steps })
+    is_shock = climate.change_to(event.boundary.surface_temperature)
+    periods.push(Period { event, start, end, first_surface, last_surface, fewest_steps, is_shock })
     (start, first_surface) = (end, last_surface)
   }
 
   periods
+}
+
+// A surface that changes by this many degrees is a shock. Following one closely takes time, which
+// a history of ordinary climates is spared.
+const shock_degrees = 40.0
+
+// The range of the surface's temperatures since the last shock. Going by that, and not by the last
+// event alone, catches a large change that's written as many small ones.
+data Climate { coldest: F64, hottest: F64 }
+
+fn Climate.at(celsius: F64) -> Climate { Climate { coldest: celsius, hottest: celsius } }
+
+// Takes in the next event's surface temperature, and returns whether it's a shock.
+fn Climate.change_to(edit self, celsius: F64) -> Bool {
+  (@coldest, @hottest) = (min(@coldest, celsius), max(@hottest, celsius))
+  is_shock = @hottest - @coldest >= shock_degrees
+  if is_shock { (@coldest, @hottest) = (celsius, celsius) }
+  is_shock
 }
 
 // Returns how many meters the surface rises.

@@ -1,4 +1,4 @@
-import ./fixtures { bury, erode, mild, myr, rest }
+import ./fixtures { bury, erode, mild, myr, rest, rest_at }
 
 test "a history that can't happen is refused, and the event is named" {
   expect lay_out([], 1000) fails :no_events
@@ -63,6 +63,16 @@ test "an event gets a step for each 0.01 W/m^2 that its heat flow jumps by, up t
   start = periods[period].start
   end = periods[period].end_of_step(start, myr, Resolution { step: myr, cell: 100 })
   expect end - start == longest
+}
+
+fn shocks_among(surfaces: [F64]) -> List<Bool> {
+  lay_out(surfaces.map(celsius => rest_at(celsius, 1)), 1000).map(period => period.is_shock)
+}
+
+test "a surface that's 40 degrees from any since the last shock is another, up or down" {
+  expect shocks_among([1100.0, 1100.0, 10.0, 50.0]) == [false, false, true, true]
+  expect shocks_among([10.0, -5.0, 34.9, -5.0]) == [false, false, false, false]
+  expect shocks_among([10.0, 30.0, 50.0, 70.0, 30.0]) == [false, false, true, false, true]
 }
 
 // A column of 1000 m gains 400, loses 300 and gains 200, in a thousand years each.
