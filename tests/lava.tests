@@ -4,9 +4,10 @@
 import random { Rng }
 import ../fission { Grain, Model, Sample, Study }
 import ../src/column { Layer, Rock }
-import ../src/fixtures { apatite, bury, erode, lava, myr, rest, sandstone }
+import ../src/fixtures { apatite, bury, erode, lava, myr, rest, sandstone, steady }
 import ../src/history { Event, Resolution }
 import ../src/reading { Reading }
+import ../src/source { Source }
 
 // A study with one grain of apatite in a sample at each depth.
 fn study_of(events: [Event], depths: [Int], cell: Int) -> Study {
@@ -60,6 +61,33 @@ test "a thick flow resets rock only as far down as it bakes it" {
   found = readings(study_of(events, [170, 180, 190, 200], each(100, 10, 1)))
   expect_reset(found[0], 10.38)
   expect found[1..].all(reading => reading.reset is none)
+}
+
+// Has each grain spend 100 million years in a cool source first, where it forms 300,000 tracks.
+fn inheriting(take study: Study) -> Study {
+  study.sources = [Source { stages: [steady(10.0, 100 * myr)] }]
+  for edit each in study.samples { each.grains[0].source = 0 }
+  study
+}
+
+fn under_two_meters(celsius: F64, cell: Int) -> List<Reading> {
+  events = [rest(myr), bury(100, myr), lava(2, 1, celsius), rest(10 * myr)]
+  readings(inheriting(study_of(events, [0, 1, 2], cell)))
+}
+
+test "a grain in a thin flow loses its inherited tracks, even at the top" {
+  set_time_limit(120s)
+  for reading in under_two_meters(1100.0, each(100, 1)) {
+    expect reading.inherited_counts == [0]
+    expect_reset(reading, 10.44)
+  }
+}
+
+test "a grain in a thin cold bed keeps its inherited tracks" {
+  for reading in under_two_meters(10.0, each(100, 1)) {
+    expect reading.inherited_counts == [300_000]
+    expect_no_reset(reading, 113.06, 113.06)
+  }
 }
 
 const basalt = Rock { conductivity: 1.7, heat_capacity: 2.9e6, heat_production: 3e-7 }
