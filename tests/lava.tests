@@ -132,3 +132,30 @@ test "where the cells fall matters less than 1% of the lava's heat" (seed: u64) 
     if hotter[i].reset is none { expect reading.reset is none }
   }
 }
+
+test "a grain anywhere in any flow has lost its inherited tracks a step after it's laid down" (
+  seed: u64,
+) {
+  var rng = random.new(seed)
+  thickness = 1 + rng.below(1 << rng.below(10))
+  flow = lava(thickness, 1 + rng.below(1 << rng.below(20)))
+  cover = rng.below(2) * (1 + rng.below(50))
+  years = 1 + rng.below(1 << rng.below(20))
+  events = [rest(myr), flow, if cover > 0 { bury(cover, years) } else { rest(years) }]
+  depths = [0, thickness - 1, rng.below(thickness)].map(depth => cover + depth)
+  cell = 1 + rng.below(100)
+  var model = Model.new(Study {
+    ..inheriting(study_of(events, depths, cell)),
+    layers: [Layer { thickness: 800, rock: sandstone }],
+    resolution: Resolution { step: 10 * myr, cell },
+  })
+
+  while model.step() {
+    for sample in 0..depths.size {
+      reading = model.read(sample, 1000)
+      age = reading.years_since_deposit else continue
+      expect reading.inherited_counts == [if age == 0 { 300_000 } else { 0 }]
+      expect (reading.reset is none) == (age == 0)
+    }
+  }
+}
