@@ -68,6 +68,8 @@
 - At a shock, and whenever there's erosion after one, cells are divided until none is thicker than 5 cm
   plus a twentieth of its base's depth. Rock that's laid down later has cells that thicken upward in the
   same way. Thin cells are joined again, up to the study's `cell`, once the heat has spread.
+- A shock's first step is one year. Rock that was laid down in the year before spends that step at least
+  as hot as it arrived, though its position gives the column's temperature.
 - No step is shorter than a year, and there's no setting for how steps grow.
 - A grain uses each entry of its mineral's fresh lengths once before it uses any again. Its first track
   takes the middle entry by length, or the shorter of the two middle ones. Then the longer and the

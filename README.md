@@ -120,6 +120,10 @@ grain.source = (fission_IntOrNone){.is_some = true, .value = 0};
   every measurement. `inherited_counts` says how many each grain still shows, and `years_since_deposit`
   is the bed's own age, to compare with `grain_ages`. It's in years, where they're in millions.
 - **Resets.** Heat in a source erases tracks, but is never reported as a reset.
+- **Lava.** A grain in a flow loses its inherited tracks by the end of the step after it's laid down, and
+  its sample is reset. Whole years can't say how long the top of a flow stays hot, so the rule is that
+  **rock from a flow's last year spends the next year at least as hot as it arrived.** That goes for any
+  burial that's followed by a shock, which [NOTES.md](NOTES.md) defines.
 - **Refusals.** A source needs a stage, and may last at most 5 billion years together with all of the
   events, even if no grain names it.
 - **Steps.** A stage takes a step for each `step` of its duration, or for each 2 degrees that it changes

@@ -260,7 +260,14 @@ export fn Model.step(edit self) -> Bool {
     prove specimen.has_lived(@periods, @period_count, @time)
 
     // Rock that's laid down later in the step is at the surface.
-    celsius = @column.temperature_at(min(specimen.height, @column.surface))
+    var celsius = @column.temperature_at(min(specimen.height, @column.surface))
+
+    // Lava from a flow's last year may cool within days, and no step would see its heat. So it
+    // spends its first year at least as hot as it arrived.
+    if period.has_shock_at(@time) and specimen.deposit == @time {
+      celsius = max(celsius, period.celsius_before)
+    }
+
     specimen.hold_until(end, celsius, @periods_done)
   }
 
@@ -280,7 +287,7 @@ fn advance(edit column: Column, period: Period, from: Years, to: Years) {
 
   claim period.has_surface(to, column.surface)
 
-  if period.is_shock and from == period.start { column.brace_for_shock() }
+  if period.has_shock_at(from) { column.brace_for_shock() }
   match period.event.motion {
     :rest => {}
     :bury(layer) => {

@@ -30,6 +30,9 @@ pub data Period {
   // Whether it begins with a large jump in the surface's temperature, as lava or a pulse of heat
   // does, and the event after one.
   is_shock: Bool,
+
+  // The surface's temperature just before it begins.
+  celsius_before: F64,
 } where start < end
 
 pub spec fn millimeters_added(event: Event) -> Int {
@@ -109,9 +112,17 @@ pub fn lay_out(events: [Event], surface: Height) -> List<Period> fails Problem {
     if last_surface <= 0 { fail :erodes_whole_column(index) }
     if Height.of(last_surface) is none { fail :too_thick }
     before = periods.last()?.event else event
-    fewest_steps = steps_for_jump(before.boundary, event.boundary)
-    is_shock = climate.change_to(event.boundary.surface_temperature)
-    periods.push(Period { event, start, end, first_surface, last_surface, fewest_steps, is_shock })
+    periods.push(Period {
+      event,
+      start,
+      end,
+      first_surface,
+      last_surface,
+      fewest_steps: steps_for_jump(before.boundary, event.boundary),
+      is_shock: climate.change_to(event.boundary.surface_temperature),
+      celsius_before: before.boundary.surface_temperature,
+    })
+
     (start, first_surface) = (end, last_surface)
   }
 
@@ -204,6 +215,9 @@ fn Period.longest_step(self, cell: Meters) -> Int {
   max(1, if meters == 0 { for_jump } else { min(for_jump, @event.duration * cell / meters) })
 }
 
+// Whether the step that begins at `time` is the first of a shock.
+pub fn Period.has_shock_at(self, time: Years) -> Bool { @is_shock and time == @start }
+
 // Returns when the step that begins at `time` ends. A step never crosses into the next period.
 pub fn Period.end_of_step(self, time: Years, last_step: Span, resolution: Resolution) -> Years {
   require time < @end
@@ -216,6 +230,9 @@ pub fn Period.end_of_step(self, time: Years, last_step: Span, resolution: Resolu
   // It moves the surface by at most one cell, unless it's a single year.
   claim result == time + 1
     or (result - time) * millimeters_added(@event).abs() <= 1000 * resolution.cell * @event.duration
+
+  // Rock that has only just been laid down stays hot for all of this step.
+  if @has_shock_at(time) { return time + 1 }
 
   // Steps grow slowly, because the heat of a short event goes on spreading after it's over.
   limit =

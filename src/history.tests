@@ -36,7 +36,8 @@ test "steps are even, short after a jump in temperature, and grow by a quarter a
   resolution = Resolution { step: 1000, cell: 100 }
   expect periods[0].end_of_step(0, 1000, resolution) == 501
   expect periods[0].end_of_step(1, 8, resolution) == 11
-  expect periods[1].end_of_step(1001, 1000, resolution) == 1051
+  expect periods[1].end_of_step(1001, 1000, resolution) == 1002
+  expect periods[1].end_of_step(1051, 1000, resolution) == 1101
 }
 
 test "an event gets a step for each 10 degrees that its surface jumps by, up or down" {
@@ -47,7 +48,9 @@ test "an event gets a step for each 10 degrees that its surface jumps by, up or 
 
   (period, longest) = each((0, 12_000), (1, 3000), (2, 12_000), (3, 2000), (4, 12_000))
   periods = lay_out(events, 1_000_000)
-  start = periods[period].start
+
+  // The largest jump is a shock, whose first step is a year.
+  start = periods[period].start + Int(period == 3)
   end = periods[period].end_of_step(start, myr, Resolution { step: myr, cell: 100 })
   expect end - start == longest
 }

@@ -159,3 +159,15 @@ test "a grain anywhere in any flow has lost its inherited tracks a step after it
     }
   }
 }
+
+test "the top of a hot bed stays as hot as it arrived for a year, however long the bed took" {
+  var model = Model.new(Study {
+    ..study_of([rest(myr), lava(1, each(1, 1000, myr), 200.0), rest(1000)], [0], 100),
+    samples: [Sample { depth: 0, grains: [Grain { mineral: 0, rate: 1, source: 0 }] }],
+    sources: [Source { stages: [steady(10.0, myr)] }],
+  })
+
+  // By the published formula, a year at 200 degrees leaves 768 thousandths of its one track.
+  model.run()
+  expect model.read(0, 1000).lengths?.mean == 16.0 * 768.0
+}
