@@ -4,7 +4,7 @@
 import random { Rng }
 import ../fission { Grain, Model, Sample, Study }
 import ../src/column { Layer, Rock }
-import ../src/fixtures { apatite, bury, erode, lava, myr, rest, sandstone, steady }
+import ../src/fixtures { apatite, bury, erode, lava, myr, rest, rest_at, sandstone, steady }
 import ../src/history { Event, Resolution }
 import ../src/reading { Reading }
 import ../src/source { Source }
@@ -60,7 +60,19 @@ test "a thick flow resets rock only as far down as it bakes it" {
   events = [rest(100 * myr), lava(50, 100), rest(10 * myr)]
   found = readings(study_of(events, [170, 180, 190, 200], each(100, 10, 1)))
   expect_reset(found[0], 10.38)
-  expect found[1..].all(reading => reading.reset is none)
+  expect_no_reset(found[1], 63.8, 68.4)
+  expect_no_reset(found[2], 80.4, 82.8)
+  expect_no_reset(found[3], 89.5, 91.1)
+}
+
+test "ages are right at the edge of the rock that a pulse of heat resets" {
+  events = [rest(100 * myr), rest_at(1100.0, 2000), rest(10 * myr)]
+  found = readings(study_of(events, [600, 625, 640, 660, 700], each(100, 10)))
+  expect_reset(found[0], 10.2)
+  expect_reset(found[1], 10.2)
+  expect_no_reset(found[2], 42.7, 62.5)
+  expect_no_reset(found[3], 68.2, 71.5)
+  expect_no_reset(found[4], 80.6, 82.5)
 }
 
 // Has each grain spend 100 million years in a cool source first, where it forms 300,000 tracks.
