@@ -70,6 +70,9 @@
   same way. Thin cells are joined again, up to the study's `cell`, once the heat has spread.
 - A shock's first step is one year. Rock that was laid down in the year before spends that step at least
   as hot as it arrived, though its position gives the column's temperature.
+- After a shock, heat is conducted through each half of a step in up to 100 parts, which may be under a
+  year. They're enough that none is over a hundredth of the time since the shock, or moves the surface by
+  over a twentieth of how far heat spreads in it. Tracks and positions still go by whole steps.
 - No step is shorter than a year, and there's no setting for how steps grow.
 - A grain uses each entry of its mineral's fresh lengths once before it uses any again. Its first track
   takes the middle entry by length, or the shorter of the two middle ones. Then the longer and the

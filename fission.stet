@@ -288,15 +288,21 @@ fn advance(edit column: Column, period: Period, from: Years, to: Years) {
   claim period.has_surface(to, column.surface)
 
   if period.has_shock_at(from) { column.brace_for_shock() }
-  match period.event.motion {
-    :rest => {}
-    :bury(layer) => {
-      column.bury_to(period.surface_at(to), layer.rock, period.event.boundary.surface_temperature)
-    }
-    :erode(_) => column.erode_to(period.surface_at(to))
-  }
 
-  column.conduct(period.event.boundary, to - from)
+  // After a shock, heat needs shorter steps than tracks do, and they may be under a year.
+  (first, last) = (column.surface, period.surface_at(to))
+  parts = column.parts_for(to - from, last)
+  boundary = period.event.boundary
+  for done in 0..parts {
+    height = first + (last - first) * (done + 1) / parts
+    match period.event.motion {
+      :rest => {}
+      :bury(layer) => column.bury_to(height, layer.rock, boundary.surface_temperature)
+      :erode(_) => column.erode_to(height)
+    }
+
+    column.conduct(boundary, F64(to - from) / F64(parts))
+  }
 }
 
 // Takes all the steps that are left.

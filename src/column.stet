@@ -105,6 +105,12 @@ fn Column.fill_to(edit self, height: Height, rock: Rock, celsius: F64) {
 // Heat that has spread over some distance is followed by at least this many cells.
 const cells_across = 20
 
+// Returns the finest detail that matters in heat that has spread for some years, in millimeters.
+fn Rock.detail(self, years: F64) -> F64 {
+  meters = (@conductivity / @heat_capacity * years * seconds_per_year).sqrt()
+  meters * F64(millimeters_per_meter) / F64(cells_across)
+}
+
 // Returns how many millimeters thick a cell may be, given its base. The extra meter stops cells
 // from thinning far below what a sample's depth, in whole meters, can show.
 fn Column.thickest_from(self, base: Height) -> Int {
@@ -150,10 +156,8 @@ fn Column.refine(edit self) {
 
 // Whether a cell could reach up to a height, and still follow what's left of the last shock.
 fn Column.can_reach(self, cell: Cell, top: Height) -> Bool {
-  diffusivity = cell.rock.conductivity / cell.rock.heat_capacity
-  spread = (diffusivity * @years_since_shock * seconds_per_year).sqrt()
-  meters = F64(top - cell.base) / F64(millimeters_per_meter)
-  top - cell.base <= @thickest_from(cell.base) and meters * F64(cells_across) <= spread
+  thickness = top - cell.base
+  thickness <= @thickest_from(cell.base) and F64(thickness) <= cell.rock.detail(@years_since_shock)
 }
 
 // Returns the heat capacity that a cell's base stands for, in J/(m^2 K). That's half of the cell
@@ -185,9 +189,27 @@ pub fn Column.erode_to(edit self, height: Height) {
   if @focus is not none { @refine() }
 }
 
-pub fn Column.conduct(edit self, boundary: Boundary, years: Span) {
-  @solve(boundary, per_second: 1.0 / (F64(years) * seconds_per_year))
-  @years_since_shock += F64(years)
+// Conduction lags by a share of each part of time that it's taken in. With this many, a shock's
+// peak is about 0.2% too low.
+const most_parts = 100
+
+// Returns how many equal parts to conduct some years in, while the surface moves to a height.
+pub fn Column.parts_for(self, years: Span, height: Height) -> Int {
+  require @surface > 0
+
+  claim 1 <= result <= 100
+
+  if @focus is none { return 1 }
+
+  // A part is short next to the time since the shock, and moves the surface by only a detail.
+  for_time = F64(most_parts * years) / (@years_since_shock + F64(years))
+  for_motion = (F64(height - @surface) / @cells[@cells.size - 1].rock.detail(F64(years))).powi(2)
+  max(for_time, for_motion).ceil().to_int_clamped(1, most_parts)
+}
+
+pub fn Column.conduct(edit self, boundary: Boundary, years: F64) {
+  @solve(boundary, per_second: 1.0 / (years * seconds_per_year))
+  @years_since_shock += years
 }
 
 // Takes one backward Euler step, which is stable however long it is. `per_second` is one over its

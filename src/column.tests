@@ -140,7 +140,7 @@ test "many thin deposits make few cells" {
 }
 
 // Lays down 5 m of lava, and leaves it for some years.
-fn Column.erupt(edit self, years: Span) {
+fn Column.erupt(edit self, years: F64) {
   @brace_for_shock()
   @bury_to(@surface + 5000, sandstone, 1100.0)
   @conduct(Boundary { ..mild, surface_temperature: 1100.0 }, 1)
@@ -164,6 +164,20 @@ test "a shock thins the cells toward the surface, even after erosion, and moves 
   }
 }
 
+test "heat is conducted in parts only after a shock, until that's long past and the surface is slow" {
+  var column = thick_sandstone()
+  expect column.parts_for(1, column.surface + 100_000) == 1
+
+  column.brace_for_shock()
+  expect column.parts_for(1, column.surface) == 100
+  column.conduct(mild, 900)
+  expect column.parts_for(100, column.surface) == 10
+
+  // Heat spreads 5.6 m in a year.
+  expect column.parts_for(1, column.surface + each(1000, -1000)) == 13
+  expect column.parts_for(1, column.surface + 100) == 1
+}
+
 test "lava that has cooled leaves no thin cells behind" {
   var column = thick_sandstone()
   column.erupt(100_000)
@@ -183,7 +197,7 @@ test "no rock gets colder than the coldest surface, or overflows" (
   var column = Column.new([first, second], 50_000, before)
   if each(false, true) { column.brace_for_shock() }
   column.bury_to(column.surface + film, second.rock, after.surface_temperature)
-  column.conduct(after, years)
+  column.conduct(after, F64(years))
   coldest = min(before.surface_temperature, after.surface_temperature)
   expect column.cells.all(cell => cell.celsius.is_finite() and cell.celsius >= coldest - 1e-9)
 }
