@@ -323,6 +323,49 @@ static void a_long_reset_span_doesnt_slow_a_study(void) {
   }
 }
 
+enum { MOST_MEASURED = 1000, MOST_DATED = 200 };
+
+// A quiet outcrop, with a laboratory's measured lengths and many grains.
+typedef struct {
+  Inputs in;
+  int64_t lengths[MOST_MEASURED];
+  fission_Grain grains[MOST_DATED];
+} Outcrop;
+
+static void fill_outcrop(Outcrop *outcrop, int grains, int lengths, int steps) {
+  Inputs *in = &outcrop->in;
+  fill(in);
+  for (int i = 0; i < lengths; i++) outcrop->lengths[i] = 14000 + 4 * i;
+  for (int i = 0; i < grains; i++) outcrop->grains[i] = (fission_Grain){.mineral = 0, .rate = 3000};
+  in->layer.thickness = 30000;
+  in->events[2].duration = (int64_t)steps * MYR / 2;
+  in->study.events = (fission_EventList){&in->events[2], 1, 0};
+  in->study.resolution.step = MYR / 2;
+  in->mineral.fresh_lengths = (fission_IntList){outcrop->lengths, lengths, 0};
+  in->sample.grains = (fission_GrainList){outcrop->grains, grains, 0};
+}
+
+static const fission_Bins eleven_bins = {.start = 7000, .width = 1000, .count = 11};
+
+static void a_thousand_fresh_lengths_are_run_and_read_within_100_megabytes(void) {
+  static Outcrop outcrop;
+  fill_outcrop(&outcrop, 50, 1000, 1000);
+  fission_Heap heap = {.limit = 100000000};
+  fission_ModelOrProblem made;
+  fission_ReadingOrProblem given, by_width;
+  EXPECT(fission_try_Model_new(&heap, &outcrop.in.study, &made) == fission_RETURNED);
+  EXPECT(fission_try_Model_run(&heap, &made.ok) == fission_RETURNED);
+  EXPECT(fission_try_Model_read_on(&heap, &made.ok, 0, &eleven_bins, &given) == fission_RETURNED);
+  EXPECT(fission_try_Model_read(&heap, &made.ok, 0, 1000, &by_width) == fission_RETURNED);
+
+  const int64_t row[11] = {0, 0, 0, 0, 0, 0, 17100000, 19957400, 19970400, 17489300, 482900};
+  EXPECT(memcmp(given.ok.histogram.counts.data[0].data, row, sizeof row) == 0);
+  EXPECT(by_width.ok.histogram.bins == 18);
+  EXPECT(memcmp(by_width.ok.histogram.counts.data[0].data + 7, row, sizeof row) == 0);
+  EXPECT(fabs(given.ok.age / 507.5 - 1) < 0.005 && by_width.ok.age == given.ok.age);
+  fission_free_heap(&heap);
+}
+
 // A sample of 1,900,000 such grains used to overflow its count, and abort the caller.
 static void the_most_tracks_that_a_sample_can_have_are_counted(void) {
   enum { MOST = 1000000, TOO_MANY = 1900000 };
@@ -385,6 +428,7 @@ int main(void) {
   a_large_study_runs();
   many_fresh_lengths_dont_slow_a_run();
   a_long_reset_span_doesnt_slow_a_study();
+  a_thousand_fresh_lengths_are_run_and_read_within_100_megabytes();
   the_most_tracks_that_a_sample_can_have_are_counted();
   the_most_tracks_that_a_sample_can_inherit_are_counted();
 }
