@@ -366,6 +366,36 @@ static void a_thousand_fresh_lengths_are_run_and_read_within_100_megabytes(void)
   fission_free_heap(&heap);
 }
 
+// Reads a sample both ways, with no more memory than README.md gives for it.
+static void expect_frugal_readings(const fission_Model *model, int grains, int lengths, int periods) {
+  fission_Heap heap = {.limit = 4096 + 8 * 18 * (periods + 1) + 64 * (grains + lengths)};
+  fission_ReadingOrProblem read;
+  EXPECT(fission_try_Model_read_on(&heap, model, 0, &eleven_bins, &read) == fission_RETURNED);
+  EXPECT(fission_try_drop_Reading(&heap, &read.ok) == fission_RETURNED);
+  EXPECT(fission_try_Model_read(&heap, model, 0, 1000, &read) == fission_RETURNED);
+  fission_free_heap(&heap);
+}
+
+// The sample may be cool, losing its tracks or reset, and its grains may have inherited some.
+static void a_readings_memory_never_multiplies_grains_lengths_or_steps(void) {
+  static Outcrop outcrop;
+  srand(1);
+  for (int trial = 0; trial < 60; trial++) {
+    int grains = 1 + rand() % (MOST_DATED >> rand() % 8), steps = 1 + rand() % 100;
+    int lengths = 1 + rand() % (MOST_MEASURED >> rand() % 8), has_source = rand() % 2;
+    fill_outcrop(&outcrop, grains, lengths, steps);
+    outcrop.in.sample.depth = rand() % 6000;
+    if (has_source) add_source(&outcrop.in, 20 * MYR);
+    for (int i = 0; i < grains; i++) outcrop.grains[i].source = outcrop.in.grain.source;
+
+    fission_Model model = start(&outcrop.in.study);
+    expect_frugal_readings(&model, grains, lengths, 1 + has_source);
+    fission_Model_run(&model);
+    expect_frugal_readings(&model, grains, lengths, 1 + has_source);
+    fission_drop_Model(&model);
+  }
+}
+
 // A sample of 1,900,000 such grains used to overflow its count, and abort the caller.
 static void the_most_tracks_that_a_sample_can_have_are_counted(void) {
   enum { MOST = 1000000, TOO_MANY = 1900000 };
@@ -428,6 +458,7 @@ int main(void) {
   a_large_study_runs();
   many_fresh_lengths_dont_slow_a_run();
   a_long_reset_span_doesnt_slow_a_study();
+  a_readings_memory_never_multiplies_grains_lengths_or_steps();
   a_thousand_fresh_lengths_are_run_and_read_within_100_megabytes();
   the_most_tracks_that_a_sample_can_have_are_counted();
   the_most_tracks_that_a_sample_can_inherit_are_counted();
