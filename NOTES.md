@@ -24,6 +24,7 @@
 14. The choice of bins changes no age, mean length, deviation, memory or reset.
 15. Whether lava resets a sample depends on the heat that reached it, and not on where the cells happen
     to fall.
+16. A reading's memory doesn't grow with the number of grains times the number of fresh lengths.
 
 ## Other rules
 - Each event is one formation period, and so is each stage of a source. A laboratory that wants finer

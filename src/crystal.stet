@@ -52,6 +52,10 @@ pub data Tracks { period: Size, formed_at: Age, length: Length, count: Size }
 // Whether they formed in the grain's source.
 pub fn Tracks.is_inherited(self) -> Bool { @formed_at < 0 }
 
+// A longer track is likelier to cross a polished surface or be reached by the etchant, so each
+// measurement weighs a track by its length.
+pub fn Tracks.weight(self) -> F64 { F64(@count) * F64(@length) }
+
 // A grain keeps time by its sample's age, so that tracks from different sources can be compared.
 pub type Crystal {
   pub readonly kinetics: Frozen<Kinetics>,
@@ -184,19 +188,38 @@ pub fn tracks_of_kind(generation: Generation, fresh_lengths: [Nanometers], kind:
   }
 }
 
-// Whether the grain has any of these tracks, and they're long enough to see.
-pub fn Crystal.shows(self, tracks: Tracks) -> Bool {
-  claim result == (tracks.count >= 1 and not tracks.length < @kinetics.mineral.detection_limit)
+// Returns how many fresh lengths the grain's mineral has.
+pub fn Crystal.kinds(self) -> Size { @kinetics.mineral.fresh_lengths.size }
 
-  tracks.count > 0 and tracks.length >= @kinetics.mineral.detection_limit
+// Returns a generation's tracks of one kind, if it has any and they're long enough to see.
+pub fn Crystal.detectable(self, generation: Generation, kind: Size) -> Tracks? {
+  require kind < @kinds()
+
+  mineral = @kinetics.mineral
+  tracks = tracks_of_kind(generation, mineral.fresh_lengths, kind)
+  if tracks.count > 0 and tracks.length >= mineral.detection_limit { tracks } else { none }
 }
 
-// Counts a generation's detectable tracks among the first few kinds.
-spec fn Crystal.seen_in(self, generation: Generation, kinds: Int) -> Int {
-  mineral = @kinetics.mineral
-  if not 0 < kinds <= mineral.fresh_lengths.size { return 0 }
-  last = tracks_of_kind(generation, mineral.fresh_lengths, kinds - 1)
-  @seen_in(generation, kinds - 1) + if @shows(last) { last.count } else { 0 }
+// A generation's detectable tracks of the first few kinds.
+pub spec fn Crystal.seen_in(self, generation: Generation, few: Int) -> [Tracks] {
+  claim every tracks in result {
+    any kind in 0..min(few, @kinds()) { @detectable(generation, kind) == tracks }
+  }
+
+  claim if few <= @kinds() {
+    every kind in 0..few {
+      if @detectable(generation, kind) is some(tracks) { result.has(tracks) }
+    }
+  }
+
+  if not 0 < few <= @kinds() { return [] }
+  earlier = @seen_in(generation, few - 1)
+  if @detectable(generation, few - 1) is some(last) { earlier + [last] } else { earlier }
+}
+
+// The detectable tracks of the first few generations.
+pub spec fn Crystal.seen_before(self, few: Int) -> [Tracks] {
+  @generations.first_items(few).flat_map(generation => @seen_in(generation, @kinds()))
 }
 
 // Counts the first `formed` tracks that are of the first few kinds.
@@ -222,7 +245,7 @@ proof fn seen_were_formed(crystal: Crystal, generation: Generation, few: Int) {
 
   require 0 <= few <= kinds
 
-  claim crystal.seen_in(generation, few)
+  claim crystal.seen_in(generation, few).sum(tracks => tracks.count)
     <= numbered_below(end, kinds, few) - numbered_below(generation.first, kinds, few)
 
   if few > 0 {
@@ -232,17 +255,9 @@ proof fn seen_were_formed(crystal: Crystal, generation: Generation, few: Int) {
   }
 }
 
-// Whether a list has a generation's detectable tracks of the first few kinds.
-spec fn Crystal.is_listed(self, generation: Generation, few: Int, list: [Tracks]) -> Bool {
-  fresh = @kinetics.mineral.fresh_lengths
-  every kind in 0..min(few, fresh.size) {
-    tracks = tracks_of_kind(generation, fresh, kind)
-    if @shows(tracks) { list.has(tracks) }
-  }
-}
-
-// Lists the tracks that a microscope would show, oldest first.
-pub fn Crystal.detectable_tracks(self) -> List<Tracks> {
+// The tracks that a microscope would show, oldest first. Only claims may list them all, since there
+// can be an entry for each step and each fresh length.
+pub spec fn Crystal.detectable_tracks(self) -> [Tracks] {
   spec fresh = @kinetics.mineral.fresh_lengths
   spec limit = @kinetics.mineral.detection_limit
 
@@ -262,61 +277,20 @@ pub fn Crystal.detectable_tracks(self) -> List<Tracks> {
   }
 
   // None is listed twice.
-  claim result.sum(tracks => tracks.count) == @generations.sum(each => @seen_in(each, fresh.size))
+  claim result.sum(tracks => tracks.count)
+    == @generations.sum(each => @seen_in(each, fresh.size).sum(tracks => tracks.count))
 
   // No more are listed than were formed, which is at most the highest rate for the longest time.
   claim result.sum(tracks => tracks.count) <= @generations.sum(each => each.count)
   claim result.sum(tracks => tracks.count) <= 5_000_000_000_000
 
-  mineral = @kinetics.mineral
-  var found = List<Tracks>()
-  for at, generation in @generations {
-    // The list holds the earlier generations' tracks,
-    spec earlier = @generations[..at].sum(each => @seen_in(each, fresh.size))
-
-    invariant found.sum(tracks => tracks.count) == earlier
-
-    // Each one that shows is there.
-    invariant every i in 0..at { @is_listed(@generations[i], fresh.size, found) }
-
-    for kind in 0..mineral.fresh_lengths.size {
-      // and this one's earlier kinds.
-      invariant found.sum(tracks => tracks.count) == earlier + @seen_in(generation, kind)
-
-      // Adding to the list loses none of them.
-      invariant @is_listed(generation, kind, found)
-        and every i in 0..at { @is_listed(@generations[i], fresh.size, found) }
-
-      tracks = tracks_of_kind(generation, mineral.fresh_lengths, kind)
-      if @shows(tracks) { found.push(tracks) }
-    }
-  }
-
   prove every generation in @generations {
-    @seen_in(generation, fresh.size) <= generation.count
+    @seen_in(generation, fresh.size).sum(tracks => tracks.count) <= generation.count
   } by {
     seen_were_formed(self, generation, fresh.size)
   }
 
-  found
-}
-
-pub spec fn count_inherited(all: [Tracks]) -> Int {
-  all.sum(tracks => if tracks.formed_at < 0 { tracks.count } else { 0 })
-}
-
-// Counts the detectable tracks that formed in the grain's source.
-pub fn Crystal.inherited_count(self) -> Int {
-  claim result == count_inherited(@detectable_tracks())
-
-  // This spares a study with no sources from listing each grain's tracks again.
-  if @source_years == 0 { return 0 }
-  var count = 0
-  for tracks in @detectable_tracks() {
-    if tracks.is_inherited() { count += tracks.count }
-  }
-
-  count
+  @seen_before(@generations.size)
 }
 
 // **No track lengthens or returns,** as a microscope sees it. Whatever is detectable now is either

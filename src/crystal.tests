@@ -1,15 +1,15 @@
-import ./fixtures { apatite }
+import ./fixtures { apatite, tracks_in }
 
 fn blank(rate: TracksPerMyr) -> Crystal { Crystal.new(Frozen.of(Kinetics.new(apatite)), rate) }
 
-fn Crystal.count(self) -> Int { @detectable_tracks().sum(tracks => tracks.count) }
+fn Crystal.count(self) -> Int { tracks_in(self).sum(tracks => tracks.count) }
 
 test "new tracks take the fresh lengths in turn, and fade for half of their first step" {
   var crystal = blank(2)
   crystal.grow_to(2_000_000, 60.0, 7)
 
   // A million years at 60 degrees leave 883 thousandths.
-  expect crystal.detectable_tracks() == [
+  expect tracks_in(crystal) == [
     Tracks { period: 7, formed_at: 0, length: 16 * 883, count: 2 },
     Tracks { period: 7, formed_at: 0, length: 17 * 883, count: 1 },
     Tracks { period: 7, formed_at: 0, length: 15 * 883, count: 1 },
@@ -43,7 +43,7 @@ test "erased tracks don't return when the grain cools" {
 
   crystal.grow_to(50_000_000, -20.0, 2)
   expect crystal.count() == 3900
-  expect crystal.detectable_tracks().all(tracks => tracks.period == 2)
+  expect tracks_in(crystal).all(tracks => tracks.period == 2)
 }
 
 test "a generation's kinds are those of its tracks, one by one" (first: u8, count: u8, more: u8) {
@@ -65,7 +65,7 @@ test "a grain's tracks are the same wherever in its life it's laid down" (laid_d
     crystal.grow_to(step * 140_000 - source_years, 60.0, step)
   }
 
-  expect crystal.detectable_tracks() == whole_life.detectable_tracks().map(tracks => {
+  expect tracks_in(crystal) == tracks_in(whole_life).map(tracks => {
     Tracks { ..tracks, formed_at: tracks.formed_at - source_years }
   })
 }

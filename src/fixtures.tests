@@ -1,7 +1,7 @@
 // Values that the tests of several modules share.
 
 import ./column { Boundary, Layer, Rock }
-import ./crystal { Mineral }
+import ./crystal { Crystal, Mineral, Tracks }
 import ./fading { Curve }
 import ./history { Event }
 import ./source { Stage }
@@ -69,3 +69,12 @@ pub fn ramp(start_temperature: F64, end_temperature: F64, duration: Int) -> Stag
 }
 
 pub fn steady(celsius: F64, duration: Int) -> Stage { ramp(celsius, celsius, duration) }
+
+// Lists all of a grain's detectable tracks, oldest first.
+pub fn tracks_in(crystal: Crystal) -> List<Tracks> {
+  crystal.generations.flat_map(generation => {
+    List
+      .filled_by(crystal.kinds(), kind => kind)
+      .filter_map(kind => crystal.detectable(generation, kind))
+  })
+}

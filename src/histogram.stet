@@ -56,32 +56,26 @@ pub fn Histogram.bin_of(self, length: Length) -> Size {
   min(max(length - @start, 0) / @bin_width, @bins - 1)
 }
 
-pub fn tally(all: [Tracks], periods: Size, binning: Binning) -> Histogram {
-  proved require all.all(tracks => tracks.period < periods)
-  proved require all.sum(tracks => tracks.count) <= Int.max_value()
+// Whether this is the length of the longest of some tracks, or none if there aren't any.
+pub spec fn is_longest(longest: Length?, all: [Tracks]) -> Bool {
+  length = longest else return all.size == 0
+  (any tracks in all { tracks.length == length })
+    and every tracks in all { tracks.length <= length }
+}
 
-  claim result.is_of(all)
-  claim result.counts.size == periods and result.has_bins(binning, all)
-
-  var histogram = match binning {
+// Makes an empty histogram, given the length of the longest track that it will count.
+pub fn Histogram.new(periods: Size, binning: Binning, longest: Length?) -> Histogram {
+  match binning {
     :given(bins) => blank(periods, bins.start, bins.width, bins.count)
-    :to_longest(width) => blank(periods, 0, width, bins_to_longest(all, width))
+    :to_longest(width) => blank(periods, 0, width, longest.map(length => length / width + 1) else 0)
   }
-
-  for tracks in all {
-    bin = histogram.bin_of(tracks.length)
-    histogram.counts[tracks.period][bin] += tracks.count
-  }
-
-  histogram
 }
 
 fn blank(periods: Size, start: Length, bin_width: Nanometers, bins: Size) -> Histogram {
   Histogram { bin_width, bins, counts: List.filled(periods, List.filled(bins, 0)), start }
 }
 
-fn bins_to_longest(all: [Tracks], width: Nanometers) -> Size {
-  var bins: Size = 0
-  for tracks in all { bins = max(bins, tracks.length / width + 1) }
-  bins
+pub fn Histogram.add(edit self, tracks: Tracks) {
+  bin = @bin_of(tracks.length)
+  @counts[tracks.period][bin] += tracks.count
 }

@@ -2,6 +2,12 @@ fn some_tracks(period: Size, length: Size, count: Int) -> Tracks {
   Tracks { period, formed_at: 0, length, count }
 }
 
+fn tally(all: [Tracks], periods: Size, binning: Binning) -> Histogram {
+  var histogram = Histogram.new(periods, binning, all.map(tracks => tracks.length).max())
+  for tracks in all { histogram.add(tracks) }
+  histogram
+}
+
 test "a length on the edge between two bins goes in the longer one" {
   all = [
     some_tracks(2, 2000, 1),

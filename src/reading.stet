@@ -1,9 +1,9 @@
-// What a laboratory would measure in a sample. A longer track is likelier to cross a polished
-// surface or be reached by the etchant, so each measurement weighs a track by its length.
+// What a laboratory would measure in a sample.
 
 import math
-import ./crystal { Crystal, Tracks, count_inherited }
-import ./histogram { Binning, Histogram, tally }
+import ./census { Census, count_inherited, take_census }
+import ./crystal { Crystal, Tracks }
+import ./histogram { Binning, Histogram }
 import ./reset { Reset, last_reset }
 import ./specimen { Specimen }
 import ./units { Span, Years, max_years }
@@ -104,30 +104,36 @@ pub fn measure(specimen: Specimen, periods: Size, binning: Binning, reset_span: 
   claim result.counts_inherited(specimen.crystals)
   claim result.years_since_deposit is some(years) and years == specimen.crystals[0].age
 
-  all = specimen.detectable_tracks()
+  var census = Census {}, grain_ages = List<F64>(), inherited_counts = List<Int>()
+  for crystal in specimen.crystals {
+    own = take_census(crystal)
+    grain_ages.push(apparent_age(crystal, own))
+    inherited_counts.push(own.inherited)
+    census.add(own)
+  }
 
-  // The limit on grains keeps the count within 64 bits.
-  prove all.sum(tracks => tracks.count) <= 5_000_000_000_000_000_000
-
-  histogram = tally(all, periods, binning)
-  grain_ages = specimen.crystals.map(apparent_age)
+  age = specimen.crystals[0].age
+  Spread { histogram, measured_shares, lengths } = spread_of(specimen, census, periods, binning)
   Reading {
     age: pooled_age(specimen.crystals, grain_ages),
     grain_ages,
-    track_count: all.sum(tracks => tracks.count),
-    lengths: measured_lengths(all),
-    memory: memory_of(all, specimen.crystals[0].age),
-    reset: last_reset(specimen, all, reset_span),
-    measured_shares: measured_shares(all, histogram),
+    track_count: census.count,
+    lengths,
+    memory: census.oldest.map(oldest => Memory {
+      period: oldest.period,
+      years: age - oldest.formed_at,
+    }),
+    reset: last_reset(specimen, census.oldest, reset_span),
     histogram,
-    inherited_counts: specimen.crystals.map(crystal => crystal.inherited_count()),
-    years_since_deposit: specimen.crystals[0].age,
+    measured_shares,
+    inherited_counts,
+    years_since_deposit: age,
   }
 }
 
 // Reads a sample that hasn't been laid down yet.
 pub fn measure_nothing(grains: Size, periods: Size, binning: Binning) -> Reading {
-  histogram = tally([], periods, binning)
+  histogram = Histogram.new(periods, binning, none)
   Reading {
     age: 0.0,
     grain_ages: List.filled(grains, 0.0),
@@ -142,13 +148,11 @@ pub fn measure_nothing(grains: Size, periods: Size, binning: Binning) -> Reading
   }
 }
 
-fn weight(tracks: Tracks) -> F64 { F64(tracks.count) * F64(tracks.length) }
-
 // Returns how long the grain would take to form as much track, if all were of the standard's
 // length.
-fn apparent_age(crystal: Crystal) -> F64 {
+fn apparent_age(crystal: Crystal, census: Census) -> F64 {
   per_myr = F64(crystal.rate * crystal.kinetics.mineral.standard_length)
-  math.sum_of(crystal.detectable_tracks(), weight) / per_myr
+  census.weight / per_myr
 }
 
 // Pooling the counts weighs each grain by how fast it forms tracks.
@@ -159,30 +163,29 @@ fn pooled_age(crystals: [Crystal], ages: [F64]) -> F64 {
   math.dot(rates, ages) / math.sum(rates)
 }
 
-fn measured_lengths(all: [Tracks]) -> Lengths? {
-  if all.is_empty() { return none }
+// How a sample's tracks are spread over lengths.
+data Spread { histogram: Histogram, measured_shares: List<F64>, lengths: Lengths? }
 
-  total = math.sum_of(all, weight)
-  mean = math.sum_of(all, tracks => weight(tracks) * F64(tracks.length)) / total
-  squares = math.sum_of(all, tracks => weight(tracks) * (F64(tracks.length) - mean).powi(2))
-  Lengths { mean, deviation: (squares / total).sqrt() }
-}
+// Goes through the tracks a second time, now that their longest, their total and their mean are
+// known.
+fn spread_of(specimen: Specimen, census: Census, periods: Size, binning: Binning) -> Spread {
+  var histogram = Histogram.new(periods, binning, census.longest)
+  var measured_shares = List.filled(histogram.bins, 0.0)
+  if census.longest is none { return Spread { histogram, measured_shares, lengths: none } }
 
-fn measured_shares(all: [Tracks], histogram: Histogram) -> List<F64> {
-  proved require all.is_empty() or histogram.bins > 0
-
-  total = math.sum_of(all, weight)
-  var shares = List.filled(histogram.bins, 0.0)
-  for tracks in all {
-    shares[histogram.bin_of(tracks.length)] += weight(tracks) / total
+  mean = census.weighted_length / census.weight
+  var squares = 0.0
+  for crystal in specimen.crystals {
+    for generation in crystal.generations {
+      for kind in 0..crystal.kinds() {
+        tracks = crystal.detectable(generation, kind) else continue
+        histogram.add(tracks)
+        measured_shares[histogram.bin_of(tracks.length)] += tracks.weight() / census.weight
+        squares += tracks.weight() * (F64(tracks.length) - mean).powi(2)
+      }
+    }
   }
 
-  shares
-}
-
-fn memory_of(all: [Tracks], sample_age: Years) -> Memory? {
-  proved require every tracks in all { 0 < sample_age - tracks.formed_at <= max_years }
-
-  oldest = try all.min_by(tracks => (tracks.formed_at, tracks.period))
-  Memory { period: oldest.period, years: sample_age - oldest.formed_at }
+  lengths = Lengths { mean, deviation: (squares / census.weight).sqrt() }
+  Spread { histogram, measured_shares, lengths }
 }

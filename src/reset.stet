@@ -27,9 +27,13 @@ pub spec fn Reset.is_of(self, specimen: Specimen, all: [Tracks]) -> Bool {
     and every tracks in all { tracks.formed_at >= end }
 }
 
-// Returns the latest step that reset a sample, given its detectable tracks.
-pub fn last_reset(specimen: Specimen, all: [Tracks], span: Span) -> Reset? {
-  claim if result is some(reset) { reset.is_of(specimen, all) }
+// Returns the latest step that reset a sample, given its oldest detectable tracks.
+pub fn last_reset(specimen: Specimen, oldest: Tracks?, span: Span) -> Reset? {
+  proved require every tracks in specimen.detectable_tracks() {
+    oldest is some(first) and first.formed_at <= tracks.formed_at
+  }
+
+  claim if result is some(reset) { reset.is_of(specimen, specimen.detectable_tracks()) }
 
   // Only the steps from the sample's first track until its oldest detectable one can have reset it.
   // An inherited track is older than every step, so it leaves none.
@@ -37,8 +41,7 @@ pub fn last_reset(specimen: Specimen, all: [Tracks], span: Span) -> Reset? {
   earliest =
     specimen.crystals.min_by(crystal => crystal.first_track_at()) else panic("a sample has a grain")
   steps = specimen.steps[count_until(specimen.steps, earliest.first_track_at() - 1)..]
-  oldest = all.min_by(tracks => tracks.formed_at)?.formed_at else age
-  var left = count_until(steps, oldest)
+  var left = count_until(steps, oldest?.formed_at else age)
 
   while left > 0 {
     step = steps[left - 1]

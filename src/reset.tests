@@ -1,6 +1,6 @@
 import ./crystal { Crystal, Mineral }
 import ./fading { Curve }
-import ./fixtures { apatite, durango, myr }
+import ./fixtures { apatite, durango, myr, tracks_in }
 import ./units { Nanometers }
 
 // This survives about 100 degrees more than apatite does.
@@ -22,7 +22,8 @@ fn reset_after(
     specimen.hold_until((period + 1) * 10 * myr, celsius, period)
   }
 
-  last_reset(specimen, specimen.detectable_tracks(), span)
+  all = specimen.crystals.flat_map(tracks_in)
+  last_reset(specimen, all.min_by(tracks => tracks.formed_at), span)
 }
 
 fn ago(myrs: Int, period: Size) -> Reset { Reset { period, years: myrs * myr } }
@@ -55,9 +56,9 @@ test "a sample that's hot from its first step is reset, if it has formed a track
 test "losing only the oldest tracks isn't a reset" {
   var specimen = Specimen.new(0, 0, [grain(apatite)])
   for period in 0..30 { specimen.hold_until((period + 1) * myr, 110.0, period) }
-  all = specimen.detectable_tracks()
+  all = tracks_in(specimen.crystals[0])
   expect all[0].period > 0
-  expect last_reset(specimen, all, myr) is none
+  expect last_reset(specimen, all[0], myr) is none
 }
 
 test "a later step counts if it ends just the span after, and not a year later" {

@@ -102,8 +102,8 @@ pub fn Specimen.hold_until(edit self, time: Years, celsius: F64, period: Size) {
   for edit crystal in @crystals { crystal.grow_to(time - @deposit, celsius, period) }
 }
 
-// Lists the detectable tracks of all the grains.
-pub fn Specimen.detectable_tracks(self) -> List<Tracks> {
+// The detectable tracks of all the grains.
+pub spec fn Specimen.detectable_tracks(self) -> [Tracks] {
   // They're each grain's tracks, once, and no others.
   claim every tracks in result {
     any crystal in @crystals { crystal.detectable_tracks().has(tracks) }

@@ -367,8 +367,8 @@ static void a_thousand_fresh_lengths_are_run_and_read_within_100_megabytes(void)
 }
 
 // Reads a sample both ways, with no more memory than README.md gives for it.
-static void expect_frugal_readings(const fission_Model *model, int grains, int lengths, int periods) {
-  fission_Heap heap = {.limit = 4096 + 8 * 18 * (periods + 1) + 64 * (grains + lengths)};
+static void expect_frugal_readings(const fission_Model *model, int grains, int periods) {
+  fission_Heap heap = {.limit = 4096 + 8 * 18 * (periods + 1) + 64 * grains};
   fission_ReadingOrProblem read;
   EXPECT(fission_try_Model_read_on(&heap, model, 0, &eleven_bins, &read) == fission_RETURNED);
   EXPECT(fission_try_drop_Reading(&heap, &read.ok) == fission_RETURNED);
@@ -389,9 +389,9 @@ static void a_readings_memory_never_multiplies_grains_lengths_or_steps(void) {
     for (int i = 0; i < grains; i++) outcrop.grains[i].source = outcrop.in.grain.source;
 
     fission_Model model = start(&outcrop.in.study);
-    expect_frugal_readings(&model, grains, lengths, 1 + has_source);
+    expect_frugal_readings(&model, grains, 1 + has_source);
     fission_Model_run(&model);
-    expect_frugal_readings(&model, grains, lengths, 1 + has_source);
+    expect_frugal_readings(&model, grains, 1 + has_source);
     fission_drop_Model(&model);
   }
 }
