@@ -346,4 +346,5 @@ test "each problem is put in words, with the index that's at fault" {
   expect describe(:no_stages(8)) == "sources[8] has no stages"
   expect describe(:source_too_long(9)) == "sources[9] and the events last over 5 billion years"
   expect describe(:unknown_source(10)) == "samples[10] has a grain whose source isn't in the list"
+  expect describe(:keeps_no_track(11)) == "minerals[11] can't keep a track for a year at 0 degrees"
 }

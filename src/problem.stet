@@ -1,5 +1,5 @@
-// Why a call was refused. A case's number is the index of the event, the source or the sample
-// that's at fault.
+// Why a call was refused. A case's number is the index of the event, the source, the sample or the
+// mineral that's at fault.
 pub type Problem =
   | no_layers
   | no_events
@@ -14,6 +14,7 @@ pub type Problem =
   | no_stages(Size)
   | source_too_long(Size)
   | unknown_source(Size)
+  | keeps_no_track(Size)
 
 pub Problem is Shown {
   fn text(self) -> Text {
@@ -31,6 +32,7 @@ pub Problem is Shown {
       :no_stages(source) => "sources[{source}] has no stages"
       :source_too_long(source) => "sources[{source}] and the events last over 5 billion years"
       :unknown_source(sample) => "samples[{sample}] has a grain whose source isn't in the list"
+      :keeps_no_track(mineral) => "minerals[{mineral}] can't keep a track for a year at 0 degrees"
     }
   }
 }
