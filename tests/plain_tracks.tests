@@ -46,6 +46,14 @@ fn Track.length(self, curve: Curve) -> Int {
   @fresh * (1000.0 * kept).round().to_int_clamped(0, 1000) / 1000
 }
 
+// Returns what a year at 0 degrees leaves of a mineral's longest fresh length.
+pub fn length_after_a_cold_year(mineral: Mineral) -> Int {
+  if slope(mineral.curve, 273.15) <= 0.0 { return 0 }
+  fresh = mineral.fresh_lengths.sorted()[mineral.fresh_lengths.size - 1]
+  fraction = fraction_after(mineral.curve, seconds_per_year, 273.15)
+  Track { period: 0, since: 0, fresh, fraction }.length(mineral.curve)
+}
+
 // A track of the longest fresh length that each step would form, and when it became undetectable.
 data Trial { track: Track, lost_at: Int? = none }
 
