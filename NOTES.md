@@ -25,6 +25,7 @@
 15. Whether lava resets a sample depends on the heat that reached it, and not on where the cells happen
     to fall.
 16. A reading's memory doesn't grow with the number of grains times the number of fresh lengths.
+17. A mineral that can't keep a track for one cold year is never given an age.
 
 ## Other rules
 - Each event is one formation period, and so is each stage of a source. A laboratory that wants finer
@@ -96,7 +97,8 @@
 - Only a step since the rock was laid down can reset a sample, so heat in a source never does.
 - A reading gives the latest such step, going by the fading so far, so a later reading may name a step
   that an earlier one couldn't. The span changes nothing else in a reading.
-- A grain whose fresh lengths are all under its detection limit never stops a reset, even when it's cold.
+- A study is refused if a year at 0 degrees leaves a mineral's longest fresh length undetectable, even if
+  no grain uses it. The problem names the first such mineral, unless the study has some other fault too.
 - A history lasts at most 5 billion years, and so does each source together with all of the events.
 - A source that's longer than that, or has no stages, is refused even if no grain names it. So is a
   grain that names an unknown source. The problem names the source, or the grain's sample.

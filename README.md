@@ -56,6 +56,10 @@ Start from [hosts/c/borehole.c](hosts/c/borehole.c). out/fission.h describes eac
 - **Curves** are fanning Arrhenius fits in the form of Laslett (1987) and Ketcham (1999). A fit to
   `(1/r - 1)^alpha`, as in Ketcham (2007), is the same form with `beta = -1`, `(c0 - 1) / alpha` for
   `c0` and `c1 / alpha` for `c1`. Set `kappa` to 1 if the fit has none.
+- **A mistyped mineral** is refused with `keeps_no_track` and its index, if a track of its longest fresh
+  length would be undetectable after a year at 0 C. That goes for one that no grain uses too. It catches
+  only gross slips, such as lengths in micrometers or the wrong sign on a curved fan's `c3`. A smaller
+  slip still gives wrong ages.
 - **Tracks are whole.** A grain with few tracks gives a coarse age. A higher rate gives a smoother
   one, and takes no longer once every step forms a track. A grain's tracks are spread evenly over the
   fresh lengths, from the middle one on, so the order of that list makes no difference.

@@ -53,13 +53,14 @@ spec fn Study.height_of(self, sample: Sample) -> Int {
   surface_after(@events, @first_surface()) - 1000 * sample.depth
 }
 
-// Whether the history can happen after each source, and each sample is in the column and has grains
-// of known minerals and sources.
+// Whether the history can happen after each source, each mineral can keep a track, and each sample
+// is in the column and has grains of known minerals and sources.
 spec fn Study.is_possible(self) -> Bool {
   @layers.size > 0
     and @first_surface() <= 1 << 56
     and can_happen(@events, @first_surface())
     and (every source in @sources { source.can_precede(@events.sum(event => event.duration)) })
+    and (every mineral in @minerals { Kinetics.new(mineral).keeps_a_cold_track() })
     and every sample in @samples { @can_have(sample) }
 }
 
@@ -190,6 +191,10 @@ export fn Model.new(study: Study) -> Model fails Problem {
   }
 
   kinetics = study.minerals.map(mineral => Frozen.of(Kinetics.new(mineral)))
+  if kinetics.find_where(each => not each.keeps_a_cold_track()) is some(index) {
+    fail :keeps_no_track(index)
+  }
+
   var specimens = List<Specimen>()
   for index, sample in study.samples {
     invariant specimens.size == index

@@ -42,6 +42,17 @@ pub fn Kinetics.new(mineral: Mineral) -> Kinetics {
   }
 }
 
+// Whether a track of the longest fresh length can be seen, once it has faded so far.
+pub fn Kinetics.shows_longest(self, fade: Fade) -> Bool {
+  @longest * fade.retained / whole >= @mineral.detection_limit
+}
+
+// Whether its longest track outlasts a year at 0 degrees. One that doesn't has been mistyped, and
+// would make any rock look as if it had just been reset.
+pub fn Kinetics.keeps_a_cold_track(self) -> Bool {
+  @shows_longest(@annealing.first_fade(@annealing.exposure(celsius: 0.0, years: 1.0)))
+}
+
 // The tracks of one time step. A grain's tracks are numbered as they form, and these are the
 // `count` that start at `first`. `formed_at` is the sample's age when the step began.
 pub data Generation { period: Size, formed_at: Age, first: Size, count: Size, fade: Fade }

@@ -3,7 +3,6 @@
 // run doesn't have to fade one for every step.
 
 import ./crystal { Kinetics, Tracks, no_track_lengthens_or_returns }
-import ./fading { whole }
 import ./specimen { Specimen, Step, are_in_order }
 import ./units { Span, Years }
 
@@ -70,7 +69,7 @@ fn outlasts(kinetics: Kinetics, steps: [Step]) -> Bool {
   annealing = kinetics.annealing
   var fade = annealing.first_fade(annealing.exposure(steps[0].celsius, steps[0].years() / 2.0))
   var done = 1
-  while kinetics.longest * fade.retained / whole >= kinetics.mineral.detection_limit {
+  while kinetics.shows_longest(fade) {
     step = steps.get(done) else return true
     fade = annealing.fade_further(fade, annealing.exposure(step.celsius, step.years()))
     done += 1

@@ -63,9 +63,13 @@ test "the same lengths in any order give an identical reading" (
   seed: u64,
 ) {
   given: List<Nanometers> = lengths.map(length => 500 * length)
-  expected = reading_of(Mineral { ..apatite, fresh_lengths: given }, rate, 2 * myr)
+
+  // A mineral whose lengths are all under its detection limit would be refused.
+  detection_limit = if given.any(length => length >= 7000) { 7000 } else { 400 }
+  mineral = Mineral { ..apatite, detection_limit }
+  expected = reading_of(Mineral { ..mineral, fresh_lengths: given }, rate, 2 * myr)
   fresh_lengths = each(given.sorted(), given.reversed(), shuffled(given, seed))
-  expect reading_of(Mineral { ..apatite, fresh_lengths }, rate, 2 * myr) == expected
+  expect reading_of(Mineral { ..mineral, fresh_lengths }, rate, 2 * myr) == expected
 }
 
 // Checks the lengths that a grain's first few tracks began with.

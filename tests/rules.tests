@@ -4,7 +4,7 @@
 import random
 import ../fission { Grain, Model, Sample, Study }
 import ../src/column { Layer }
-import ../src/crystal { Mineral }
+import ../src/crystal { Kinetics, Mineral }
 import ../src/fixtures { apatite, bury, fluorapatite, mild, myr, sandstone }
 import ../src/histogram { Bins }
 import ../src/history { Event, Motion, Resolution }
@@ -95,14 +95,16 @@ fn events_finished(events: [Event], years_left: Int) -> Size {
   finished
 }
 
+// Most generated minerals are refused, so the rest of each study is also tried with apatite.
 test "any values in range give a refusal or a consistent reading" (
   layers: Few<Layer>,
   events: Few<Event>,
-  mineral: Mineral,
+  drawn: Mineral,
   grain: Grain,
   depth: u8,
   reset_span: Span,
 ) {
+  mineral = each(drawn, apatite)
   var model = Model.new(Study {
     layers,
     events,
@@ -111,6 +113,7 @@ test "any values in range give a refusal or a consistent reading" (
     resolution: Resolution { step: 500 * myr, cell: 200_000 },
     reset_span,
   }) catch problem {
+    if problem == :keeps_no_track(0) and not Kinetics.new(mineral).keeps_a_cold_track() { return }
     expect problem is :too_long(_) | :erodes_whole_column(_) | :below_column(_)
     return
   }
@@ -126,10 +129,11 @@ type Two<T> = List<T> where it.size <= 2
 test "any source in range gives a refusal or a consistent reading" (
   stages: Two<Stage>,
   change: Change,
-  mineral: Mineral,
+  drawn: Mineral,
   grain: Grain,
   reset_span: Span,
 ) {
+  mineral = each(drawn, apatite)
   var model = Model.new(Study {
     layers: [Layer { thickness: 30_000, rock: sandstone }],
     events: [event_of(change, 1)],
@@ -139,6 +143,7 @@ test "any source in range gives a refusal or a consistent reading" (
     reset_span,
     sources: [Source { stages }],
   }) catch problem {
+    if problem == :keeps_no_track(0) and not Kinetics.new(mineral).keeps_a_cold_track() { return }
     expect problem == if stages.is_empty() { :no_stages(0) } else { :source_too_long(0) }
     expect stages.is_empty() or stages.sum(stage => stage.duration) > 4999 * myr
     return

@@ -148,6 +148,15 @@ static void a_source_that_is_zeroed_or_unknown_is_refused(void) {
   EXPECT(made.failed.kind == fission_Problem_no_stages && made.failed.no_stages == 0);
 }
 
+static void a_length_in_micrometers_is_refused(void) {
+  Inputs in;
+  fill(&in);
+  in.fresh_length = 16;
+  fission_ModelOrProblem made = fission_Model_new(&in.study);
+  EXPECT(made.kind == fission_ModelOrProblem_failed);
+  EXPECT(made.failed.kind == fission_Problem_keeps_no_track && made.failed.keeps_no_track == 0);
+}
+
 static void an_impossible_history_is_refused_in_words(void) {
   Inputs in;
   fill(&in);
@@ -452,6 +461,7 @@ int main(void) {
   the_model_and_its_readings_own_their_memory();
   a_grain_inherits_tracks_from_a_source_that_the_caller_has_freed();
   a_source_that_is_zeroed_or_unknown_is_refused();
+  a_length_in_micrometers_is_refused();
   an_impossible_history_is_refused_in_words();
   a_value_out_of_range_stops_only_its_call();
   bins_at_the_ends_of_their_ranges_keep_every_track();
