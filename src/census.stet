@@ -1,7 +1,7 @@
 // What some detectable tracks add up to. A sample can have one kind of track for each grain, step
 // and fresh length, which is too many to list, so a reading sums them up as it goes through them.
 
-import ./crystal { Crystal, Tracks }
+import ./crystal { Crystal, Tracks, seen_can_be_counted }
 import ./histogram { is_longest }
 import ./units { Length }
 
@@ -12,6 +12,9 @@ pub data Census {
   // The sum of the tracks' weights, and of their weights times their lengths.
   weight: F64 = 0.0,
   weighted_length: F64 = 0.0,
+
+  // The sum of their weights times the squares of their distances from the mean length.
+  squares: F64 = 0.0,
   longest: Length? = none,
 
   // Of those that are equally old, this has the lowest period.
@@ -37,8 +40,25 @@ fn precedes(first: Tracks, second: Tracks) -> Bool {
   (first.formed_at, first.period) < (second.formed_at, second.period)
 }
 
+pub fn Census.mean_length(self) -> F64 { @weighted_length / @weight }
+
 // Takes in some more tracks.
 pub fn Census.add(edit self, more: Census) {
+  proved require 0 <= @inherited <= @count and 0 <= more.inherited <= more.count
+  proved require @count + more.count <= Int.max_value()
+
+  claim every these: [Tracks], those: [Tracks] {
+    if (old self).is_of(these) and more.is_of(those) { @is_of(these + those) }
+  }
+
+  // The gap between the two means adds to the spread that each has. Unlike subtracting the square
+  // of the mean at the end, this keeps a small spread from being lost in rounding.
+  if @count > 0 and more.count > 0 {
+    gap = more.mean_length() - @mean_length()
+    @squares += gap * gap * @weight * more.weight / (@weight + more.weight)
+  }
+
+  @squares += more.squares
   @count += more.count
   @inherited += more.inherited
   @weight += more.weight
@@ -50,6 +70,8 @@ pub fn Census.add(edit self, more: Census) {
 }
 
 fn census_of(tracks: Tracks) -> Census {
+  claim result.is_of([tracks])
+
   Census {
     count: tracks.count,
     inherited: if tracks.is_inherited() { tracks.count } else { 0 },
@@ -64,8 +86,14 @@ pub fn take_census(crystal: Crystal) -> Census {
   claim result.is_of(crystal.detectable_tracks())
 
   var census = Census {}
-  for generation in crystal.generations {
+  for at, generation in crystal.generations {
+    invariant census.is_of(crystal.seen_before(at))
+
     for kind in 0..crystal.kinds() {
+      invariant census.is_of(crystal.seen_before(at) + crystal.seen_in(generation, kind))
+
+      proof seen_can_be_counted(crystal, at, kind + 1)
+
       if crystal.detectable(generation, kind) is some(tracks) { census.add(census_of(tracks)) }
     }
   }

@@ -33,23 +33,27 @@ pub data Boundary {
 // A cell reaches from its base to the next one's, or to the surface. `celsius` is at its base.
 data Cell { base: Height, rock: Rock, celsius: F64 }
 
+// How thick cells may be. They get thinner toward the height `focus`, once there's been a shock.
+data Grid { cell_size: Meters, focus: Height? = none }
+
 // The cells are in order from the bottom up.
 pub type Column {
   cells: List<Cell>,
-  cell_size: Meters,
+  grid: Grid,
   pub readonly surface: Height,
   surface_celsius: F64,
-
-  // The height that cells get thinner toward, or none until there's been a shock.
-  focus: Height? = none,
   years_since_shock: F64 = 0.0,
 }
   // The cells fill the column, and each has some thickness, so that nothing divides by zero.
   claim if @surface > 0 { @cells.size > 0 and @cells[0].base == 0 }
   claim every cell in @cells { cell.base < @surface }
-  claim every j in 0..@cells.size {
-    every i in 0..j { @cells[i].base < @cells[j].base }
+  claim are_in_order(@cells)
+
+spec fn are_in_order(cells: [Cell]) -> Bool {
+  every j in 0..cells.size {
+    every i in 0..j { cells[i].base < cells[j].base }
   }
+}
 
 // Makes a column that has had this boundary forever. The layers are in order from the top down.
 pub fn Column.new(layers: [Layer], cell_size: Meters, boundary: Boundary) -> Column {
@@ -57,7 +61,7 @@ pub fn Column.new(layers: [Layer], cell_size: Meters, boundary: Boundary) -> Col
 
   claim result.surface == 1000 * layers.sum(layer => layer.thickness)
 
-  var column = Column { cells: [], cell_size, surface: 0, surface_celsius: 0.0 }
+  var column = Column { cells: [], grid: Grid { cell_size }, surface: 0, surface_celsius: 0.0 }
   for layer in reverse layers {
     column.fill_to(column.surface + layer.thickness * millimeters_per_meter, layer.rock, 0.0)
   }
@@ -91,12 +95,12 @@ fn Column.fill_to(edit self, height: Height, rock: Rock, celsius: F64) {
   // The top cell fills up before another starts, so that short steps don't make many thin cells.
   var base: Int = @surface
   if @cells.last() is some(top) and top.rock == rock {
-    base = max(base, top.base + @thickest_from(top.base))
+    base = max(base, top.base + @grid.thickest_from(top.base))
   }
 
   while base < height {
     @cells.push(Cell { base, rock, celsius })
-    base += @thickest_from(base)
+    base += @grid.thickest_from(base)
   }
 
   (@surface, @surface_celsius) = (height, celsius)
@@ -113,7 +117,7 @@ fn Rock.detail(self, years: F64) -> F64 {
 
 // Returns how many millimeters thick a cell may be, given its base. The extra meter stops cells
 // from thinning far below what a sample's depth, in whole meters, can show.
-fn Column.thickest_from(self, base: Height) -> Int {
+fn Grid.thickest_from(self, base: Height) -> Int {
   claim 50 <= result <= 1000 * @cell_size
 
   size = @cell_size * millimeters_per_meter
@@ -135,9 +139,14 @@ pub fn Column.brace_for_shock(edit self) {
 fn Column.refine(edit self) {
   require @surface > 0
 
-  @focus = @surface
+  claim @surface == old @surface
+
+  @grid.focus = @surface
   var cells = List<Cell>()
   for i, cell in @cells {
+    invariant are_in_order(cells) and if i > 0 { cells.size > 0 and cells[0].base == 0 }
+    invariant every each in cells { i > 0 and each.base < @top_of(i - 1).0 }
+
     top = @top_of(i).0
     if cells.last() is some(below) and below.rock == cell.rock and @can_reach(below, top) {
       continue
@@ -145,8 +154,12 @@ fn Column.refine(edit self) {
 
     cells.push(cell)
     var base = cell.base
-    while top - base > @thickest_from(base) {
-      base += min(@thickest_from(base), (top - base) / 2)
+    while top - base > @grid.thickest_from(base) {
+      invariant are_in_order(cells) and cells.size > 0 and cells[0].base == 0
+      invariant base < top and every each in cells { each.base <= base }
+      decreases top - base
+
+      base += min(@grid.thickest_from(base), (top - base) / 2)
       cells.push(Cell { ..cell, base, celsius: @temperature_at(base) })
     }
   }
@@ -157,7 +170,8 @@ fn Column.refine(edit self) {
 // Whether a cell could reach up to a height, and still follow what's left of the last shock.
 fn Column.can_reach(self, cell: Cell, top: Height) -> Bool {
   thickness = top - cell.base
-  thickness <= @thickest_from(cell.base) and F64(thickness) <= cell.rock.detail(@years_since_shock)
+  thickness <= @grid.thickest_from(cell.base)
+    and F64(thickness) <= cell.rock.detail(@years_since_shock)
 }
 
 // Returns the heat capacity that a cell's base stands for, in J/(m^2 K). That's half of the cell
@@ -186,7 +200,7 @@ pub fn Column.erode_to(edit self, height: Height) {
   @surface = height
 
   // The surface would otherwise leave its thin cells behind, while the rock may still be hot.
-  if @focus is not none { @refine() }
+  if @grid.focus is not none { @refine() }
 }
 
 // Conduction lags by a share of each part of time that it's taken in. With this many, a shock's
@@ -199,7 +213,7 @@ pub fn Column.parts_for(self, years: Span, height: Height) -> Int {
 
   claim 1 <= result <= 100
 
-  if @focus is none { return 1 }
+  if @grid.focus is none { return 1 }
 
   // A part is short next to the time since the shock, and moves the surface by only a detail.
   for_time = F64(most_parts * years) / (@years_since_shock + F64(years))

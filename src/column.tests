@@ -113,7 +113,12 @@ test "a burial brings just the heat of its own rock, however coarse the cells ar
   // The burial goes on until it has started a cell. Short of that, the surface's new temperature
   // would also count as heat in the old top cell.
   top = column.cells[column.cells.size - 1]
-  room = if rock == sandstone { top.base + 1000 * column.cell_size - column.surface } else { 0 }
+  room = if rock == sandstone {
+    top.base + 1000 * column.grid.cell_size - column.surface
+  } else {
+    0
+  }
+
   added = room + 1 + millimeters
 
   expected = column.heat() + rock.heat_capacity * F64(added) / 1000.0 * celsius
@@ -159,7 +164,7 @@ test "a shock thins the cells toward the surface, even after erosion, and moves 
   column.erode_to(column.surface - each(0, 20_000, 1_000_000))
   for i, cell in column.cells {
     thickness = column.top_of(i).0 - cell.base
-    expect thickness <= min(1000 * column.cell_size, 50 + (column.surface - cell.base) / 20)
+    expect thickness <= min(1000 * column.grid.cell_size, 50 + (column.surface - cell.base) / 20)
     expect (cell.rock == shale) == (cell.base >= 3_000_000)
   }
 }

@@ -60,6 +60,8 @@ pub data Generation { period: Size, formed_at: Age, first: Size, count: Size, fa
 // The tracks of one generation that have the same length, in nanometers.
 pub data Tracks { period: Size, formed_at: Age, length: Length, count: Size }
 
+pub spec fn count_of(all: [Tracks]) -> Int { all.sum(tracks => tracks.count) }
+
 // Whether they formed in the grain's source.
 pub fn Tracks.is_inherited(self) -> Bool { @formed_at < 0 }
 
@@ -230,7 +232,39 @@ pub spec fn Crystal.seen_in(self, generation: Generation, few: Int) -> [Tracks] 
 
 // The detectable tracks of the first few generations.
 pub spec fn Crystal.seen_before(self, few: Int) -> [Tracks] {
-  @generations.first_items(few).flat_map(generation => @seen_in(generation, @kinds()))
+  spec done = @generations[..few.clamp(0, @generations.size)]
+
+  claim if few <= @generations.size {
+    count_of(result) == done.sum(each => count_of(@seen_in(each, @kinds())))
+      and count_of(result) <= done.sum(each => each.count)
+  }
+
+  claim every tracks in result {
+    any generation in done { @seen_in(generation, @kinds()).has(tracks) }
+  }
+
+  claim if few <= @generations.size {
+    every generation in done {
+      every tracks in @seen_in(generation, @kinds()) { result.has(tracks) }
+    }
+  }
+
+  if not 0 < few <= @generations.size { return [] }
+  proof seen_fit_generation(self, @generations[few - 1], @kinds())
+
+  @seen_before(few - 1) + @seen_in(@generations[few - 1], @kinds())
+}
+
+// Going through the tracks never finds more than the highest rate forms in the longest time.
+pub proof fn seen_can_be_counted(crystal: Crystal, at: Int, few: Int) {
+  require 0 <= at < crystal.generations.size and 0 <= few <= crystal.kinds()
+
+  claim count_of(crystal.seen_before(at)) + count_of(crystal.seen_in(crystal.generations[at], few))
+    <= 5_000_000_000_000
+
+  seen_fit_generation(crystal, crystal.generations[at], few)
+  prove crystal.generations[..at + 1].sum(each => each.count)
+    <= crystal.generations.sum(each => each.count)
 }
 
 // Counts the first `formed` tracks that are of the first few kinds.
@@ -256,13 +290,26 @@ proof fn seen_were_formed(crystal: Crystal, generation: Generation, few: Int) {
 
   require 0 <= few <= kinds
 
-  claim crystal.seen_in(generation, few).sum(tracks => tracks.count)
+  claim count_of(crystal.seen_in(generation, few))
     <= numbered_below(end, kinds, few) - numbered_below(generation.first, kinds, few)
 
   if few > 0 {
     seen_were_formed(crystal, generation, few - 1)
     one_more_kind(end, kinds, few - 1)
     one_more_kind(generation.first, kinds, few - 1)
+  }
+}
+
+proof fn seen_fit_generation(crystal: Crystal, generation: Generation, few: Int) {
+  require 0 <= few <= crystal.kinds()
+
+  claim count_of(crystal.seen_in(generation, few)) <= generation.count
+  decreases crystal.kinds() - few
+
+  if few < crystal.kinds() {
+    seen_fit_generation(crystal, generation, few + 1)
+  } else {
+    seen_were_formed(crystal, generation, few)
   }
 }
 
@@ -289,17 +336,11 @@ pub spec fn Crystal.detectable_tracks(self) -> [Tracks] {
 
   // None is listed twice.
   claim result.sum(tracks => tracks.count)
-    == @generations.sum(each => @seen_in(each, fresh.size).sum(tracks => tracks.count))
+    == @generations.sum(each => count_of(@seen_in(each, fresh.size)))
 
   // No more are listed than were formed, which is at most the highest rate for the longest time.
   claim result.sum(tracks => tracks.count) <= @generations.sum(each => each.count)
   claim result.sum(tracks => tracks.count) <= 5_000_000_000_000
-
-  prove every generation in @generations {
-    @seen_in(generation, fresh.size).sum(tracks => tracks.count) <= generation.count
-  } by {
-    seen_were_formed(self, generation, fresh.size)
-  }
 
   @seen_before(@generations.size)
 }

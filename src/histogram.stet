@@ -1,6 +1,6 @@
 // Counts tracks by formation period and length.
 
-import ./crystal { Tracks }
+import ./crystal { Tracks, count_of }
 import ./units { Length, Nanometers }
 
 pub type BinCount = Int where 1 <= it <= 1_000_000
@@ -65,6 +65,13 @@ pub spec fn is_longest(longest: Length?, all: [Tracks]) -> Bool {
 
 // Makes an empty histogram, given the length of the longest track that it will count.
 pub fn Histogram.new(periods: Size, binning: Binning, longest: Length?) -> Histogram {
+  claim result.is_of([]) and result.counts.size == periods
+  claim every all: [Tracks] {
+    if is_longest(longest, all) { result.has_bins(binning, all) }
+  }
+
+  claim if longest is not none { result.bins > 0 }
+
   match binning {
     :given(bins) => blank(periods, bins.start, bins.width, bins.count)
     :to_longest(width) => blank(periods, 0, width, longest.map(length => length / width + 1) else 0)
@@ -75,7 +82,14 @@ fn blank(periods: Size, start: Length, bin_width: Nanometers, bins: Size) -> His
   Histogram { bin_width, bins, counts: List.filled(periods, List.filled(bins, 0)), start }
 }
 
-pub fn Histogram.add(edit self, tracks: Tracks) {
+pub fn Histogram.add(edit self, tracks: Tracks, counted: ProofOnly<[Tracks]>) {
+  proved require @is_of(counted) and count_of(counted) + tracks.count <= Int.max_value()
+  proved require @bins > 0 and tracks.period < @counts.size
+
+  claim @is_of(counted + [tracks])
+  claim identical(self, Histogram { ..old self, counts: @counts })
+  claim @counts.size == (old @counts).size
+
   bin = @bin_of(tracks.length)
   @counts[tracks.period][bin] += tracks.count
 }

@@ -4,7 +4,7 @@ fn some_tracks(period: Size, length: Size, count: Int) -> Tracks {
 
 fn tally(all: [Tracks], periods: Size, binning: Binning) -> Histogram {
   var histogram = Histogram.new(periods, binning, all.map(tracks => tracks.length).max())
-  for tracks in all { histogram.add(tracks) }
+  for tracks in all { histogram.add(tracks, proof_only([])) }
   histogram
 }
 

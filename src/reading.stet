@@ -2,10 +2,10 @@
 
 import math
 import ./census { Census, count_inherited, take_census }
-import ./crystal { Crystal, Tracks }
+import ./crystal { Crystal, Tracks, count_of, seen_can_be_counted }
 import ./histogram { Binning, Histogram }
 import ./reset { Reset, last_reset }
-import ./specimen { Specimen }
+import ./specimen { Specimen, tracks_of }
 import ./units { Span, Years, max_years }
 
 // How far back a sample's detectable tracks go.
@@ -104,21 +104,14 @@ pub fn measure(specimen: Specimen, periods: Size, binning: Binning, reset_span: 
   claim result.counts_inherited(specimen.crystals)
   claim result.years_since_deposit is some(years) and years == specimen.crystals[0].age
 
-  var census = Census {}, grain_ages = List<F64>(), inherited_counts = List<Int>()
-  for crystal in specimen.crystals {
-    own = take_census(crystal)
-    grain_ages.push(apparent_age(crystal, own))
-    inherited_counts.push(own.inherited)
-    census.add(own)
-  }
-
+  GrainByGrain { census, grain_ages, inherited_counts } = date_grains(specimen)
   age = specimen.crystals[0].age
-  Spread { histogram, measured_shares, lengths } = spread_of(specimen, census, periods, binning)
+  (histogram, measured_shares) = bin_tracks(specimen, census, periods, binning)
   Reading {
     age: pooled_age(specimen.crystals, grain_ages),
     grain_ages,
     track_count: census.count,
-    lengths,
+    lengths: measured_lengths(census),
     memory: census.oldest.map(oldest => Memory {
       period: oldest.period,
       years: age - oldest.formed_at,
@@ -148,6 +141,34 @@ pub fn measure_nothing(grains: Size, periods: Size, binning: Binning) -> Reading
   }
 }
 
+// `census` is of all the grains together.
+data GrainByGrain { census: Census, grain_ages: List<F64>, inherited_counts: List<Int> }
+
+fn date_grains(specimen: Specimen) -> GrainByGrain {
+  claim result.census.is_of(specimen.detectable_tracks())
+  claim result.grain_ages.size == result.inherited_counts.size == specimen.crystals.size
+  claim every i, crystal in specimen.crystals {
+    result.inherited_counts[i] == count_inherited(crystal.detectable_tracks())
+  }
+
+  var census = Census {}, grain_ages = List<F64>(), inherited_counts = List<Int>()
+  for at, crystal in specimen.crystals {
+    invariant census.is_of(tracks_of(specimen.crystals[..at]))
+    invariant census.count <= 5_000_000_000_000 * at
+    invariant grain_ages.size == at and inherited_counts.size == at
+    invariant every i in 0..at {
+      inherited_counts[i] == count_inherited(specimen.crystals[i].detectable_tracks())
+    }
+
+    own = take_census(crystal)
+    grain_ages.push(apparent_age(crystal, own))
+    inherited_counts.push(own.inherited)
+    census.add(own)
+  }
+
+  GrainByGrain { census, grain_ages, inherited_counts }
+}
+
 // Returns how long the grain would take to form as much track, if all were of the standard's
 // length.
 fn apparent_age(crystal: Crystal, census: Census) -> F64 {
@@ -163,29 +184,57 @@ fn pooled_age(crystals: [Crystal], ages: [F64]) -> F64 {
   math.dot(rates, ages) / math.sum(rates)
 }
 
-// How a sample's tracks are spread over lengths.
-data Spread { histogram: Histogram, measured_shares: List<F64>, lengths: Lengths? }
+fn measured_lengths(census: Census) -> Lengths? {
+  if census.count == 0 { return none }
+  Lengths { mean: census.mean_length(), deviation: (census.squares / census.weight).sqrt() }
+}
 
-// Goes through the tracks a second time, now that their longest, their total and their mean are
-// known.
-fn spread_of(specimen: Specimen, census: Census, periods: Size, binning: Binning) -> Spread {
+// Returns the histogram and the measured shares. Those need the longest track and the total weight,
+// so this goes through the tracks a second time.
+fn bin_tracks(
+  specimen: Specimen,
+  census: Census,
+  periods: Size,
+  binning: Binning,
+) -> (Histogram, List<F64>) {
+  spec all = specimen.detectable_tracks()
+
+  proved require census.is_of(all)
+  proved require every crystal in specimen.crystals {
+    every generation in crystal.generations { generation.period < periods }
+  }
+
+  claim result.0.is_of(all) and result.0.has_bins(binning, all) and result.0.counts.size == periods
+  claim result.1.size == result.0.bins
+  claim if all.size == 0 {
+    every share in result.1 { identical(share, 0.0) }
+  }
+
   var histogram = Histogram.new(periods, binning, census.longest)
-  var measured_shares = List.filled(histogram.bins, 0.0)
-  if census.longest is none { return Spread { histogram, measured_shares, lengths: none } }
+  var shares = List.filled(histogram.bins, 0.0)
+  if census.longest is none { return (histogram, shares) }
 
-  mean = census.weighted_length / census.weight
-  var squares = 0.0
-  for crystal in specimen.crystals {
-    for generation in crystal.generations {
+  for grain, crystal in specimen.crystals {
+    spec earlier = tracks_of(specimen.crystals[..grain])
+
+    invariant histogram.is_of(earlier) and count_of(earlier) <= 5_000_000_000_000 * grain
+
+    for at, generation in crystal.generations {
+      invariant histogram.is_of(earlier + crystal.seen_before(at))
+
       for kind in 0..crystal.kinds() {
+        spec counted = earlier + crystal.seen_before(at) + crystal.seen_in(generation, kind)
+
+        invariant histogram.is_of(counted)
+
+        proof seen_can_be_counted(crystal, at, kind + 1)
+
         tracks = crystal.detectable(generation, kind) else continue
-        histogram.add(tracks)
-        measured_shares[histogram.bin_of(tracks.length)] += tracks.weight() / census.weight
-        squares += tracks.weight() * (F64(tracks.length) - mean).powi(2)
+        histogram.add(tracks, proof_only(counted))
+        shares[histogram.bin_of(tracks.length)] += tracks.weight() / census.weight
       }
     }
   }
 
-  lengths = Lengths { mean, deviation: (squares / census.weight).sqrt() }
-  Spread { histogram, measured_shares, lengths }
+  (histogram, shares)
 }

@@ -1,6 +1,6 @@
 // One rock sample: when its grains start to record, and what they've been through.
 
-import ./crystal { Crystal, Tracks }
+import ./crystal { Crystal, Tracks, count_of }
 import ./history { Period, is_deposit }
 import ./units { Height, Years, max_grains, max_years }
 
@@ -119,5 +119,21 @@ pub spec fn Specimen.detectable_tracks(self) -> [Tracks] {
   // They can be counted in 64 bits.
   claim result.sum(tracks => tracks.count) <= 5_000_000_000_000 * @crystals.size
 
-  @crystals.flat_map(crystal => crystal.detectable_tracks())
+  tracks_of(@crystals)
+}
+
+pub spec fn tracks_of(crystals: [Crystal]) -> [Tracks] {
+  claim every tracks in result {
+    any crystal in crystals { crystal.detectable_tracks().has(tracks) }
+  }
+
+  claim every crystal in crystals {
+    every tracks in crystal.detectable_tracks() { result.has(tracks) }
+  }
+
+  claim count_of(result) == crystals.sum(crystal => count_of(crystal.detectable_tracks()))
+  claim count_of(result) <= 5_000_000_000_000 * crystals.size
+
+  last = crystals.last() else return []
+  tracks_of(crystals[..crystals.size - 1]) + last.detectable_tracks()
 }
