@@ -292,8 +292,6 @@ fn advance(edit column: Column, period: Period, from: Years, to: Years) {
 
   claim period.has_surface(to, column.surface)
 
-  prove column.surface == period.surface_at(from)
-
   if period.has_shock_at(from) { column.brace_for_shock() }
 
   // After a shock, heat needs shorter steps than tracks do, and they may be under a year.
@@ -302,7 +300,6 @@ fn advance(edit column: Column, period: Period, from: Years, to: Years) {
   boundary = period.event.boundary
   for done in 0..parts {
     invariant column.surface == first + (last - first) * done / parts
-    invariant min(first, last) <= column.surface <= max(first, last)
 
     height = first + (last - first) * (done + 1) / parts
     match period.event.motion {

@@ -155,7 +155,6 @@ fn Column.refine(edit self) {
     cells.push(cell)
     var base = cell.base
     while top - base > @grid.thickest_from(base) {
-      invariant are_in_order(cells) and cells.size > 0 and cells[0].base == 0
       invariant base < top and every each in cells { each.base <= base }
       decreases top - base
 

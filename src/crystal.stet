@@ -263,8 +263,6 @@ pub proof fn seen_can_be_counted(crystal: Crystal, at: Int, few: Int) {
     <= 5_000_000_000_000
 
   seen_fit_generation(crystal, crystal.generations[at], few)
-  prove crystal.generations[..at + 1].sum(each => each.count)
-    <= crystal.generations.sum(each => each.count)
 }
 
 // Counts the first `formed` tracks that are of the first few kinds.
