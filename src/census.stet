@@ -1,7 +1,7 @@
 // What some detectable tracks add up to. A sample can have one kind of track for each grain, step
 // and fresh length, which is too many to list, so a reading sums them up as it goes through them.
 
-import ./crystal { Crystal, Tracks, seen_can_be_counted }
+import ./crystal { Crystal, Tracks, count_of, seen_can_be_counted }
 import ./histogram { is_longest }
 import ./units { Length }
 
@@ -26,7 +26,7 @@ pub spec fn count_inherited(all: [Tracks]) -> Int {
 }
 
 pub spec fn Census.is_of(self, all: [Tracks]) -> Bool {
-  @count == all.sum(tracks => tracks.count)
+  @count == count_of(all)
     and @inherited == count_inherited(all)
     and 0 <= @inherited <= @count
     and is_longest(@longest, all)

@@ -333,12 +333,11 @@ pub spec fn Crystal.detectable_tracks(self) -> [Tracks] {
   }
 
   // None is listed twice.
-  claim result.sum(tracks => tracks.count)
-    == @generations.sum(each => count_of(@seen_in(each, fresh.size)))
+  claim count_of(result) == @generations.sum(each => count_of(@seen_in(each, fresh.size)))
 
   // No more are listed than were formed, which is at most the highest rate for the longest time.
-  claim result.sum(tracks => tracks.count) <= @generations.sum(each => each.count)
-  claim result.sum(tracks => tracks.count) <= 5_000_000_000_000
+  claim count_of(result) <= @generations.sum(each => each.count)
+  claim count_of(result) <= 5_000_000_000_000
 
   @seen_before(@generations.size)
 }

@@ -82,6 +82,7 @@ fn blank(periods: Size, start: Length, bin_width: Nanometers, bins: Size) -> His
   Histogram { bin_width, bins, counts: List.filled(periods, List.filled(bins, 0)), start }
 }
 
+// Counts some tracks, on top of those that it has `counted`.
 pub fn Histogram.add(edit self, tracks: Tracks, counted: ProofOnly<[Tracks]>) {
   proved require @is_of(counted) and count_of(counted) + tracks.count <= Int.max_value()
   proved require @bins > 0 and tracks.period < @counts.size

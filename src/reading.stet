@@ -106,16 +106,17 @@ pub fn measure(specimen: Specimen, periods: Size, binning: Binning, reset_span: 
 
   GrainByGrain { census, grain_ages, inherited_counts } = date_grains(specimen)
   age = specimen.crystals[0].age
+
+  // No track is from the future, or from before the Earth.
+  prove every tracks in specimen.detectable_tracks() { 0 < age - tracks.formed_at <= max_years }
+
   (histogram, measured_shares) = bin_tracks(specimen, census, periods, binning)
   Reading {
     age: pooled_age(specimen.crystals, grain_ages),
     grain_ages,
     track_count: census.count,
     lengths: measured_lengths(census),
-    memory: census.oldest.map(oldest => Memory {
-      period: oldest.period,
-      years: age - oldest.formed_at,
-    }),
+    memory: memory_of(census, age),
     reset: last_reset(specimen, census.oldest, reset_span),
     histogram,
     measured_shares,
@@ -154,7 +155,6 @@ fn date_grains(specimen: Specimen) -> GrainByGrain {
   var census = Census {}, grain_ages = List<F64>(), inherited_counts = List<Int>()
   for at, crystal in specimen.crystals {
     invariant census.is_of(tracks_of(specimen.crystals[..at]))
-    invariant census.count <= 5_000_000_000_000 * at
     invariant grain_ages.size == at and inherited_counts.size == at
     invariant every i in 0..at {
       inherited_counts[i] == count_inherited(specimen.crystals[i].detectable_tracks())
@@ -187,6 +187,13 @@ fn pooled_age(crystals: [Crystal], ages: [F64]) -> F64 {
 fn measured_lengths(census: Census) -> Lengths? {
   if census.count == 0 { return none }
   Lengths { mean: census.mean_length(), deviation: (census.squares / census.weight).sqrt() }
+}
+
+fn memory_of(census: Census, sample_age: Years) -> Memory? {
+  proved require if census.oldest is some(oldest) { 0 < sample_age - oldest.formed_at <= max_years }
+
+  oldest = try census.oldest
+  Memory { period: oldest.period, years: sample_age - oldest.formed_at }
 }
 
 // Returns the histogram and the measured shares. Those need the longest track and the total weight,

@@ -102,27 +102,11 @@ pub fn Specimen.hold_until(edit self, time: Years, celsius: F64, period: Size) {
   for edit crystal in @crystals { crystal.grow_to(time - @deposit, celsius, period) }
 }
 
-// The detectable tracks of all the grains.
-pub spec fn Specimen.detectable_tracks(self) -> [Tracks] {
-  // They're each grain's tracks, once, and no others.
-  claim every tracks in result {
-    any crystal in @crystals { crystal.detectable_tracks().has(tracks) }
-  }
+pub spec fn Specimen.detectable_tracks(self) -> [Tracks] { tracks_of(@crystals) }
 
-  claim every crystal in @crystals {
-    every tracks in crystal.detectable_tracks() { result.has(tracks) }
-  }
-
-  claim result.sum(tracks => tracks.count)
-    == @crystals.sum(crystal => crystal.detectable_tracks().sum(tracks => tracks.count))
-
-  // They can be counted in 64 bits.
-  claim result.sum(tracks => tracks.count) <= 5_000_000_000_000 * @crystals.size
-
-  tracks_of(@crystals)
-}
-
+// The detectable tracks of some grains.
 pub spec fn tracks_of(crystals: [Crystal]) -> [Tracks] {
+  // They're each grain's tracks, once, and no others.
   claim every tracks in result {
     any crystal in crystals { crystal.detectable_tracks().has(tracks) }
   }
@@ -132,6 +116,8 @@ pub spec fn tracks_of(crystals: [Crystal]) -> [Tracks] {
   }
 
   claim count_of(result) == crystals.sum(crystal => count_of(crystal.detectable_tracks()))
+
+  // They can be counted in 64 bits.
   claim count_of(result) <= 5_000_000_000_000 * crystals.size
 
   last = crystals.last() else return []
