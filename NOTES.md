@@ -1,5 +1,12 @@
 # Notes
 
+## Open question
+How small a rise in the surface's temperature is still a "pulse of heat"? The ticket on lava wants ages
+near a pulse to be right within 1% of its jump, and a study with no pulse to keep its speed, and doesn't
+say where one ends and the other begins. Following a jump that closely takes about 50 more steps. So **a
+change of 40 degrees or more is followed closely, and a smaller one counts as climate,** whose accuracy
+depends on `step`. README.md gives the error that was measured there. Would you rather have another limit?
+
 ## Rules that must always hold
 1. A track never lengthens, and an erased one never returns.
 2. Every track in a histogram belongs to exactly one bin and one formation period, and no detectable
@@ -81,7 +88,8 @@
   shorter half take turns, and each is dealt in the same way.
 - Once a grain has formed 20 tracks, the share of them that began at or below any length is within 0.15
   of that share of the list.
-- Tracks spend a step at the temperature of its middle, and new ones fade for half of it.
+- Tracks spend a step at the temperature of its middle, rounded up to a whole year, and new ones fade
+  for half of it.
 - The fraction of its length that a track keeps is rounded to a thousandth.
 - At or above the temperature of a curve's fan origin, every track is erased at once.
 - Uranium isn't used up, so ages are linear in the number of tracks. Real ages of billions of years

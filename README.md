@@ -66,17 +66,60 @@ Start from [hosts/c/borehole.c](hosts/c/borehole.c). out/fission.h describes eac
 - **A number outside its range aborts the process.** For numbers that you haven't checked, also compile
   out/fission_try.c, and call `fission_try_Model_new(NULL, &study, &made)`. That returns a status, and
   `fission_stopped()` gives the reason. Every call has such a form.
-- **Speed.** Time grows with the number of grains, and with the square of the number of steps. 200
-  grains over 1,000 steps take about 3 seconds and 20 MB. A reading's time also grows with the number
-  of fresh lengths, but a run's hardly does. The reset span costs a run nothing, since a reading looks
-  for the reset in the sample's past temperatures, which take 32 bytes for each step. That's quick,
-  unless the sample spent many steps losing its tracks just too slowly for the span. At worst, a
-  reading's time then grows with the number of steps times the number in a span. With 200,000 steps, a
-  tenth of a degree short of a reset, one took 2.5 seconds.
+- **Speed.** Time grows with the number of grains, and with the square of the number of steps. A run of
+  200 grains over 1,000 steps takes about 3 seconds and 11 MB, however many fresh lengths there are. The
+  reset span costs a run nothing, since a reading looks for the reset in the sample's past temperatures,
+  which take 32 bytes for each step.
+- **A reading's time** is about 20 nanoseconds times its grains, times their steps, times the fresh
+  lengths. For 200 grains and 1,000 steps, that's 0.015 seconds with three lengths, and 4 seconds with
+  1,000. Looking for the reset is quick, unless the sample spent many steps losing its tracks just too
+  slowly for the span. At worst, that grows with the number of steps times the number in a span. With
+  200,000 steps, a tenth of a degree short of a reset, it took 2.5 seconds.
+- **A reading's memory** is 8 bytes for each bin of each row and of the shares, some 30 more for each
+  row, and up to 64 for each grain. It doesn't depend on the steps or the fresh lengths, on either way of
+  reading. So the job above stays at 11 MB with 1,000 lengths.
 - **Accuracy.** Halve `step` and `cell` to see whether they're fine enough. That doesn't test the steps
-  in and just after a sudden event, which are already shorter than `step`. In trials, the rock near a
-  lava flow or a pulse of heat peaked up to 6% too cool, which moved ages by up to 5%. A thin flow that
-  lasts a year can be 40% too cool 10 m down, since no step is shorter than a year.
+  in and just after a sudden event, which are already shorter than `step`, or the cells near lava.
+
+## Lava and pulses of heat
+
+Lava is a burial with a hot surface, and a pulse is a rest with one. Any change of 40 degrees or more in
+the surface's temperature is a *shock*, for which the library takes thin cells and short steps by itself.
+A `cell` of up to 100 m is enough.
+
+**At the edge of reset rock, one degree can change an age severalfold.** Under a pulse of 2,000 years at
+1100 C, a sample at 625 m dates at 10 Ma, one at 640 m at 45 and one at 660 m at 70. So trust an age
+there no more than you trust the lava's temperature and the rock's conductivity.
+
+For that reason, accuracy is given in heat. An age lies between those that exact conduction gives if the
+jump in surface temperature is larger and smaller by this much, give or take 0.5% of the age:
+
+| The event lasts | Larger and smaller by |
+|-|-|
+| 100 years to 1 million | 1%, and under 0.4% if it erodes nothing |
+| 10 to 99 years | 1% |
+| 3 to 9 years | 2.5% |
+| 1 or 2 years | 21%, since tracks take no step of under a year |
+
+Those were measured with apatite in one rock, a `step` of 500,000 and cells of 10 to 100 m. The short
+events were pulses and flows of 1 to 50 m, at 400 and 1100 C. Near 1 m of lava that took a year, the
+reset rock ends a meter too soon. Three other kinds of event did worse than 1%:
+
+- **One that lasts millions of years** needs a shorter `step`, like any slow change. At 100 C for 5 or 20
+  million years, ages were up to 0.9% outside the range for 1%, and under 0.2% with a `step` of 125,000.
+- **A jump of under 40 degrees** gets no special care. A million years that were 35 degrees warmer acted
+  like a jump that's 4% smaller, and were within 1% with a `step` of 50,000.
+- **A hot surface that erodes over 2 m a year** passes a sample too quickly for whole years. At 5 m a
+  year, it acted like a jump that's 10% smaller.
+
+**A grain in lava** loses its inherited tracks by the end of the step after it's laid down, and its
+sample is reset. One that hasn't formed a track yet has nothing to reset. Whole years can't say how long
+the top of a flow stays hot, so the rule is that **rock from a flow's last year spends the next year at
+least as hot as it arrived.** That goes for any burial that's followed by a shock.
+
+**Time.** A flow or a pulse takes 150 to 300 steps, with the cooling after it. Its heat takes about 0.01
+seconds with a `cell` of 100 m, and 0.6 with one of 1 m in 30 km of rock. A study with no shock pays none
+of that.
 
 ## Your own bins
 
@@ -124,10 +167,7 @@ grain.source = (fission_IntOrNone){.is_some = true, .value = 0};
   every measurement. `inherited_counts` says how many each grain still shows, and `years_since_deposit`
   is the bed's own age, to compare with `grain_ages`. It's in years, where they're in millions.
 - **Resets.** Heat in a source erases tracks, but is never reported as a reset.
-- **Lava.** A grain in a flow loses its inherited tracks by the end of the step after it's laid down, and
-  its sample is reset. Whole years can't say how long the top of a flow stays hot, so the rule is that
-  **rock from a flow's last year spends the next year at least as hot as it arrived.** That goes for any
-  burial that's followed by a shock, which [NOTES.md](NOTES.md) defines.
+- **Lava** erases inherited tracks, as the section on it says.
 - **Refusals.** A source needs a stage, and may last at most 5 billion years together with all of the
   events, even if no grain names it.
 - **Steps.** A stage takes a step for each `step` of its duration, or for each 2 degrees that it changes
@@ -200,6 +240,8 @@ lengths and the values of the measured shares aren't proved either.
     on size in NOTES.md.
   - A sample is below the column, has no grains, or names an unknown mineral or source.
   - A source has no stages, or lasts over 5 billion years together with the events.
+  - A mineral fails the check that its longest fresh length outlasts a year at 0 C, whether or not a
+    grain uses it. That the check fades the track rightly is only tested.
 - A run always reaches today.
 
 **fission.h lists one proved claim as "not proved":** that no call on a `fission_Model` lengthens a track.
@@ -213,7 +255,11 @@ as not proved.
 - Temperatures, and that the study's layers, rocks and boundaries are the ones that they come from.
   They're compared with exact solutions for layers, radioactive rock, a change at either end, burial,
   erosion and a sudden sheet of hot or cold rock.
-- How far a track fades, against the published formulas.
+- Ages and resets near lava and pulses of 100 to 8,000 years, against exact conduction. That the cells
+  matter less than 1% of the lava's heat, and that a grain anywhere in a flow loses its inherited tracks.
+  The figures for other events were measured once.
+- How far a track fades, and so which minerals are refused, against the published formulas.
+- A reading's memory.
 - That new tracks take the ordered fresh lengths in turn, across a deposit too, that 20 or more are
   within 0.15 of the list's shares, and that whole readings are identical for any order of the list.
 - The number, lengths and temperatures of a stage's steps, and that sources change none of the model's
@@ -222,7 +268,7 @@ as not proved.
   events are divided and whatever the grains' rates, and that the span changes nothing else.
 - Ages, mean lengths, measured shares, depths and the exact years remembered.
 - That steps shorten for fast motion and sudden events as NOTES.md says, and that cells have the study's
-  size.
+  size, or thin toward the surface after a shock.
 - Which problem a refusal names, and its words.
 - The C callers, by test/hosts.sh.
 
