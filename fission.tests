@@ -1,7 +1,9 @@
 import math { pi }
 import ./src/column { Boundary, Rock }
 import ./src/fading { Curve }
-import ./src/fixtures { apatite, bury, durango, erode, mild, myr, rest, sandstone }
+import ./src/fixtures {
+  apatite, bury, durango, erode, lava, mild, myr, rest, rest_at, sandstone, unfading,
+}
 
 // A study of 20 km of sandstone, with one grain of apatite in a sample at each depth.
 fn study_of(events: [Event], depths: [Int]) -> Study {
@@ -101,16 +103,15 @@ test "stepping past today changes nothing" {
 }
 
 test "long steps don't miss the heat of a lava flow, which arrives after the lava has gone" {
-  lava = Event { ..rest(100), boundary: Boundary { ..mild, surface_temperature: 1000.0 } }
   study = Study {
-    ..study_of([rest(10 * myr), lava, rest(10 * myr)], [50, 100, 150, 300]),
+    ..study_of([rest(10 * myr), rest_at(1000.0, 100), rest(10 * myr)], [50, 100, 150, 300]),
     layers: [Layer { thickness: 2000, rock: sandstone }],
     resolution: Resolution { step: myr, cell: 10 },
   }
 
   // The same history, with every year of its first thousand as an event of its own.
   yearly = [rest(10 * myr)]
-    + List.filled(100, Event { ..lava, duration: 1 })
+    + List.filled(100, rest_at(1000.0, 1))
     + List.filled(900, rest(1))
     + [rest(10 * myr - 900)]
   expected = readings(Study { ..study, events: yearly })
@@ -122,13 +123,8 @@ test "long steps don't miss the heat of a lava flow, which arrives after the lav
 }
 
 test "lava that's laid down in a year or two bakes the ground under it" {
-  lava = Event {
-    ..bury(100, each(1, 2)),
-    boundary: Boundary { ..mild, surface_temperature: 1100.0 },
-  }
-
   found = readings(Study {
-    ..study_of([rest(50 * myr), lava, rest(10 * myr)], [110, 130, 300]),
+    ..study_of([rest(50 * myr), lava(100, each(1, 2)), rest(10 * myr)], [110, 130, 300]),
     layers: [Layer { thickness: 2000, rock: sandstone }],
     resolution: Resolution { step: myr, cell: 5 },
   })
@@ -153,17 +149,12 @@ fn Model.celsius(self, sample: Size) -> F64 {
 }
 
 test "each grain has its own mineral and its own rate" {
-  unfading = Mineral {
-    ..apatite,
-    curve: Curve { ..durango, c0: -1000.0 },
-    fresh_lengths: [10_000],
-    standard_length: 8000,
-  }
+  short = Mineral { ..unfading, fresh_lengths: [10_000], standard_length: 8000 }
 
   // At 160 degrees, apatite keeps no track.
   study = Study {
     ..study_of([rest(10 * myr)], []),
-    minerals: [apatite, unfading, Mineral { ..unfading, fresh_lengths: [20_000] }],
+    minerals: [apatite, short, Mineral { ..short, fresh_lengths: [20_000] }],
     samples: [
       Sample {
         depth: 6000,

@@ -1,11 +1,9 @@
-import ./fixtures { apatite, tracks_in }
-
-fn blank(rate: TracksPerMyr) -> Crystal { Crystal.new(Frozen.of(Kinetics.new(apatite)), rate) }
+import ./fixtures { apatite, blank, tracks_in }
 
 fn Crystal.count(self) -> Int { tracks_in(self).sum(tracks => tracks.count) }
 
 test "new tracks take the fresh lengths in turn, and fade for half of their first step" {
-  var crystal = blank(2)
+  var crystal = blank(apatite, 2)
   crystal.grow_to(2_000_000, 60.0, 7)
 
   // A million years at 60 degrees leave 883 thousandths.
@@ -17,26 +15,26 @@ test "new tracks take the fresh lengths in turn, and fade for half of their firs
 }
 
 test "steps that are too short for a whole track still add up" {
-  var crystal = blank(3)
+  var crystal = blank(apatite, 3)
   for step in 1..=1000 { crystal.grow_to(step * 10_000, 10.0, 0) }
   expect crystal.count() == 30
 }
 
 test "the highest rate over the longest time fits" {
-  var crystal = blank(1_000_000_000)
+  var crystal = blank(apatite, 1_000_000_000)
   crystal.grow_to(5_000_000_000, 0.0, 0)
   expect crystal.count() == 5_000_000_000_000
 }
 
 test "a track at the detection limit is seen, and one just under it isn't" {
   (detection_limit, count) = each((16 * 883, 3), (16 * 883 + 1, 1))
-  var crystal = Crystal.new(Frozen.of(Kinetics.new(Mineral { ..apatite, detection_limit })), 2)
+  var crystal = blank(Mineral { ..apatite, detection_limit }, 2)
   crystal.grow_to(2_000_000, 60.0, 0)
   expect crystal.count() == count
 }
 
 test "erased tracks don't return when the grain cools" {
-  var crystal = blank(100)
+  var crystal = blank(apatite, 100)
   crystal.grow_to(10_000_000, 20.0, 0)
   crystal.grow_to(11_000_000, 180.0, 1)
   expect crystal.count() == 0
@@ -59,7 +57,7 @@ test "a generation's kinds are those of its tracks, one by one" (first: u8, coun
 
 test "a grain's tracks are the same wherever in its life it's laid down" (laid_down_after: u8) {
   source_years = Int(laid_down_after) * 10_000
-  var whole_life = blank(3), crystal = Crystal.new(whole_life.kinetics, 3, source_years)
+  var whole_life = blank(apatite, 3), crystal = blank(apatite, 3, source_years)
   for step in 1..=20 {
     whole_life.grow_to(step * 140_000, 60.0, step)
     crystal.grow_to(step * 140_000 - source_years, 60.0, step)

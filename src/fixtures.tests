@@ -1,7 +1,7 @@
 // Values that the tests of several modules share.
 
 import ./column { Boundary, Layer, Rock }
-import ./crystal { Crystal, Mineral, Tracks }
+import ./crystal { Crystal, Kinetics, Mineral, Tracks }
 import ./fading { Curve }
 import ./history { Event }
 import ./source { Stage }
@@ -37,6 +37,9 @@ pub const apatite = Mineral {
   standard_length: 14_800,
 }
 
+// Its tracks never fade, so its readings can be worked out by hand.
+pub const unfading = Mineral { ..apatite, curve: Curve { ..durango, c0: -1000.0 } }
+
 // With `mild`, this warms by 25 degrees in each kilometer. Its diffusivity is 1e-6 m^2/s.
 pub const sandstone = Rock { conductivity: 2.4, heat_capacity: 2.4e6, heat_production: 0.0 }
 pub const mild = Boundary { surface_temperature: 10.0, heat_flow: 0.06 }
@@ -69,6 +72,18 @@ pub fn ramp(start_temperature: F64, end_temperature: F64, duration: Int) -> Stag
 }
 
 pub fn steady(celsius: F64, duration: Int) -> Stage { ramp(celsius, celsius, duration) }
+
+// A blank grain, some years before its rock is laid down.
+pub fn blank(mineral: Mineral, rate: Int = 100, source_years: Int = 0) -> Crystal {
+  Crystal.new(Frozen.of(Kinetics.new(mineral)), rate, source_years)
+}
+
+// A grain of apatite that has spent some years in a source, as one step of a period.
+pub fn from_source(celsius: F64, years: Int, rate: Int = 100, period: Size = 9) -> Crystal {
+  var crystal = blank(apatite, rate, years)
+  crystal.grow_to(0, celsius, period)
+  crystal
+}
 
 // Lists all of a grain's detectable tracks, oldest first.
 pub fn tracks_in(crystal: Crystal) -> List<Tracks> {

@@ -1,4 +1,4 @@
-import ./fixtures { bury, erode, mild, myr, rest, rest_at }
+import ./fixtures { bury, erode, myr, rest, rest_at }
 
 test "a history that can't happen is refused, and the event is named" {
   expect lay_out([], 1000) fails :no_events
@@ -31,8 +31,7 @@ test first_step {
 }
 
 test "steps are even, short after a jump in temperature, and grow by a quarter at most" {
-  hot = Event { ..rest(1000), boundary: Boundary { ..mild, surface_temperature: 210.0 } }
-  periods = lay_out([rest(1001), hot], 1000)
+  periods = lay_out([rest(1001), rest_at(210.0, 1000)], 1000)
   resolution = Resolution { step: 1000, cell: 100 }
   expect periods[0].end_of_step(0, 1000, resolution) == 501
   expect periods[0].end_of_step(1, 8, resolution) == 11
@@ -42,9 +41,8 @@ test "steps are even, short after a jump in temperature, and grow by a quarter a
 
 test "an event gets a step for each 10 degrees that its surface jumps by, up or down" {
   motion: Motion = each(:rest, :erode(1))
-  events = [10.0, 45.0, 45.0, -10.0, -9.0].map(surface_temperature => {
-    Event { duration: 12_000, motion, boundary: Boundary { ..mild, surface_temperature } }
-  })
+  surfaces = [10.0, 45.0, 45.0, -10.0, -9.0]
+  events = surfaces.map(celsius => Event { ..rest_at(celsius, 12_000), motion })
 
   (period, longest) = each((0, 12_000), (1, 3000), (2, 12_000), (3, 2000), (4, 12_000))
   periods = lay_out(events, 1_000_000)

@@ -1,13 +1,9 @@
-import ./crystal { Kinetics, Mineral }
-import ./fading { Curve }
-import ./fixtures { apatite, durango, myr }
+import ./crystal { Mineral }
+import ./fixtures { apatite, blank, from_source, myr, unfading }
 import ./units { Nanometers }
 
-// A mineral whose tracks never fade, so that its readings can be worked out by hand.
-fn unfading(fresh_lengths: List<Nanometers>, rate: Int) -> Crystal {
-  curve = Curve { ..durango, c0: -1000.0 }
-  mineral = Mineral { curve, fresh_lengths, detection_limit: 7000, standard_length: 10_000 }
-  Crystal.new(Frozen.of(Kinetics.new(mineral)), rate)
+fn unfading_grain(fresh_lengths: List<Nanometers>, rate: Int) -> Crystal {
+  blank(Mineral { ..unfading, fresh_lengths, standard_length: 10_000 }, rate)
 }
 
 // Takes grains through a period of ten million years at each temperature, in ten steps each.
@@ -23,18 +19,18 @@ fn reading_after(crystals: [Crystal], temperatures: [F64]) -> Reading {
 }
 
 fn apatite_after(temperatures: [F64]) -> Reading {
-  reading_after([Crystal.new(Frozen.of(Kinetics.new(apatite)), 300)], temperatures)
+  reading_after([blank(apatite, 300)], temperatures)
 }
 
 test "tracks of the standard's length give the true age, and shorter ones a younger age" {
-  reading = reading_after([unfading([10_000], 10), unfading([8000], 30)], [20.0, 20.0])
+  reading = reading_after([unfading_grain([10_000], 10), unfading_grain([8000], 30)], [20.0, 20.0])
   expect reading.grain_ages == [20.0, 16.0]
   expect reading.age == 17.0
   expect reading.track_count == 800
 }
 
 test "a track that's three times as long is measured three times as often, and counted once" {
-  reading = reading_after([unfading([8000, 24_000, 6999], 30)], [20.0])
+  reading = reading_after([unfading_grain([8000, 24_000, 6999], 30)], [20.0])
   expect reading.histogram.counts == [[100, 0, 100]]
   expect reading.measured_shares.map(share => share.round_to(9)) == [0.25, 0.0, 0.75]
 
@@ -63,15 +59,12 @@ test "a sample that's still hot has an age of zero, and nothing to measure" {
   expect reading.reset == Reset { period: 1, years: 0 }
 }
 
-// A grain of apatite that spent some millions of years in one cool period before it was laid down.
-fn inheriting(period: Size, myrs: Int) -> Crystal {
-  var crystal = Crystal.new(Frozen.of(Kinetics.new(apatite)), 300, myrs * myr)
-  crystal.grow_to(0, 20.0, period)
-  crystal
-}
-
 test "a sample remembers its oldest track, and the lowest period if two are as old" {
-  specimen = Specimen.new(0, 0, [inheriting(3, 60), inheriting(1, 20), inheriting(2, 60)])
+  crystals = [(3, 60), (1, 20), (2, 60)].map(((period, myrs)) => {
+    from_source(20.0, myrs * myr, 300, period)
+  })
+
+  specimen = Specimen.new(0, 0, crystals)
   expect measure(specimen, 4, :to_longest(10_000), myr).memory
     == Memory { period: 2, years: 60 * myr }
 }

@@ -4,8 +4,7 @@ import random
 import ../fission { Grain, Model, Sample, Study }
 import ../src/column { Layer }
 import ../src/crystal { Mineral }
-import ../src/fading { Curve }
-import ../src/fixtures { apatite, durango, myr, rest, sandstone }
+import ../src/fixtures { apatite, myr, rest, sandstone, unfading }
 import ../src/history { Resolution }
 import ../src/reading { Reading }
 import ../src/units { Nanometers }
@@ -52,11 +51,6 @@ type Short = Int where 1 <= it <= 30
 type ShortLengths = List<Short> where it.size > 0
 type Rate = Int where 1 <= it <= 200
 
-// Returns a mineral whose tracks are all seen, at the lengths that they began with.
-fn unfading(fresh_lengths: List<Nanometers>) -> Mineral {
-  Mineral { ..apatite, curve: Curve { ..durango, c0: -1000.0 }, fresh_lengths, detection_limit: 1 }
-}
-
 test "the same lengths in any order give an identical reading" (
   lengths: ShortLengths,
   rate: Rate,
@@ -74,7 +68,8 @@ test "the same lengths in any order give an identical reading" (
 
 // Checks the lengths that a grain's first few tracks began with.
 fn expect_fair(lengths: List<Nanometers>, tracks: Int) {
-  counts = reading_of(unfading(lengths), tracks, myr).histogram.counts[0]
+  mineral = Mineral { ..unfading, fresh_lengths: lengths, detection_limit: 1 }
+  counts = reading_of(mineral, tracks, myr).histogram.counts[0]
   rising = lengths.sorted()
   expect counts.sum() == tracks
   if tracks == 1 { expect counts[rising[(rising.size - 1) / 2]] == 1 }

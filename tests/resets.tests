@@ -2,10 +2,10 @@
 
 import random
 import ../fission { Grain, Model, Sample, Study }
-import ../src/column { Boundary, Layer }
+import ../src/column { Layer }
 import ../src/crystal { Mineral }
 import ../src/fading { Curve }
-import ../src/fixtures { apatite, bury, durango, erode, mild, myr, rest, rest_at, sandstone }
+import ../src/fixtures { apatite, bury, durango, erode, lava, myr, rest, rest_at, sandstone }
 import ../src/history { Event, Resolution }
 import ../src/reading { Reading }
 import ../src/reset { Reset }
@@ -89,8 +89,7 @@ test "a rock that has always been hot is reset, once it has formed a track" {
 }
 
 test "a lava flow resets a sample at the same time, whatever its grain's rate" {
-  lava = Event { ..bury(100, 1), boundary: Boundary { ..mild, surface_temperature: 1100.0 } }
-  events = [rest(50 * myr), lava, rest(1000), rest(19_000), rest(80_000), rest(9_900_000)]
+  events = [rest(50 * myr), lava(100, 1), rest(1000), rest(19_000), rest(80_000), rest(9_900_000)]
   resets = [10, 1000, 100_000].map(rate => {
     study = study_of(events, rate, depth: 110)
     read_today(Study { ..study, resolution: Resolution { ..study.resolution, cell: 5 } }).reset
