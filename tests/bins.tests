@@ -1,57 +1,24 @@
 // Checks readings on a laboratory's own bins, through the calls that C makes.
 
-import ../fission { Grain, Model, Sample, Study }
-import ../src/column { Layer }
-import ../src/crystal { Mineral }
-import ../src/fixtures { apatite, bury, myr, ramp, rest, sandstone, steady }
+import ../fission { Model, Study }
+import ../src/fixtures { bury, myr, rest }
 import ../src/histogram { BinCount, Bins }
-import ../src/history { Event, Resolution }
 import ../src/reading { Memory }
 import ../src/reset { Reset }
-import ../src/source { Source }
 import ../src/units { Length, Nanometers }
+import ./helpers { expect_age, finished, mixed_sand, study_of, three_tracks }
 
 fn bins(start: Length, width: Nanometers, count: BinCount) -> Bins { Bins { start, width, count } }
 
 const usual = bins(7000, 1000, 11)
-
-fn study_of(events: [Event], samples: [Sample], sources: [Source] = []) -> Study {
-  Study {
-    layers: [Layer { thickness: 30_000, rock: sandstone }],
-    events,
-    minerals: [apatite],
-    samples,
-    resolution: Resolution { step: 500_000, cell: 100 },
-    reset_span: 10 * myr,
-    sources,
-  }
-}
-
-fn today(study: Study) -> Model {
-  var model = Model.new(study)
-  model.run()
-  model
-}
-
-fn expect_age(found: F64, expected: F64) { expect found.is_near(expected, 0.005 * expected) }
 
 fn expect_shares(found: [F64], expected: [F64]) {
   expect found.size == expected.size
   for bin, share in expected { expect found[bin].is_near(share, 0.001) }
 }
 
-// It begins with a track of 11,688 nm in period 1. Today that one is 11,628, and period 0 has two,
-// of 8811 and 14,580.
-fn three_tracks() -> Study {
-  sample = Sample { depth: 0, grains: [Grain { mineral: 0, rate: 1, source: 0 }] }
-  Study {
-    ..study_of([rest(1_400_000)], [sample], [Source { stages: [steady(10.0, 1_400_000)] }]),
-    minerals: [Mineral { ..apatite, fresh_lengths: [17_000, 9000, 15_000, 12_000] }],
-  }
-}
-
 test "given bins go on past the longest track, and a width alone stops there" {
-  model = today(three_tracks())
+  model = finished(three_tracks())
   reading = model.read_on(0, bins(0, 1000, 20))
   expect reading.histogram.bins == 20
   expect reading.histogram.counts
@@ -63,7 +30,7 @@ test "given bins go on past the longest track, and a width alone stops there" {
 }
 
 test "the start needn't be a multiple of the width" {
-  reading = today(three_tracks()).read_on(0, bins(7500, 2500, 4))
+  reading = finished(three_tracks()).read_on(0, bins(7500, 2500, 4))
   expect reading.histogram.counts == [[1, 0, 1, 0], [0, 1, 0, 0]]
   expect reading.histogram.start == 7500 and reading.histogram.bin_width == 2500
   expect_shares(reading.measured_shares, [0.252, 0.332, 0.416, 0.0])
@@ -78,7 +45,7 @@ test "a track on the edge between two bins is in the higher one" {
 }
 
 test "the end bins take the tracks that are outside, in the counts and in the shares" {
-  model = today(three_tracks())
+  model = finished(three_tracks())
   reading = model.read_on(0, bins(10_000, 1000, 4))
   expect reading.histogram.counts == [[1, 0, 0, 1], [0, 1, 0, 0]]
   expect_shares(reading.measured_shares, [0.252, 0.332, 0.0, 0.416])
@@ -89,9 +56,7 @@ test "the end bins take the tracks that are outside, in the counts and in the sh
 }
 
 test "samples down a borehole have the same bins, even one with no tracks" {
-  grains = [Grain { mineral: 0, rate: 3000 }]
-  samples = [0, 3000, 9000].map(depth => Sample { depth, grains })
-  model = today(study_of([rest(100 * myr)], samples))
+  model = finished(study_of([rest(100 * myr)], [0, 3000, 9000]))
 
   cool = model.read_on(0, usual)
   expect cool.histogram.counts == [[0, 0, 0, 0, 0, 0, 0, 100_000, 100_000, 100_000, 0]]
@@ -111,24 +76,17 @@ test "samples down a borehole have the same bins, even one with no tracks" {
   expect model.read_on(3, usual) fails :unknown_sample(3)
 }
 
-// A grain with no source, one from an old cool rock, and one from a rock that cooled lately.
-fn mixed_sand() -> Study {
-  stages = [steady(200.0, 50 * myr), ramp(200.0, 10.0, 40 * myr), steady(10.0, 10 * myr)]
-  sources = [Source { stages: [steady(10.0, 100 * myr)] }, Source { stages }]
-  named: List<Size?> = [none, some(0), some(1)]
-  grains = named.map(source => Grain { mineral: 0, rate: 3000, source })
-  study_of([bury(1000, 10 * myr), rest(20 * myr)], [Sample { depth: 500, grains }], sources)
-}
+fn sand_bed() -> Study { mixed_sand([bury(1000, 10 * myr), rest(20 * myr)], 500) }
 
 test "a sample that hasn't been laid down has a zero in every bin" {
-  reading = Model.new(mixed_sand()).read_on(0, usual)
+  reading = Model.new(sand_bed()).read_on(0, usual)
   expect reading.histogram.counts == List.filled(6, List.filled(11, 0))
   expect reading.measured_shares == List.filled(11, 0.0)
   expect reading.histogram.start == 7000 and reading.years_since_deposit is none
 }
 
 test "a single bin has each period's tracks" {
-  reading = today(mixed_sand()).read_on(0, bins(7000, 11_000, 1))
+  reading = finished(sand_bed()).read_on(0, bins(7000, 11_000, 1))
   cooling = reading.histogram.counts[4][0]
   expect reading.histogram.counts == [[45_000], [180_000], [300_000], [0], [cooling], [30_000]]
   expect (cooling - 70_800).abs() <= 1000

@@ -6,10 +6,11 @@
 
 import math { pi }
 import random
-import ../fission { Grain, Model, Sample, Study }
+import ../fission { Study }
 import ../src/column { Layer, Rock }
 import ../src/fixtures { apatite, mild, myr, rest, rest_at }
-import ../src/history { Event, Motion, Resolution }
+import ../src/history { Event, Motion }
+import ./helpers { expect_age_between, readings, study_of }
 import ./plain_heat { seconds_per_year }
 import ./plain_tracks { PlainSample }
 
@@ -96,12 +97,8 @@ fn Heating.study(self, depth: Int, cell: Int) -> Study {
 
   hot = Event { ..rest_at(mild.surface_temperature + @jump, @years), motion }
   Study {
+    ..study_of([rest(years_before), hot, rest(years_after)], [depth], rate, cell: cell),
     layers: [Layer { thickness: 30_000, rock: @rock }],
-    events: [rest(years_before), hot, rest(years_after)],
-    minerals: [apatite],
-    samples: [Sample { depth, grains: [Grain { mineral: 0, rate }] }],
-    resolution: Resolution { step: 500_000, cell },
-    reset_span: 10 * myr,
   }
 }
 
@@ -133,13 +130,11 @@ test "near lava or a pulse of 100 years or more, an age is exact for a jump with
   below = (edge * (0.4 + 0.8 * rng.float())).to_int_clamped(0, 30_000)
   depth = max(0, heating.meters) + below
   study = heating.study(depth, 20 + rng.below(81))
-  var model = Model.new(study)
-  model.run()
-  reading = model.read(0, 1000)
+  reading = readings(study)[0]
 
   path = heating.path(depth)
   (youngest, may_be_reset) = exact_reading(study, path, 1.01 * heating.jump)
   (oldest, must_be_reset) = exact_reading(study, path, 0.99 * heating.jump)
-  expect 0.995 * youngest <= reading.age <= 1.005 * oldest
+  expect_age_between(reading.age, youngest, oldest)
   expect if reading.reset is none { not must_be_reset } else { may_be_reset }
 }

@@ -1,27 +1,16 @@
 // Checks which fresh lengths a grain's tracks take, through the calls that C makes.
 
 import random
-import ../fission { Grain, Model, Sample, Study }
-import ../src/column { Layer }
+import ../fission { Study }
 import ../src/crystal { Mineral }
-import ../src/fixtures { apatite, myr, rest, sandstone, unfading }
-import ../src/history { Resolution }
+import ../src/fixtures { apatite, myr, rest, unfading }
 import ../src/reading { Reading }
 import ../src/units { Nanometers }
+import ./helpers { finished, study_of }
 
 // Reads one grain that has rested at the surface, with a bin for each nanometer.
-fn reading_of(mineral: Mineral, rate: Int, years: Int) -> Reading {
-  var model = Model.new(Study {
-    layers: [Layer { thickness: 30_000, rock: sandstone }],
-    events: [rest(years)],
-    minerals: [mineral],
-    samples: [Sample { depth: 0, grains: [Grain { mineral: 0, rate }] }],
-    resolution: Resolution { step: 500_000, cell: 100 },
-    reset_span: 10 * myr,
-  })
-
-  model.run()
-  model.read(0, 1)
+fn read_finely(mineral: Mineral, rate: Int, years: Int) -> Reading {
+  finished(Study { ..study_of([rest(years)], rate: rate), minerals: [mineral] }).read(0, 1)
 }
 
 fn shuffled(lengths: [Nanometers], seed: u64) -> List<Nanometers> {
@@ -33,17 +22,17 @@ fn shuffled(lengths: [Nanometers], seed: u64) -> List<Nanometers> {
 test "a measured histogram gives the right age, whether it's rising, falling or shuffled" {
   (rate, error) = each((2, 0.02), (10, 0.002))
   rising: List<Nanometers> = List.filled_by(100, i => 14_000 + 40 * i)
-  reading = reading_of(Mineral { ..apatite, fresh_lengths: rising }, rate, 10 * myr)
+  reading = read_finely(Mineral { ..apatite, fresh_lengths: rising }, rate, 10 * myr)
   expect reading.track_count == 10 * rate and reading.age.is_near(10.43, 10.43 * error)
 
   for fresh_lengths in [rising.reversed(), shuffled(rising, 7)] {
-    expect reading_of(Mineral { ..apatite, fresh_lengths }, rate, 10 * myr) == reading
+    expect read_finely(Mineral { ..apatite, fresh_lengths }, rate, 10 * myr) == reading
   }
 }
 
 test "a lone track takes the shorter of the two middle lengths" {
   mineral = Mineral { ..apatite, fresh_lengths: [17_000, 9000, 15_000, 12_000] }
-  reading = reading_of(mineral, 1, myr)
+  reading = read_finely(mineral, 1, myr)
   expect reading.track_count == 1 and 11_000.0 < (reading.lengths?.mean else 0.0) < 12_000.0
 }
 
@@ -61,15 +50,15 @@ test "the same lengths in any order give an identical reading" (
   // A mineral whose lengths are all under its detection limit would be refused.
   detection_limit = if given.any(length => length >= 7000) { 7000 } else { 400 }
   mineral = Mineral { ..apatite, detection_limit }
-  expected = reading_of(Mineral { ..mineral, fresh_lengths: given }, rate, 2 * myr)
+  expected = read_finely(Mineral { ..mineral, fresh_lengths: given }, rate, 2 * myr)
   fresh_lengths = each(given.sorted(), given.reversed(), shuffled(given, seed))
-  expect reading_of(Mineral { ..mineral, fresh_lengths }, rate, 2 * myr) == expected
+  expect read_finely(Mineral { ..mineral, fresh_lengths }, rate, 2 * myr) == expected
 }
 
 // Checks the lengths that a grain's first few tracks began with.
 fn expect_fair(lengths: List<Nanometers>, tracks: Int) {
   mineral = Mineral { ..unfading, fresh_lengths: lengths, detection_limit: 1 }
-  counts = reading_of(mineral, tracks, myr).histogram.counts[0]
+  counts = read_finely(mineral, tracks, myr).histogram.counts[0]
   rising = lengths.sorted()
   expect counts.sum() == tracks
   if tracks == 1 { expect counts[rising[(rising.size - 1) / 2]] == 1 }

@@ -2,46 +2,28 @@
 // ages come from the exact solution for a half-space.
 
 import random { Rng }
-import ../fission { Grain, Model, Sample, Study }
+import ../fission { Model, Study }
 import ../src/column { Layer, Rock }
-import ../src/fixtures { apatite, bury, erode, lava, myr, rest, rest_at, sandstone, steady }
-import ../src/history { Event, Resolution }
+import ../src/fixtures { bury, erode, lava, myr, rest, rest_at, sandstone }
+import ../src/history { Event }
 import ../src/reading { Reading }
-import ../src/source { Source }
-
-// A study with one grain of apatite in a sample at each depth.
-fn study_of(events: [Event], depths: [Int], cell: Int) -> Study {
-  Study {
-    layers: [Layer { thickness: 30_000, rock: sandstone }],
-    events,
-    minerals: [apatite],
-    samples: depths.map(depth => Sample { depth, grains: [Grain { mineral: 0, rate: 3000 }] }),
-    resolution: Resolution { step: 500_000, cell },
-    reset_span: 10 * myr,
-  }
-}
-
-fn readings(study: Study) -> List<Reading> {
-  var model = Model.new(study)
-  model.run()
-  List.filled_by(study.samples.size, sample => model.read(sample, 1000))
-}
+import ./helpers { cool, expect_age, expect_age_between, fed_by, readings, study_of }
 
 // Expects a reset 10 million years ago.
 fn expect_reset(reading: Reading, age: F64) {
-  expect reading.age.is_near(age, 0.005 * age)
+  expect_age(reading.age, age)
   expect reading.reset is some(reset) and (reset.years - 10 * myr).abs() <= 10_000
 }
 
 fn expect_no_reset(reading: Reading, youngest: F64, oldest: F64) {
-  expect 0.995 * youngest <= reading.age <= 1.005 * oldest
+  expect_age_between(reading.age, youngest, oldest)
   expect reading.reset is none
 }
 
 test "a thin flow doesn't reset rock that it barely warms" {
   set_time_limit(120s)
   events = [rest(50 * myr), erode(60, myr), lava(5, 1), rest(10 * myr)]
-  found = readings(study_of(events, [8, 30, 60], each(100, 50, 25, 1)))
+  found = readings(study_of(events, [8, 30, 60], cell: each(100, 50, 25, 1)))
   expect_reset(found[0], 10.44)
   for reading in found[1..] {
     expect_no_reset(reading, 62.8, 62.8)
@@ -50,7 +32,7 @@ test "a thin flow doesn't reset rock that it barely warms" {
 }
 
 test "a thin flow resets the rock that it bakes" {
-  found = readings(study_of([rest(100 * myr), lava(5, 1), rest(10 * myr)], [8, 30], 100))
+  found = readings(study_of([rest(100 * myr), lava(5, 1), rest(10 * myr)], [8, 30]))
   expect_reset(found[0], 10.44)
   expect_no_reset(found[1], 112.9, 112.9)
 }
@@ -58,7 +40,7 @@ test "a thin flow resets the rock that it bakes" {
 test "a thick flow resets rock only as far down as it bakes it" {
   set_time_limit(120s)
   events = [rest(100 * myr), lava(50, 100), rest(10 * myr)]
-  found = readings(study_of(events, [170, 180, 190, 200], each(100, 10, 1)))
+  found = readings(study_of(events, [170, 180, 190, 200], cell: each(100, 10, 1)))
   expect_reset(found[0], 10.38)
   expect_no_reset(found[1], 63.8, 68.4)
   expect_no_reset(found[2], 80.4, 82.8)
@@ -67,7 +49,7 @@ test "a thick flow resets rock only as far down as it bakes it" {
 
 test "ages are right at the edge of the rock that a pulse of heat resets" {
   events = [rest(100 * myr), rest_at(1100.0, 2000), rest(10 * myr)]
-  found = readings(study_of(events, [600, 625, 640, 660, 700], each(100, 10)))
+  found = readings(study_of(events, [600, 625, 640, 660, 700], cell: each(100, 10)))
   expect_reset(found[0], 10.2)
   expect_reset(found[1], 10.2)
   expect_no_reset(found[2], 42.7, 62.5)
@@ -76,15 +58,11 @@ test "ages are right at the edge of the rock that a pulse of heat resets" {
 }
 
 // Has each grain spend 100 million years in a cool source first, where it forms 300,000 tracks.
-fn inheriting(take study: Study) -> Study {
-  study.sources = [Source { stages: [steady(10.0, 100 * myr)] }]
-  for edit each in study.samples { each.grains[0].source = 0 }
-  study
-}
+fn inheriting(study: Study) -> Study { fed_by(study, [cool(100 * myr)]) }
 
 fn under_two_meters(celsius: F64, cell: Int) -> List<Reading> {
   events = [rest(myr), bury(100, myr), lava(2, 1, celsius), rest(10 * myr)]
-  readings(inheriting(study_of(events, [0, 1, 2], cell)))
+  readings(inheriting(study_of(events, [0, 1, 2], cell: cell)))
 }
 
 test "a grain in a thin flow loses its inherited tracks, even at the top" {
@@ -126,11 +104,8 @@ fn volcanic_events(seed: u64, celsius: F64) -> List<Event> {
 
 // Reads samples from the surface down to 400 m, which are closer together near the top.
 fn down_the_pile(events: [Event], cell: Int) -> List<Reading> {
-  readings(Study {
-    ..study_of(events, List.filled_by(40, i => i + i * i / 4), cell),
-    layers: [Layer { thickness: 800, rock: sandstone }],
-    resolution: Resolution { step: 2 * myr, cell },
-  })
+  depths = List.filled_by(40, i => i + i * i / 4)
+  readings(study_of(events, depths, crust: 800, step: 2 * myr, cell: cell))
 }
 
 test "where the cells fall matters less than 1% of the lava's heat" (seed: u64) {
@@ -139,7 +114,7 @@ test "where the cells fall matters less than 1% of the lava's heat" (seed: u64) 
   cooler = down_the_pile(volcanic_events(seed, 1089.0), 1)
   var rng = random.new(~seed)
   for i, reading in down_the_pile(volcanic_events(seed, 1100.0), 1 + rng.below(100)) {
-    expect 0.995 * hotter[i].age <= reading.age <= 1.005 * cooler[i].age
+    expect_age_between(reading.age, hotter[i].age, cooler[i].age)
     if cooler[i].reset is not none { expect reading.reset is not none }
     if hotter[i].reset is none { expect reading.reset is none }
   }
@@ -156,12 +131,8 @@ test "a grain anywhere in any flow has lost its inherited tracks a step after it
   events = [rest(myr), flow, if cover > 0 { bury(cover, years) } else { rest(years) }]
   depths = [0, thickness - 1, rng.below(thickness)].map(depth => cover + depth)
   cell = 1 + rng.below(100)
-  var model = Model.new(Study {
-    ..inheriting(study_of(events, depths, cell)),
-    layers: [Layer { thickness: 800, rock: sandstone }],
-    resolution: Resolution { step: 10 * myr, cell },
-  })
-
+  study = study_of(events, depths, crust: 800, step: 10 * myr, cell: cell)
+  var model = Model.new(inheriting(study))
   while model.step() {
     for sample in 0..depths.size {
       reading = model.read(sample, 1000)
@@ -173,13 +144,9 @@ test "a grain anywhere in any flow has lost its inherited tracks a step after it
 }
 
 test "the top of a hot bed stays as hot as it arrived for a year, however long the bed took" {
-  var model = Model.new(Study {
-    ..study_of([rest(myr), lava(1, each(1, 1000, myr), 200.0), rest(1000)], [0], 100),
-    samples: [Sample { depth: 0, grains: [Grain { mineral: 0, rate: 1, source: 0 }] }],
-    sources: [Source { stages: [steady(10.0, myr)] }],
-  })
+  events = [rest(myr), lava(1, each(1, 1000, myr), 200.0), rest(1000)]
+  study = fed_by(study_of(events, rate: 1), [cool(myr)])
 
   // By the published formula, a year at 200 degrees leaves 768 thousandths of its one track.
-  model.run()
-  expect model.read(0, 1000).lengths?.mean == 16.0 * 768.0
+  expect readings(study)[0].lengths?.mean == 16.0 * 768.0
 }

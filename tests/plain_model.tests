@@ -6,6 +6,7 @@ import random
 import ../fission { Model, Study }
 import ../src/histogram { Bins }
 import ../src/reading { Reading }
+import ./helpers { finished }
 import ./plain_heat { PlainColumn, deposit_of, height_of, period_ending, start_of, surface_at }
 import ./plain_tracks { PlainSample, Seen }
 import ./studies { deep_basin, simmering_study, some_bins, varied_study, with_sources }
@@ -198,8 +199,7 @@ test "a deep basin agrees with the plain model" {
   expect_agreement(study)
 
   // It's here for its sediments that lose their tracks, which generated studies seldom have.
-  var model = Model.new(study)
-  model.run()
+  model = finished(study)
   readings = List.filled_by(study.samples.size, sample => model.read(sample, bin_width))
   expect readings.map(reading => reading.reset?.period) == [none, some(3), some(4), some(4)]
   expect readings.map(reading => reading.memory?.period) == [some(2), some(3), none, none]

@@ -2,32 +2,14 @@
 
 import random
 import ../fission { Grain, Model, Sample, Study }
-import ../src/column { Layer }
 import ../src/crystal { Mineral }
 import ../src/fading { Curve }
-import ../src/fixtures { apatite, bury, durango, erode, lava, myr, rest, rest_at, sandstone }
-import ../src/history { Event, Resolution }
+import ../src/fixtures { apatite, bury, durango, erode, lava, myr, rest, rest_at }
+import ../src/history { Event }
 import ../src/reading { Reading }
 import ../src/reset { Reset }
 import ../src/units { Span }
-
-// A study of one grain of apatite.
-fn study_of(events: [Event], rate: Int = 3000, depth: Int = 0) -> Study {
-  Study {
-    layers: [Layer { thickness: 30_000, rock: sandstone }],
-    events,
-    minerals: [apatite],
-    samples: [Sample { depth, grains: [Grain { mineral: 0, rate }] }],
-    resolution: Resolution { step: 500_000, cell: 100 },
-    reset_span: 10 * myr,
-  }
-}
-
-fn read_today(study: Study) -> Reading {
-  var model = Model.new(study)
-  model.run()
-  model.read(0, 1000)
-}
+import ./helpers { readings, study_of }
 
 // Divides an event that moves no rock.
 fn in_parts(event: Event, parts: Int) -> List<Event> {
@@ -45,7 +27,7 @@ fn deep_burial(parts: Int) -> Study {
 
 test "a long hot spell resets a sample, however many events it's written as" {
   parts = each(1, 6, 30)
-  reading = read_today(deep_burial(parts))
+  reading = readings(deep_burial(parts))[0]
   reset = reading.reset else panic("it wasn't reset")
   expect 2 <= reset.period < 2 + parts and 25_500_000 <= reset.years <= 26_500_000
   expect reading.age.is_near(25.5, 0.1)
@@ -53,11 +35,11 @@ test "a long hot spell resets a sample, however many events it's written as" {
 
 test "a hardy grain that keeps its tracks through the hot spell stops the reset" {
   grains = [Grain { mineral: 0, rate: 3000 }, Grain { mineral: 1, rate: 3000 }]
-  reading = read_today(Study {
+  reading = readings(Study {
     ..deep_burial(1),
     minerals: [apatite, Mineral { ..apatite, curve: Curve { ..durango, c1: 0.00012 } }],
     samples: [Sample { depth: 0, grains }],
-  })
+  })[0]
 
   expect reading.memory?.period is some(0) and reading.reset is none
 }
@@ -65,8 +47,8 @@ test "a hardy grain that keeps its tracks through the hot spell stops the reset"
 test "slow erasure is a reset only with a long span, which changes nothing else" {
   parts = each(1, 30)
   study = study_of([rest(50 * myr)] + in_parts(rest_at(108.0, 30 * myr), parts) + [rest(20 * myr)])
-  short = read_today(study)
-  long = read_today(Study { ..study, reset_span: 20 * myr })
+  short = readings(study)[0]
+  long = readings(Study { ..study, reset_span: 20 * myr })[0]
   reset = long.reset else panic("it wasn't reset")
   expect 1 <= reset.period <= parts and 34_500_000 <= reset.years <= 35_500_000
   expect short == Reading { ..long, reset: none }
@@ -84,16 +66,14 @@ test "a reading gives the latest reset so far" {
 }
 
 test "a rock that has always been hot is reset, once it has formed a track" {
-  expect read_today(study_of([rest_at(200.0, 20 * myr)])).reset == Reset { period: 0, years: 0 }
-  expect read_today(study_of([rest_at(200.0, 100_000)], rate: 1)).reset is none
+  expect readings(study_of([rest_at(200.0, 20 * myr)]))[0].reset == Reset { period: 0, years: 0 }
+  expect readings(study_of([rest_at(200.0, 100_000)], rate: 1))[0].reset is none
 }
 
 test "a lava flow resets a sample at the same time, whatever its grain's rate" {
   events = [rest(50 * myr), lava(100, 1), rest(1000), rest(19_000), rest(80_000), rest(9_900_000)]
-  resets = [10, 1000, 100_000].map(rate => {
-    study = study_of(events, rate, depth: 110)
-    read_today(Study { ..study, resolution: Resolution { ..study.resolution, cell: 5 } }).reset
-  })
+  resets =
+    [10, 1000, 100_000].map(rate => { readings(study_of(events, [110], rate, cell: 5))[0].reset })
 
   expect resets.all(reset => reset == resets[0])
   expect resets[0] is some(reset) and reset.period == 2 and 9_999_000 <= reset.years <= 10 * myr
@@ -124,28 +104,27 @@ fn study_along(legs: [Leg], rate: Int = 3000) -> Study {
     else => erode(-leg.speed * leg.myrs, leg.myrs * myr)
   })
 
-  study = study_of(events, rate, depth: 4000 + legs.sum(leg => leg.speed * leg.myrs))
-  Study { ..study, resolution: Resolution { ..study.resolution, cell: 500 } }
+  study_of(events, [4000 + legs.sum(leg => leg.speed * leg.myrs)], rate, cell: 500)
 }
 
 test "dividing events leaves a reset where it was, if it leaves the steps" (seed: u64) {
   legs = varied_legs(seed)
   parts = legs.flat_map(leg => List.filled(leg.myrs, Leg { ..leg, myrs: 1 }))
   owners = List.filled_by(legs.size, index => List.filled(legs[index].myrs, index)).join([])
-  divided = read_today(study_along(parts)).reset
+  divided = readings(study_along(parts))[0].reset
   expect divided.map(reset => Reset { ..reset, period: owners[reset.period] })
-    == read_today(study_along(legs)).reset
+    == readings(study_along(legs))[0].reset
 }
 
 // Even the lowest rate forms a track in the first step.
 test "a reset is the same at any rate" (seed: u64, more: u16) {
   legs = varied_legs(seed)
   rate = each(1, 1 + Int(more))
-  expect read_today(study_along(legs, rate)).reset == read_today(study_along(legs)).reset
+  expect readings(study_along(legs, rate))[0].reset == readings(study_along(legs))[0].reset
 }
 
 test "the span changes nothing else in a reading" (seed: u64, reset_span: Span) {
   study = study_along(varied_legs(seed))
-  reading = read_today(study)
-  expect Reading { ..read_today(Study { ..study, reset_span }), reset: reading.reset } == reading
+  reading = readings(study)[0]
+  expect Reading { ..readings(Study { ..study, reset_span })[0], reset: reading.reset } == reading
 }

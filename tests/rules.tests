@@ -11,6 +11,7 @@ import ../src/history { Event, Motion, Resolution }
 import ../src/reading { Reading }
 import ../src/source { Source, Stage }
 import ../src/units { Span }
+import ./helpers { finished, study_of }
 import ./studies { simmering_study, some_bins, varied_study, with_sources }
 
 type Few<T> = List<T> where 1 <= it.size <= 4
@@ -66,22 +67,20 @@ test "once a period is over, its tracks only get shorter and fewer" (
   events = changes.map(((change, duration)) => event_of(change, duration))
   grains = [Grain { mineral: 0, rate: 1 + Int(rate) }, Grain { mineral: 1, rate: 3 }]
   var model = Model.new(Study {
-    layers: [Layer { thickness: 30_000, rock: sandstone }],
-    events,
+    ..study_of(events, step: 2 * myr, cell: 1000),
     minerals: [apatite, Mineral { ..apatite, curve: fluorapatite }],
     samples: [Sample { depth: (depth - 1) * 1000, grains }],
-    resolution: Resolution { step: 2 * myr, cell: 1000 },
     reset_span: span * myr,
   })
 
   loop {
     before = model.read(0, 250)
-    finished = events_finished(events, model.years_left())
+    over = events_finished(events, model.years_left())
     if not model.step() { break }
 
     after = model.read(0, 250)
     expect_consistent(after, events.size)
-    for period in 0..finished {
+    for period in 0..over {
       for bin in 0..after.histogram.bins {
         expect at_least(after, period, bin) <= at_least(before, period, bin)
       }
@@ -90,9 +89,9 @@ test "once a period is over, its tracks only get shorter and fewer" (
 }
 
 fn events_finished(events: [Event], years_left: Int) -> Size {
-  var finished = events.size
-  while events[finished..].sum(event => event.duration) < years_left { finished -= 1 }
-  finished
+  var over = events.size
+  while events[over..].sum(event => event.duration) < years_left { over -= 1 }
+  over
 }
 
 // Most generated minerals are refused, so the rest of each study is also tried with apatite.
@@ -135,11 +134,9 @@ test "any source in range gives a refusal or a consistent reading" (
 ) {
   mineral = each(drawn, apatite)
   var model = Model.new(Study {
-    layers: [Layer { thickness: 30_000, rock: sandstone }],
-    events: [event_of(change, 1)],
+    ..study_of([event_of(change, 1)], step: 500 * myr, cell: 1000),
     minerals: [mineral],
     samples: [Sample { depth: 0, grains: [Grain { ..grain, mineral: 0, source: 0 }] }],
-    resolution: Resolution { step: 500 * myr, cell: 1000 },
     reset_span,
     sources: [Source { stages }],
   }) catch problem {
@@ -242,7 +239,5 @@ test "given bins set a histogram's shape at every step, and change nothing else"
 
 test "any bins in range keep all of a sample's tracks" (seed: u64, bins: Bins) {
   study = with_sources(varied_study(seed), seed)
-  var model = Model.new(study)
-  model.run()
-  expect_only_rebinned(model, study, 0, bins)
+  expect_only_rebinned(finished(study), study, 0, bins)
 }

@@ -1,56 +1,21 @@
 // Checks the tracks that grains inherit from their sources, through the calls that C makes.
 
 import ../fission { Grain, Model, Sample, Study }
-import ../src/column { Layer }
-import ../src/crystal { Mineral }
-import ../src/fixtures { apatite, bury, erode, myr, ramp, rest, rest_at, sandstone, steady }
-import ../src/history { Event, Resolution }
+import ../src/fixtures { bury, erode, myr, ramp, rest, rest_at, steady }
 import ../src/reading { Memory, Reading }
 import ../src/reset { Reset }
 import ../src/source { Source }
-
-// A study of one sample, with a grain of apatite for each entry of `named`.
-fn study_of(
-  events: [Event],
-  sources: [Source],
-  named: [Size?],
-  depth: Int = 0,
-  rate: Int = 3000,
-) -> Study {
-  Study {
-    layers: [Layer { thickness: 30_000, rock: sandstone }],
-    events,
-    minerals: [apatite],
-    samples: [Sample { depth, grains: named.map(source => Grain { mineral: 0, rate, source }) }],
-    resolution: Resolution { step: 500_000, cell: 100 },
-    reset_span: 10 * myr,
-    sources,
-  }
-}
-
-fn cool(duration: Int) -> Source { Source { stages: [steady(10.0, duration)] } }
-
-// A grain with no source, one from an old cool rock, and one from a rock that cooled lately.
-fn mixed_sand(events: [Event], depth: Int) -> Study {
-  stages = [steady(200.0, 50 * myr), ramp(200.0, 10.0, 40 * myr), steady(10.0, 10 * myr)]
-  study_of(events, [cool(100 * myr), Source { stages }], [none, some(0), some(1)], depth)
-}
-
-fn read_today(study: Study) -> Reading {
-  var model = Model.new(study)
-  model.run()
-  model.read(0, 1000)
-}
+import ./helpers { cool, expect_age, fed_by, mixed_sand, readings, study_of, three_tracks }
 
 fn expect_ages(found: [F64], expected: [F64]) {
   expect found.size == expected.size
-  for i, age in expected { expect found[i].is_near(age, 0.005 * age) }
+  for i, age in expected { expect_age(found[i], age) }
 }
 
 fn row_totals(reading: Reading) -> List<Int> { reading.histogram.counts.map(row => row.sum()) }
 
 test "a cool bed's grains date from their sources" {
-  reading = read_today(mixed_sand([bury(1000, 10 * myr), rest(20 * myr)], 500))
+  reading = readings(mixed_sand([bury(1000, 10 * myr), rest(20 * myr)], 500))[0]
   expect_ages(reading.grain_ages + [reading.age], [25.45, 126.4, 56.3, 69.4])
 
   totals = row_totals(reading)
@@ -67,13 +32,13 @@ fn buried_sand(meters: Int) -> Study {
 }
 
 test "burial shortens inherited tracks" {
-  reading = read_today(buried_sand(2900))
+  reading = readings(buried_sand(2900))[0]
   expect_ages(reading.grain_ages, [55.7, 121.5, 77.4])
   expect reading.memory == Memory { period: 5, years: 170 * myr } and reading.reset is none
 }
 
 test "deep burial erases inherited tracks, and resets the sample" {
-  reading = read_today(buried_sand(4100))
+  reading = readings(buried_sand(4100))[0]
   expect_ages(reading.grain_ages, [24.9, 24.9, 24.9])
   expect row_totals(reading)[5..] == [0, 0, 0, 0] and reading.inherited_counts == [0, 0, 0]
 
@@ -99,7 +64,7 @@ test "river sand is empty until it's laid down, and then has its sources' ages" 
 
 test "one source feeds beds of different ages, and the first column" {
   (depth, myrs) = each((250, 2.5), (730, 7.3), (1000, 10.0), (1200, 10.0))
-  reading = read_today(study_of([bury(1000, 10 * myr)], [cool(40 * myr)], [some(0)], depth))
+  reading = readings(fed_by(study_of([bury(1000, 10 * myr)], [depth]), [cool(40 * myr)]))[0]
   years = reading.years_since_deposit else panic("it has been laid down")
   expect F64(years) == myrs * 1e6 and reading.inherited_counts == [120_000]
   expect reading.memory == Memory { period: 1, years: years + 40 * myr }
@@ -116,11 +81,7 @@ fn cells(reading: Reading) -> List<(Int, Int)> {
 }
 
 test "the rounding and the turn through the fresh lengths carry on when a grain is laid down" {
-  var model = Model.new(Study {
-    ..study_of([rest(1_400_000)], [cool(1_400_000)], [some(0)], rate: 1),
-    minerals: [Mineral { ..apatite, fresh_lengths: [17_000, 9000, 15_000, 12_000] }],
-  })
-
+  var model = Model.new(three_tracks())
   first = model.read(0, 1000)
   expect first.track_count == 1 and cells(first) == [(1, 11)]
   expect first.inherited_counts == [1] and first.years_since_deposit == 0
@@ -133,35 +94,32 @@ test "the rounding and the turn through the fresh lengths carry on when a grain 
 
 test "a sample remembers its oldest source, and the lower of two that are as old" {
   sources = [cool(20 * myr), cool(60 * myr), cool(60 * myr)]
-  three = read_today(study_of([rest(10 * myr)], sources, [some(2), some(0), some(1)]))
+  outcrop = study_of([rest(10 * myr)])
+  three = readings(fed_by(outcrop, sources, [some(2), some(0), some(1)]))[0]
   expect three.memory == Memory { period: 2, years: 70 * myr }
 
-  two = read_today(study_of([rest(10 * myr)], sources, [some(2), some(0)]))
+  two = readings(fed_by(outcrop, sources, [some(2), some(0)]))[0]
   expect two.memory == Memory { period: 3, years: 70 * myr }
   expect two.histogram.counts[2] == List.filled(two.histogram.bins, 0)
 }
 
 test "a source that ends hot erases its tracks, and doesn't reset the sample" {
   source = Source { stages: [steady(10.0, 100 * myr), ramp(10.0, 200.0, 100_000)] }
-  reading = read_today(study_of([rest(10 * myr)], [source], [some(0)]))
+  reading = readings(fed_by(study_of([rest(10 * myr)]), [source]))[0]
   expect_ages(reading.grain_ages, [10.44])
   expect row_totals(reading)[1] == 0 and reading.reset is none
 }
 
 test "a sample that has only formed tracks in its source can be reset" {
-  events = [rest_at(200.0, 100_000)]
-  expect read_today(study_of(events, [], [none], rate: 1)).reset is none
+  study = study_of([rest_at(200.0, 100_000)], rate: 1)
+  expect readings(study)[0].reset is none
 
-  reading = read_today(study_of(events, [cool(100 * myr)], [some(0)], rate: 1))
+  reading = readings(fed_by(study, [cool(100 * myr)]))[0]
   expect reading.track_count == 0 and reading.reset == Reset { period: 0, years: 0 }
 }
 
 test "a source that's too long or has no stages is refused, though no grain names it" {
-  study = Study {
-    ..study_of([rest(100 * myr)], [], [none]),
-    resolution: Resolution { step: 100 * myr, cell: 100 },
-  }
-
+  study = study_of([rest(100 * myr)], step: 100 * myr)
   longest = cool(4900 * myr)
   in_two = Source { stages: longest.stages + [steady(10.0, 1)] }
   too_long = each(cool(4900 * myr + 1), in_two)
@@ -171,20 +129,17 @@ test "a source that's too long or has no stages is refused, though no grain name
 }
 
 test "a grain that names an unknown source is refused, and its sample is named" {
-  good = study_of([rest(myr)], [cool(myr), cool(myr)], [some(1)])
-  bad = study_of([rest(myr)], good.sources, [none, some(2)])
+  outcrop = study_of([rest(myr)])
+  good = fed_by(outcrop, [cool(myr), cool(myr)], [some(1)])
+  bad = fed_by(outcrop, good.sources, [none, some(2)])
   expect Model.new(bad) fails :unknown_source(0)
   expect Model.new(Study { ..good, samples: good.samples + bad.samples }) fails :unknown_source(1)
-  expect Model.new(study_of([rest(myr)], [], [some(0)])) fails :unknown_source(0)
+  expect Model.new(fed_by(outcrop, [])) fails :unknown_source(0)
 }
 
 // Taking a grain through this source would be billions of steps.
 test "a source takes no time if no grain names it, or if the study is refused" {
-  unused = Study {
-    ..study_of([rest(1)], [cool(4900 * myr)], [none]),
-    resolution: Resolution { step: 1, cell: 100 },
-  }
-
+  unused = Study { ..study_of([rest(1)], step: 1), sources: [cool(4900 * myr)] }
   expect Model.new(unused) succeeds
 
   named = Sample { depth: 0, grains: [Grain { mineral: 0, rate: 3000, source: 0 }] }

@@ -2,10 +2,11 @@
 // library's code. The rock here stores almost no heat, so this model can use the steady gradient.
 // Unlike the one in plain_model.tests, it isn't told when the library's steps end.
 
-import ../fission { Grain, Model, Sample, Study }
+import ../fission { Study }
 import ../src/column { Layer, Rock }
-import ../src/fixtures { apatite, mild, sandstone }
-import ../src/history { Event, Motion, Resolution }
+import ../src/fixtures { mild, sandstone }
+import ../src/history { Event, Motion }
+import ./helpers { readings, study_of }
 
 // The plain model's unit of time is a tick, in which a grain forms one track.
 const years_per_tick = 250_000
@@ -63,7 +64,7 @@ fn plain_age(tracks: [Track]) -> F64 {
   myr
 }
 
-fn study_of(moves: [Move], depth: Int) -> Study {
+fn study_along(moves: [Move], depth: Int) -> Study {
   rock = Rock { ..sandstone, heat_capacity: 1e3 }
   events = moves.map(move => {
     meters = 100 * move.hundreds_of_meters
@@ -77,12 +78,8 @@ fn study_of(moves: [Move], depth: Int) -> Study {
   })
 
   Study {
+    ..study_of(events, [depth], rate: 4, step: years_per_tick, cell: 500),
     layers: [Layer { thickness: 20_000, rock }],
-    events,
-    minerals: [apatite],
-    samples: [Sample { depth, grains: [Grain { mineral: 0, rate: 4 }] }],
-    resolution: Resolution { step: years_per_tick, cell: 500 },
-    reset_span: 10_000_000,
   }
 }
 
@@ -90,9 +87,7 @@ fn study_of(moves: [Move], depth: Int) -> Study {
 // answer has to lie between the plain ones for a tenth of a degree warmer and cooler. A deposit can
 // fall inside a tick, which the two may round differently, so one track is allowed too.
 test "ages and each period's tracks agree with the plain model" (moves: Moves, hundreds: Deep) {
-  var model = Model.new(study_of(moves, 100 * hundreds))
-  model.run()
-  reading = model.read(0, 1000)
+  reading = readings(study_along(moves, 100 * hundreds))[0]
 
   warmer = plain_tracks(moves, 100 * hundreds, 0.1)
   cooler = plain_tracks(moves, 100 * hundreds, -0.1)
