@@ -1,37 +1,18 @@
 import math { pi }
 import ./src/column { Boundary, Rock }
 import ./src/fading { Curve }
-import ./src/fixtures {
-  apatite, bury, durango, erode, lava, mild, myr, rest, rest_at, sandstone, unfading,
-}
+import ./src/fixtures { apatite, bury, durango, erode, mild, myr, rest, sandstone, unfading }
+import ./tests/helpers { finished, readings, study_of }
 
-// A study of 20 km of sandstone, with one grain of apatite in a sample at each depth.
-fn study_of(events: [Event], depths: [Int]) -> Study {
-  Study {
-    layers: [Layer { thickness: 20_000, rock: sandstone }],
-    events,
-    minerals: [apatite],
-    samples: depths.map(depth => Sample { depth, grains: [Grain { mineral: 0, rate: 3000 }] }),
-    resolution: Resolution { step: myr, cell: 100 },
-    reset_span: 10 * myr,
-  }
-}
-
-fn readings(study: Study) -> List<Reading> {
-  var model = Model.new(study)
-  model.run()
-  List.filled_by(study.samples.size, sample => model.read(sample, 1000))
-}
-
-fn outcrop_age(years: Int) -> F64 { readings(study_of([rest(years)], [0]))[0].age }
+fn outcrop_age(years: Int) -> F64 { readings(study_of([rest(years)], step: myr))[0].age }
 
 test "a study that makes no sense is refused, and the fault is named" {
-  good = study_of([erode(500, myr)], [0, 19_500])
+  good = study_of([erode(500, myr)], [0, 29_500])
   expect Model.new(good) succeeds
   expect Model.new(Study { ..good, layers: [] }) fails :no_layers
   expect Model.new(Study { ..good, events: [] }) fails :no_events
   expect Model.new(Study { ..good, events: [erode(501, myr)] }) fails :below_column(1)
-  expect Model.new(Study { ..good, events: [erode(20_000, myr)] }) fails :erodes_whole_column(0)
+  expect Model.new(Study { ..good, events: [erode(30_000, myr)] }) fails :erodes_whole_column(0)
   expect Model.new(Study { ..good, minerals: [] }) fails :unknown_mineral(0)
   expect Model.new(Study { ..good, samples: [Sample { depth: 0, grains: [] }] }) fails :no_grains(0)
   expect Model.new(good).read(2, 1000) fails :unknown_sample(2)
@@ -39,7 +20,7 @@ test "a study that makes no sense is refused, and the fault is named" {
 }
 
 test "the sample that's at fault is named, even if it isn't the first" {
-  good = study_of([rest(myr)], [0])
+  good = study_of([rest(myr)])
   grains = [Grain { mineral: 0, rate: 1 }, Grain { mineral: 1, rate: 1 }]
   empty = good.samples + [Sample { depth: 0, grains: [] }]
   unknown = good.samples + [Sample { depth: 0, grains }]
@@ -49,7 +30,7 @@ test "the sample that's at fault is named, even if it isn't the first" {
 
 test "a sample with more grains than its tracks could be counted for is refused" {
   crowd = Sample { depth: 0, grains: List.filled(1_000_001, Grain { mineral: 0, rate: 1 }) }
-  good = study_of([rest(myr)], [0])
+  good = study_of([rest(myr)])
   expect Model.new(Study { ..good, samples: good.samples + [crowd] }) fails :too_many_grains(1)
 }
 
@@ -63,7 +44,7 @@ test "down a quiet borehole, ages fall from the true age to zero" {
 test "deep burial resets a sample, which then dates its uplift, and shallow burial doesn't" {
   depth = each(2500, 6000)
   events = [rest(40 * myr), bury(depth, 30 * myr), erode(depth, 2 * myr), rest(20 * myr)]
-  reading = readings(study_of(events, [0]))[0]
+  reading = readings(study_of(events, crust: 20_000, step: myr))[0]
   if depth == 6000 {
     expect reading.reset?.period is some(2) and reading.memory?.period is some(2)
     expect outcrop_age(20 * myr) < reading.age < outcrop_age(22 * myr)
@@ -76,14 +57,15 @@ test "deep burial resets a sample, which then dates its uplift, and shallow buri
 }
 
 test "a sediment only records from when it's laid down" {
-  found = readings(study_of([rest(30 * myr), bury(1000, 10 * myr)], [0, 250, 1000]))
+  // The second sample is laid down partway through a step.
+  found = readings(study_of([rest(30 * myr), bury(1000, 10 * myr)], [0, 250, 1000], step: myr))
   expect found.map(reading => reading.track_count) == [0, 7500, 120_000]
   expect found[1].memory?.period is some(1)
   expect found.all(reading => reading.reset is none)
 }
 
 test "a sample's path can be followed step by step" {
-  var model = Model.new(study_of([bury(200, 2 * myr), erode(50, myr)], [50]))
+  var model = Model.new(study_of([bury(200, 2 * myr), erode(50, myr)], [50], step: myr))
   var path = List<(Int, F64?)>()
   loop {
     path.push((model.years_left(), model.position(0)?.depth))
@@ -96,49 +78,15 @@ test "a sample's path can be followed step by step" {
 }
 
 test "stepping past today changes nothing" {
-  var model = Model.new(study_of([rest(3 * myr)], [0]))
-  model.run()
+  var model = finished(study_of([rest(3 * myr)]))
   before = model.read(0, 1000)
   expect not model.step() and model.years_left() == 0 and model.read(0, 1000) == before
 }
 
-test "long steps don't miss the heat of a lava flow, which arrives after the lava has gone" {
-  study = Study {
-    ..study_of([rest(10 * myr), rest_at(1000.0, 100), rest(10 * myr)], [50, 100, 150, 300]),
-    layers: [Layer { thickness: 2000, rock: sandstone }],
-    resolution: Resolution { step: myr, cell: 10 },
-  }
-
-  // The same history, with every year of its first thousand as an event of its own.
-  yearly = [rest(10 * myr)]
-    + List.filled(100, rest_at(1000.0, 1))
-    + List.filled(900, rest(1))
-    + [rest(10 * myr - 900)]
-  expected = readings(Study { ..study, events: yearly })
-  found = readings(study)
-  for i, reading in found { expect reading.age.is_near(expected[i].age, 0.1) }
-
-  // The two shallow samples are still hot enough to lose their tracks when the last period begins.
-  expect found.map(reading => reading.reset?.period) == [some(2), some(2), none, none]
-}
-
-test "lava that's laid down in a year or two bakes the ground under it" {
-  found = readings(Study {
-    ..study_of([rest(50 * myr), lava(100, each(1, 2)), rest(10 * myr)], [110, 130, 300]),
-    layers: [Layer { thickness: 2000, rock: sandstone }],
-    resolution: Resolution { step: myr, cell: 5 },
-  })
-
-  // The first two get hotter than 300 degrees, and the last stays under 100.
-  expect found.map(reading => reading.reset?.period) == [some(2), some(2), none]
-}
-
 test "long steps don't miss the peak of a pulse of heat from below" {
   pulse = Event { ..rest(200_000), boundary: Boundary { ..mild, heat_flow: 0.5 } }
-  found = readings(Study {
-    ..study_of([rest(50 * myr), pulse, rest(10 * myr)], [1000]),
-    layers: [Layer { thickness: 5000, rock: sandstone }],
-  })
+  events = [rest(50 * myr), pulse, rest(10 * myr)]
+  found = readings(study_of(events, [1000], crust: 5000, step: myr))
 
   // Worked out separately, with 4000 steps in each event.
   expect found[0].age.is_near(49.6, 0.5)
@@ -187,8 +135,7 @@ test "the first layer is the top one" {
 
 test "a burial lays down its own rock" {
   mud = Event { ..rest(myr), motion: :bury(Layer { thickness: 1000, rock: shale }) }
-  var model = Model.new(study_of([mud, rest(200 * myr)], [1000, 3000]))
-  model.run()
+  model = finished(study_of([mud, rest(200 * myr)], [1000, 3000], crust: 20_000, step: myr))
   expect model.celsius(0).is_near(60.0, 1e-6) and model.celsius(1).is_near(110.0, 1e-6)
 }
 
@@ -204,7 +151,7 @@ test "the column starts in balance with the first boundary, and settles to each 
     Event { ..rest(300 * myr), boundary: Boundary { surface_temperature, heat_flow } }
   })
 
-  var model = Model.new(study_of(events, [1000]))
+  var model = Model.new(study_of(events, [1000], crust: 20_000, step: myr))
   expect model.celsius(0).is_near(5.0, 1e-9)
   for at, (_, _, celsius) in climates {
     while model.years_left() > (3 - at) * 300 * myr { _ = model.step() }
@@ -216,12 +163,8 @@ test "the column starts in balance with the first boundary, and settles to each 
 // 2.9. Neither end of the column has yet felt the other.
 test "a new boundary spreads from both ends of the column at the speed of conduction" {
   boundary = Boundary { surface_temperature: 30.0, heat_flow: 0.09 }
-  var model = Model.new(Study {
-    ..study_of([rest(500), Event { ..rest(100_000), boundary }], [2000, 20_000]),
-    resolution: Resolution { step: 500, cell: 100 },
-  })
-
-  model.run()
+  events = [rest(500), Event { ..rest(100_000), boundary }]
+  model = finished(study_of(events, [2000, 20_000], crust: 20_000, step: 500))
   reach = 2.0 * (1e-6 * 100_000.0 * 365.25 * 86_400.0).sqrt()
   expect model.celsius(0).is_near(60.0 + 20.0 * (2000.0 / reach).erfc(), 0.02)
   expect model.celsius(1).is_near(510.0 + 0.03 / 2.4 * reach / pi.sqrt(), 0.02)
@@ -248,13 +191,7 @@ test "rock that's laid down suddenly has its own event's temperature" (
   ]
 
   depths = [thickness / 2, thickness, thickness + 50, thickness + 150]
-  var model = Model.new(Study {
-    ..study_of(events, depths),
-    layers: [Layer { thickness: 601, rock: sandstone }],
-    resolution: Resolution { step: 1, cell },
-  })
-
-  model.run()
+  model = finished(study_of(events, depths, crust: 601, step: 1, cell: cell))
   reach = 2.0 * (1e-6 * (100.0 + F64(years) / 2.0) * 365.25 * 86_400.0).sqrt()
   for sample, depth in depths {
     share = ((F64(depth - thickness) / reach).erf() + (F64(depth + thickness) / reach).erf()) / 2.0
@@ -268,13 +205,9 @@ type Millennia = Int where 1 <= it <= 2000
 
 // Returns the temperatures down a column, after it has been at rest and then had some events.
 fn temperatures_after(events: [Event]) -> List<F64> {
-  var model = Model.new(Study {
-    ..study_of([rest(10 * myr)] + events, [500, 2000, 3500, 5000]),
-    layers: [Layer { thickness: 5000, rock: sandstone }],
-    resolution: Resolution { step: 10 * myr, cell: 250 },
-  })
-
-  model.run()
+  history = [rest(10 * myr)] + events
+  depths = [500, 2000, 3500, 5000]
+  model = finished(study_of(history, depths, crust: 5000, step: 10 * myr, cell: 250))
   List.filled_by(4, sample => model.celsius(sample))
 }
 
@@ -301,9 +234,8 @@ test "the column has cells of the study's size" {
   // The exact temperature at 500 m is 22.375. Inside a cell, it's read off a straight line.
   (cell, celsius) = each((100, 22.375), (1000, 22.25), (5000, 21.25))
   model = Model.new(Study {
-    ..study_of([rest(myr)], [500]),
+    ..study_of([rest(myr)], [500], cell: cell),
     layers: [Layer { thickness: 5000, rock: granite }],
-    resolution: Resolution { step: myr, cell },
   })
 
   expect model.celsius(0).is_near(celsius, 1e-9)
@@ -318,7 +250,8 @@ test "a hardy mineral fades at temperatures far above apatite's" {
 }
 
 test "a sediment remembers no further back than when it was laid down" {
-  found = readings(study_of([rest(30 * myr), bury(1000, 10 * myr), rest(5 * myr)], [250, 1000]))
+  events = [rest(30 * myr), bury(1000, 10 * myr), rest(5 * myr)]
+  found = readings(study_of(events, [250, 1000], step: myr))
   expect found[0].memory == Memory { period: 1, years: 7_500_000 }
   expect found[1].memory == Memory { period: 0, years: 45 * myr }
 }

@@ -1,5 +1,5 @@
-// Checks samples in and near lava and pulses of heat, through the calls that C makes. The expected
-// ages come from the exact solution for a half-space.
+// Checks samples in and near lava and pulses of heat, through the calls that C makes. Ages that
+// are given as numbers come from the exact solution for a half-space.
 
 import random { Rng }
 import ../fission { Model, Study }
@@ -55,6 +55,31 @@ test "ages are right at the edge of the rock that a pulse of heat resets" {
   expect_no_reset(found[2], 42.7, 62.5)
   expect_no_reset(found[3], 68.2, 71.5)
   expect_no_reset(found[4], 80.6, 82.5)
+}
+
+test "long steps don't miss the heat of a lava flow, which arrives after the lava has gone" {
+  events = [rest(10 * myr), rest_at(1000.0, 100), rest(10 * myr)]
+  study = study_of(events, [50, 100, 150, 300], crust: 2000, step: myr, cell: 10)
+
+  // The same history, with every year of its first thousand as an event of its own.
+  yearly = [rest(10 * myr)]
+    + List.filled(100, rest_at(1000.0, 1))
+    + List.filled(900, rest(1))
+    + [rest(10 * myr - 900)]
+  expected = readings(Study { ..study, events: yearly })
+  found = readings(study)
+  for i, reading in found { expect reading.age.is_near(expected[i].age, 0.1) }
+
+  // The two shallow samples are still hot enough to lose their tracks when the last period begins.
+  expect found.map(reading => reading.reset?.period) == [some(2), some(2), none, none]
+}
+
+test "lava that's laid down in a year or two bakes the ground under it" {
+  events = [rest(50 * myr), lava(100, each(1, 2)), rest(10 * myr)]
+  found = readings(study_of(events, [110, 130, 300], crust: 2000, step: myr, cell: 5))
+
+  // The first two get hotter than 300 degrees, and the last stays under 100.
+  expect found.map(reading => reading.reset?.period) == [some(2), some(2), none]
 }
 
 // Has each grain spend 100 million years in a cool source first, where it forms 300,000 tracks.
