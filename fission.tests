@@ -2,7 +2,7 @@ import math { pi }
 import ./src/column { Boundary, Rock }
 import ./src/fading { Curve }
 import ./src/fixtures { apatite, bury, durango, erode, mild, myr, rest, sandstone, unfading }
-import ./tests/helpers { finished, readings, study_of }
+import ./tests/helpers { cool, finished, readings, study_of }
 
 fn outcrop_age(years: Int) -> F64 { readings(study_of([rest(years)], step: myr))[0].age }
 
@@ -26,6 +26,32 @@ test "the sample that's at fault is named, even if it isn't the first" {
   unknown = good.samples + [Sample { depth: 0, grains }]
   expect Model.new(Study { ..good, samples: empty }) fails :no_grains(1)
   expect Model.new(Study { ..good, samples: unknown }) fails :unknown_mineral(1)
+}
+
+test "a study with many faults is refused for each in turn, as the one before is mended" {
+  var study = Study {
+    ..study_of([erode(30_000, myr)]),
+    minerals: [Mineral { ..apatite, fresh_lengths: [16] }],
+    samples: [Sample { depth: 30_001, grains: [Grain { mineral: 1, rate: 3000, source: 1 }] }],
+    sources: [Source { stages: [] }],
+  }
+
+  expect Model.new(Study { ..study, layers: [] }) fails :no_layers
+  expect Model.new(study) fails :erodes_whole_column(0)
+  study.events = [rest(myr)]
+  expect Model.new(study) fails :no_stages(0)
+  study.sources = [cool(myr)]
+  expect Model.new(study) fails :below_column(0)
+  study.samples[0].depth = 0
+  expect Model.new(study) fails :unknown_mineral(0)
+  study.samples[0].grains[0].mineral = 0
+  expect Model.new(study) fails :unknown_source(0)
+  study.samples[0].grains[0].source = 0
+  expect Model.new(study) fails :keeps_no_track(0)
+  study.minerals = [apatite]
+
+  reading = readings(study)[0]
+  expect reading.track_count == 6000 and reading.inherited_counts == [3000]
 }
 
 test "a sample with more grains than its tracks could be counted for is refused" {

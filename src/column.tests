@@ -191,6 +191,17 @@ test "lava that has cooled leaves no thin cells behind" {
   expect column.cells.size < after_one + 100
 }
 
+// The sandstone's top cell is a sliver of 1 m, which could join the one under it.
+test "the first shock joins thin cells only if the history's heat has had time to spread" {
+  shale = Rock { ..sandstone, conductivity: 1.2 }
+  layers = [Layer { thickness: 300, rock: shale }, Layer { thickness: 1001, rock: sandstone }]
+  years = each(1, 1_000_000)
+  var column = Column.new(layers, 100, mild)
+  column.conduct(mild, F64(years))
+  column.brace_for_shock()
+  expect column.cells.any(cell => cell.base == 1_000_000) == (years == 1)
+}
+
 test "no rock gets colder than the coldest surface, or overflows" (
   first: Layer,
   second: Layer,

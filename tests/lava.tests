@@ -3,7 +3,7 @@
 
 import random { Rng }
 import ../fission { Model, Study }
-import ../src/column { Layer, Rock }
+import ../src/column { Boundary, Layer, Rock }
 import ../src/fixtures { bury, erode, lava, myr, rest, rest_at, sandstone }
 import ../src/history { Event }
 import ../src/reading { Reading }
@@ -82,6 +82,25 @@ test "lava that's laid down in a year or two bakes the ground under it" {
   expect found.map(reading => reading.reset?.period) == [some(2), some(2), none]
 }
 
+// If the last meter is lava, it's a shock that comes while the pulse's thin cells are still needed.
+test "the heat of a pulse that's buried at once is still followed through a later shock" {
+  history = [
+    rest(100 * myr),
+    rest_at(1100.0, 100),
+    bury(2000, 1),
+    lava(1, 1, each(1100.0, 10.0)),
+    rest(10 * myr),
+  ]
+
+  events = history.map(event => {
+    Event { ..event, boundary: Boundary { ..event.boundary, heat_flow: 0.0 } }
+  })
+
+  found = readings(study_of(events, [2131, 2151]))
+  expect_reset(found[0], 10.42)
+  expect_no_reset(found[1], 80.2, 82.7)
+}
+
 // Has each grain spend 100 million years in a cool source first, where it forms 300,000 tracks.
 fn inheriting(study: Study) -> Study { fed_by(study, [cool(100 * myr)]) }
 
@@ -102,6 +121,17 @@ test "a grain in a thin cold bed keeps its inherited tracks" {
   for reading in under_two_meters(10.0, each(100, 1)) {
     expect reading.inherited_counts == [300_000]
     expect_no_reset(reading, 113.06, 113.06)
+  }
+}
+
+test "a flow that ends today has reset the ground under it, and resets its own rock a year later" {
+  events = [rest(myr), lava(2, 1)]
+  found = readings(inheriting(study_of(events, [1, 2])))
+  expect found[0].inherited_counts == [300_000] and found[0].reset is none
+  expect found[1].track_count == 0 and found[1].reset is not none
+
+  for reading in readings(inheriting(study_of(events + [rest(1)], [1, 2]))) {
+    expect reading.track_count == 0 and reading.reset is not none
   }
 }
 
