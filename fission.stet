@@ -6,6 +6,7 @@ must not panic
 
 import ./src/column { Column, Layer }
 import ./src/crystal { Crystal, Kinetics, Mineral, Tracks }
+import ./src/heating { advance, celsius_in_step }
 import ./src/histogram { Binning, Bins }
 import ./src/history { Event, Period, Resolution, lay_out, time_of_deposit }
 import ./src/history { can_happen, is_history, is_history_of, is_moment, surface_after }
@@ -264,15 +265,7 @@ export fn Model.step(edit self) -> Bool {
 
     prove specimen.has_lived(@periods, @period_count, @time)
 
-    // Rock that's laid down later in the step is at the surface.
-    var celsius = @column.temperature_at(min(specimen.height, @column.surface))
-
-    // Lava from a flow's last year may cool within days, and no step would see its heat. So it
-    // spends its first year at least as hot as it arrived.
-    if period.has_shock_at(@time) and specimen.deposit == @time {
-      celsius = max(celsius, period.celsius_before)
-    }
-
+    celsius = celsius_in_step(specimen, @column, period, @time)
     specimen.hold_until(end, celsius, @periods_done)
   }
 
@@ -284,32 +277,6 @@ export fn Model.step(edit self) -> Bool {
   (@time, @last_step) = (end, end - @time)
   if end == period.end { @periods_done += 1 }
   true
-}
-
-fn advance(edit column: Column, period: Period, from: Years, to: Years) {
-  proved require period.is_sound() and period.start <= from < to <= period.end
-  proved require period.has_surface(from, column.surface)
-
-  claim period.has_surface(to, column.surface)
-
-  if period.has_shock_at(from) { column.brace_for_shock() }
-
-  // After a shock, heat needs shorter steps than tracks do, and they may be under a year.
-  (first, last) = (column.surface, period.surface_at(to))
-  parts = column.parts_for(to - from, last)
-  boundary = period.event.boundary
-  for done in 0..parts {
-    invariant column.surface == first + (last - first) * done / parts
-
-    height = first + (last - first) * (done + 1) / parts
-    match period.event.motion {
-      :rest => {}
-      :bury(layer) => column.bury_to(height, layer.rock, boundary.surface_temperature)
-      :erode(_) => column.erode_to(height)
-    }
-
-    column.conduct(boundary, F64(to - from) / F64(parts))
-  }
 }
 
 // Takes all the steps that are left.

@@ -1,7 +1,8 @@
 // Conducts heat through a column of rock. The grid is fixed to the rock, and only the surface
 // moves, so buried or uplifted rock carries its heat with it.
 
-import ./units { HeatFlow, Height, Meters, Span, SurfaceTemperature }
+import ./shock { Aftermath, finest_detail }
+import ./units { HeatFlow, Height, Meters, Span, SurfaceTemperature, Years }
 import ./units { millimeters_per_meter, seconds_per_year }
 
 pub type Conductivity = F64 where 1e-3 <= it <= 1e3
@@ -19,6 +20,9 @@ pub data Rock {
   heat_production: HeatProduction,
 }
 
+// In m^2/s.
+fn Rock.diffusivity(self) -> F64 { @conductivity / @heat_capacity }
+
 pub data Layer { thickness: Meters, rock: Rock }
 
 // What holds at the column's two ends.
@@ -33,8 +37,8 @@ pub data Boundary {
 // A cell reaches from its base to the next one's, or to the surface. `celsius` is at its base.
 data Cell { base: Height, rock: Rock, celsius: F64 }
 
-// How thick cells may be. They get thinner toward the height `focus`, once there's been a shock.
-data Grid { cell_size: Meters, focus: Height? = none }
+// How finely heat is followed. There's no aftermath until there's been a shock.
+data Grid { cell_size: Meters, aftermath: Aftermath? = none }
 
 // The cells are in order from the bottom up.
 pub type Column {
@@ -42,7 +46,6 @@ pub type Column {
   grid: Grid,
   pub readonly surface: Height,
   surface_celsius: F64,
-  years_since_shock: F64 = 0.0,
 }
   // The cells fill the column, and each has some thickness, so that nothing divides by zero.
   claim if @surface > 0 { @cells.size > 0 and @cells[0].base == 0 }
@@ -106,49 +109,42 @@ fn Column.fill_to(edit self, height: Height, rock: Rock, celsius: F64) {
   (@surface, @surface_celsius) = (height, celsius)
 }
 
-// Heat that has spread over some distance is followed by at least this many cells.
-const cells_across = 20
-
-// Returns the finest detail that matters in heat that has spread for some years, in millimeters.
-fn Rock.detail(self, years: F64) -> F64 {
-  meters = (@conductivity / @heat_capacity * years * seconds_per_year).sqrt()
-  meters * F64(millimeters_per_meter) / F64(cells_across)
-}
-
-// Returns how many millimeters thick a cell may be, given its base. The extra meter stops cells
-// from thinning far below what a sample's depth, in whole meters, can show.
+// Returns how many millimeters thick a cell may be, given its base.
 fn Grid.thickest_from(self, base: Height) -> Int {
   claim 50 <= result <= 1000 * @cell_size
 
   size = @cell_size * millimeters_per_meter
-  focus = @focus else return size
-  min(size, ((base - focus).abs() + millimeters_per_meter) / cells_across)
+  aftermath = @aftermath else return size
+  min(size, aftermath.thickest_from(base))
 }
 
-// Gets ready for a large jump in the surface's temperature. Its heat begins in a skin that's far
-// thinner than a usual cell, which would smear it over rock that it never reaches.
-pub fn Column.brace_for_shock(edit self) {
+// Gets ready for a shock, some years into the history. Its heat begins in a skin that's far thinner
+// than a usual cell, which would smear it over rock that it never reaches.
+pub fn Column.brace_for_shock(edit self, time: Years) {
   require @surface > 0
 
-  @refine()
-  @years_since_shock = 0.0
+  // The heat that's already there has spread since the shock before, or for the whole history.
+  spread_years = @grid.aftermath?.years else F64(time)
+  @grid.aftermath = Aftermath { focus: @surface, years: 0.0 }
+  @refine(spread_years)
 }
 
-// Makes the cells get thinner toward the surface. Thin ones from earlier shocks are joined again
+// Divides the cells that are too thick for the grid. Thin ones from earlier shocks are joined again
 // once their heat has spread, or else each lava flow would slow all the later steps.
-fn Column.refine(edit self) {
+fn Column.refine(edit self, spread_years: F64) {
   require @surface > 0
 
   claim @surface == old @surface
 
-  @grid.focus = @surface
   var cells = List<Cell>()
   for i, cell in @cells {
     invariant are_in_order(cells) and if i > 0 { cells.size > 0 and cells[0].base == 0 }
     invariant every each in cells { i > 0 and each.base < @top_of(i - 1).0 }
 
     top = @top_of(i).0
-    if cells.last() is some(below) and below.rock == cell.rock and @can_reach(below, top) {
+    if cells.last() is some(below)
+        and below.rock == cell.rock
+        and @can_reach(below, top, spread_years) {
       continue
     }
 
@@ -166,11 +162,11 @@ fn Column.refine(edit self) {
   @cells = cells
 }
 
-// Whether a cell could reach up to a height, and still follow what's left of the last shock.
-fn Column.can_reach(self, cell: Cell, top: Height) -> Bool {
+// Whether a cell could reach up to a height, and still follow heat that has spread for some years.
+fn Column.can_reach(self, cell: Cell, top: Height, spread_years: F64) -> Bool {
   thickness = top - cell.base
   thickness <= @grid.thickest_from(cell.base)
-    and F64(thickness) <= cell.rock.detail(@years_since_shock)
+    and F64(thickness) <= finest_detail(cell.rock.diffusivity(), spread_years)
 }
 
 // Returns the heat capacity that a cell's base stands for, in J/(m^2 K). That's half of the cell
@@ -199,12 +195,11 @@ pub fn Column.erode_to(edit self, height: Height) {
   @surface = height
 
   // The surface would otherwise leave its thin cells behind, while the rock may still be hot.
-  if @grid.focus is not none { @refine() }
+  if @grid.aftermath is some(last) {
+    @grid.aftermath = Aftermath { ..last, focus: height }
+    @refine(last.years)
+  }
 }
-
-// Conduction lags by a share of each part of time that it's taken in. With this many, a shock's
-// peak is about 0.2% too low.
-const most_parts = 100
 
 // Returns how many equal parts to conduct some years in, while the surface moves to a height.
 pub fn Column.parts_for(self, years: Span, height: Height) -> Int {
@@ -212,17 +207,13 @@ pub fn Column.parts_for(self, years: Span, height: Height) -> Int {
 
   claim 1 <= result <= 100
 
-  if @grid.focus is none { return 1 }
-
-  // A part is short next to the time since the shock, and moves the surface by only a detail.
-  for_time = F64(most_parts * years) / (@years_since_shock + F64(years))
-  for_motion = (F64(height - @surface) / @cells[@cells.size - 1].rock.detail(F64(years))).powi(2)
-  max(for_time, for_motion).ceil().to_int_clamped(1, most_parts)
+  aftermath = @grid.aftermath else return 1
+  aftermath.parts_for(years, height - @surface, @cells[@cells.size - 1].rock.diffusivity())
 }
 
 pub fn Column.conduct(edit self, boundary: Boundary, years: F64) {
   @solve(boundary, per_second: 1.0 / (years * seconds_per_year))
-  @years_since_shock += years
+  if edit @grid.aftermath is some(aftermath) { aftermath.years += years }
 }
 
 // Takes one backward Euler step, which is stable however long it is. `per_second` is one over its

@@ -145,11 +145,11 @@ test "many thin deposits make few cells" {
 }
 
 // Lays down 5 m of lava, and leaves it for some years.
-fn Column.erupt(edit self, years: F64) {
-  @brace_for_shock()
+fn Column.erupt(edit self, time: Years, years: F64) {
+  @brace_for_shock(time)
   @bury_to(@surface + 5000, sandstone, 1100.0)
   @conduct(Boundary { ..mild, surface_temperature: 1100.0 }, 1)
-  @brace_for_shock()
+  @brace_for_shock(time + 1)
   @conduct(mild, years)
 }
 
@@ -158,7 +158,7 @@ test "a shock thins the cells toward the surface, even after erosion, and moves 
   layers = [Layer { thickness: 33, rock: shale }, Layer { thickness: 3000, rock: sandstone }]
   var column = Column.new(layers, each(7, 100, 5000), mild)
   heat = column.heat()
-  column.brace_for_shock()
+  column.brace_for_shock(0)
   expect column.heat().is_near(heat, 1.0)
 
   column.erode_to(column.surface - each(0, 20_000, 1_000_000))
@@ -173,7 +173,7 @@ test "heat is conducted in parts only after a shock, until that's long past and 
   var column = thick_sandstone()
   expect column.parts_for(1, column.surface + 100_000) == 1
 
-  column.brace_for_shock()
+  column.brace_for_shock(0)
   expect column.parts_for(1, column.surface) == 100
   column.conduct(mild, 900)
   expect column.parts_for(100, column.surface) == 10
@@ -185,9 +185,9 @@ test "heat is conducted in parts only after a shock, until that's long past and 
 
 test "lava that has cooled leaves no thin cells behind" {
   var column = thick_sandstone()
-  column.erupt(100_000)
+  column.erupt(0, 100_000)
   after_one = column.cells.size
-  for _ in 0..100 { column.erupt(100_000) }
+  for flow in 1..=100 { column.erupt(flow * 100_001, 100_000) }
   expect column.cells.size < after_one + 100
 }
 
@@ -197,8 +197,7 @@ test "the first shock joins thin cells only if the history's heat has had time t
   layers = [Layer { thickness: 300, rock: shale }, Layer { thickness: 1001, rock: sandstone }]
   years = each(1, 1_000_000)
   var column = Column.new(layers, 100, mild)
-  column.conduct(mild, F64(years))
-  column.brace_for_shock()
+  column.brace_for_shock(years)
   expect column.cells.any(cell => cell.base == 1_000_000) == (years == 1)
 }
 
@@ -211,7 +210,7 @@ test "no rock gets colder than the coldest surface, or overflows" (
   film: u8,
 ) {
   var column = Column.new([first, second], 50_000, before)
-  if each(false, true) { column.brace_for_shock() }
+  if each(false, true) { column.brace_for_shock(0) }
   column.bury_to(column.surface + film, second.rock, after.surface_temperature)
   column.conduct(after, F64(years))
   coldest = min(before.surface_temperature, after.surface_temperature)

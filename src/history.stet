@@ -3,6 +3,7 @@
 
 import ./column { Boundary, Layer }
 import ./problem { Problem }
+import ./shock { Climate, Shock, first_step_years }
 import ./units { Height, Meters, Span, Years, max_years, millimeters_per_meter }
 
 // What happens at the surface, at a steady speed.
@@ -27,12 +28,8 @@ pub data Period {
   // How many steps it takes to follow the change of boundary that the period begins with.
   fewest_steps: Span,
 
-  // Whether it begins with a large jump in the surface's temperature, as lava or a pulse of heat
-  // does, and the event after one.
-  is_shock: Bool,
-
-  // The surface's temperature just before it begins.
-  celsius_before: F64,
+  // The shock that it begins with, if there is one.
+  shock: Shock?,
 } where start < end
 
 pub spec fn millimeters_added(event: Event) -> Int {
@@ -119,32 +116,13 @@ pub fn lay_out(events: [Event], surface: Height) -> List<Period> fails Problem {
       first_surface,
       last_surface,
       fewest_steps: steps_for_jump(before.boundary, event.boundary),
-      is_shock: climate.change_to(event.boundary.surface_temperature),
-      celsius_before: before.boundary.surface_temperature,
+      shock: climate.change_to(event.boundary.surface_temperature),
     })
 
     (start, first_surface) = (end, last_surface)
   }
 
   periods
-}
-
-// A surface that changes by this many degrees is a shock. Following one closely takes time, which
-// a history of ordinary climates is spared.
-const shock_degrees = 40.0
-
-// The range of the surface's temperatures since the last shock. Going by that, and not by the last
-// event alone, catches a large change that's written as many small ones.
-data Climate { coldest: F64, hottest: F64 }
-
-fn Climate.at(celsius: F64) -> Climate { Climate { coldest: celsius, hottest: celsius } }
-
-// Takes in the next event's surface temperature, and returns whether it's a shock.
-fn Climate.change_to(edit self, celsius: F64) -> Bool {
-  (@coldest, @hottest) = (min(@coldest, celsius), max(@hottest, celsius))
-  is_shock = @hottest - @coldest >= shock_degrees
-  if is_shock { (@coldest, @hottest) = (celsius, celsius) }
-  is_shock
 }
 
 // Returns how many meters the surface rises.
@@ -215,8 +193,10 @@ fn Period.longest_step(self, cell: Meters) -> Int {
   max(1, if meters == 0 { for_jump } else { min(for_jump, @event.duration * cell / meters) })
 }
 
-// Whether the step that begins at `time` is the first of a shock.
-pub fn Period.has_shock_at(self, time: Years) -> Bool { @is_shock and time == @start }
+// Returns the shock whose first step begins at `time`, if there is one.
+pub fn Period.shock_at(self, time: Years) -> Shock? {
+  if time == @start { @shock } else { none }
+}
 
 // Returns when the step that begins at `time` ends. A step never crosses into the next period.
 pub fn Period.end_of_step(self, time: Years, last_step: Span, resolution: Resolution) -> Years {
@@ -231,8 +211,7 @@ pub fn Period.end_of_step(self, time: Years, last_step: Span, resolution: Resolu
   claim result == time + 1
     or (result - time) * millimeters_added(@event).abs() <= 1000 * resolution.cell * @event.duration
 
-  // Rock that has only just been laid down stays hot for all of this step.
-  if @has_shock_at(time) { return time + 1 }
+  if @shock_at(time) is not none { return time + first_step_years }
 
   // Steps grow slowly, because the heat of a short event goes on spreading after it's over.
   limit =

@@ -67,7 +67,8 @@ test "an event gets a step for each 0.01 W/m^2 that its heat flow jumps by, up t
 }
 
 fn shocks_among(surfaces: [F64]) -> List<Bool> {
-  lay_out(surfaces.map(celsius => rest_at(celsius, 1)), 1000).map(period => period.is_shock)
+  lay_out(surfaces.map(celsius => rest_at(celsius, 1)), 1000)
+    .map(period => period.shock is not none)
 }
 
 test "a surface that's 40 degrees from any since the last shock is another, up or down" {
