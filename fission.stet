@@ -5,16 +5,18 @@
 must not panic
 
 import ./src/column { Column, Layer }
-import ./src/crystal { Crystal, Kinetics, Mineral, Tracks }
+import ./src/crystal { Crystal }
 import ./src/heating { advance, celsius_in_step }
 import ./src/histogram { Binning, Bins }
 import ./src/history { Event, Period, Resolution, lay_out, time_of_deposit }
 import ./src/history { can_happen, is_history, is_history_of, is_moment, surface_after }
+import ./src/mineral { Kinetics, Mineral }
 import ./src/problem { Problem }
 import ./src/reading { Memory, Reading, measure, measure_nothing }
 import ./src/reset { Reset }
 import ./src/source { Origin, Source, lay_out_sources, stage_count }
 import ./src/specimen { Specimen }
+import ./src/tracks { Tracks, detectable_tracks }
 import ./src/units {
   Height, Nanometers, Span, TracksPerMyr, Years, max_grains, millimeters_per_meter,
 }
@@ -427,7 +429,7 @@ pub proof fn inherited_tracks_are_in_their_stages(study: Study, start: Model, no
 
   claim every at, sample in study.samples {
     every i, grain in sample.grains {
-      every tracks in now.specimens[at].crystals[i].detectable_tracks() {
+      every tracks in detectable_tracks(now.specimens[at].crystals[i]) {
         if tracks.is_inherited() {
           study.was_in_stage(grain, tracks.period, tracks.formed_at)
         } else {

@@ -1,8 +1,10 @@
 // What some detectable tracks add up to. A sample can have one kind of track for each grain, step
 // and fresh length, which is too many to list, so a reading sums them up as it goes through them.
 
-import ./crystal { Crystal, Tracks, count_of, seen_can_be_counted }
+import ./counting { seen_can_be_counted }
+import ./crystal { Crystal }
 import ./histogram { is_longest }
+import ./tracks { Tracks, count_of, detectable, detectable_tracks, seen_before, seen_in }
 import ./units { Length }
 
 pub data Census {
@@ -83,18 +85,18 @@ fn census_of(tracks: Tracks) -> Census {
 }
 
 pub fn take_census(crystal: Crystal) -> Census {
-  claim result.is_of(crystal.detectable_tracks())
+  claim result.is_of(detectable_tracks(crystal))
 
   var census = Census {}
   for at, generation in crystal.generations {
-    invariant census.is_of(crystal.seen_before(at))
+    invariant census.is_of(seen_before(crystal, at))
 
     for kind in 0..crystal.kinds() {
-      invariant census.is_of(crystal.seen_before(at) + crystal.seen_in(generation, kind))
+      invariant census.is_of(seen_before(crystal, at) + seen_in(crystal, generation, kind))
 
       proof seen_can_be_counted(crystal, at, kind + 1)
 
-      if crystal.detectable(generation, kind) is some(tracks) { census.add(census_of(tracks)) }
+      if detectable(crystal, generation, kind) is some(tracks) { census.add(census_of(tracks)) }
     }
   }
 

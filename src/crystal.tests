@@ -1,4 +1,5 @@
 import ./fixtures { apatite, blank, tracks_in }
+import ./tracks { Tracks }
 
 fn Crystal.count(self) -> Int { tracks_in(self).sum(tracks => tracks.count) }
 
@@ -26,13 +27,6 @@ test "the highest rate over the longest time fits" {
   expect crystal.count() == 5_000_000_000_000
 }
 
-test "a track at the detection limit is seen, and one just under it isn't" {
-  (detection_limit, count) = each((16 * 883, 3), (16 * 883 + 1, 1))
-  var crystal = blank(Mineral { ..apatite, detection_limit }, 2)
-  crystal.grow_to(2_000_000, 60.0, 0)
-  expect crystal.count() == count
-}
-
 test "erased tracks don't return when the grain cools" {
   var crystal = blank(apatite, 100)
   crystal.grow_to(10_000_000, 20.0, 0)
@@ -42,17 +36,6 @@ test "erased tracks don't return when the grain cools" {
   crystal.grow_to(50_000_000, -20.0, 2)
   expect crystal.count() == 3900
   expect tracks_in(crystal).all(tracks => tracks.period == 2)
-}
-
-test "a generation's kinds are those of its tracks, one by one" (first: u8, count: u8, more: u8) {
-  lengths: List<Nanometers> = List.filled(1 + Int(more), 16_000)
-  fade = Fade { dose: 0.0, retained: whole }
-  generation = Generation { period: 0, formed_at: 0, first, count, fade }
-  var expected = List.filled(lengths.size, 0)
-  for track in Int(first)..Int(first) + count { expected[track % lengths.size] += 1 }
-  for kind, each in expected {
-    expect tracks_of_kind(generation, lengths, kind).count == each
-  }
 }
 
 test "a grain's tracks are the same wherever in its life it's laid down" (laid_down_after: u8) {

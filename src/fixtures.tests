@@ -1,10 +1,12 @@
 // Values that the tests of several modules share.
 
 import ./column { Boundary, Layer, Rock }
-import ./crystal { Crystal, Kinetics, Mineral, Tracks }
+import ./crystal { Crystal }
 import ./fading { Curve }
 import ./history { Event }
+import ./mineral { Kinetics, Mineral }
 import ./source { Stage }
+import ./tracks { Tracks, detectable }
 
 // Durango apatite, from Laslett and others (1987).
 pub const durango = Curve {
@@ -90,6 +92,6 @@ pub fn tracks_in(crystal: Crystal) -> List<Tracks> {
   crystal.generations.flat_map(generation => {
     List
       .filled_by(crystal.kinds(), kind => kind)
-      .filter_map(kind => crystal.detectable(generation, kind))
+      .filter_map(kind => detectable(crystal, generation, kind))
   })
 }

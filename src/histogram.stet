@@ -1,6 +1,6 @@
 // Counts tracks by formation period and length.
 
-import ./crystal { Tracks, count_of }
+import ./tracks { Tracks, count_of }
 import ./units { Length, Nanometers }
 
 pub type BinCount = Int where 1 <= it <= 1_000_000

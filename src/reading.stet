@@ -2,10 +2,12 @@
 
 import math
 import ./census { Census, count_inherited, take_census }
-import ./crystal { Crystal, Tracks, count_of, seen_can_be_counted }
+import ./counting { seen_can_be_counted }
+import ./crystal { Crystal }
 import ./histogram { Binning, Histogram }
 import ./reset { Reset, last_reset }
 import ./specimen { Specimen, tracks_of }
+import ./tracks { Tracks, count_of, detectable, detectable_tracks, seen_before, seen_in }
 import ./units { Span, Years, max_years }
 
 // How far back a sample's detectable tracks go.
@@ -70,7 +72,7 @@ pub spec fn Reading.is_rebinned(self, other: Reading) -> Bool {
 // Whether this counts the detectable tracks that each grain formed in its source.
 pub spec fn Reading.counts_inherited(self, crystals: [Crystal]) -> Bool {
   @inherited_counts.size == crystals.size and every i, crystal in crystals {
-    @inherited_counts[i] == count_inherited(crystal.detectable_tracks())
+    @inherited_counts[i] == count_inherited(detectable_tracks(crystal))
   }
 }
 
@@ -149,7 +151,7 @@ fn date_grains(specimen: Specimen) -> GrainByGrain {
   claim result.census.is_of(specimen.detectable_tracks())
   claim result.grain_ages.size == result.inherited_counts.size == specimen.crystals.size
   claim every i, crystal in specimen.crystals {
-    result.inherited_counts[i] == count_inherited(crystal.detectable_tracks())
+    result.inherited_counts[i] == count_inherited(detectable_tracks(crystal))
   }
 
   var census = Census {}, grain_ages = List<F64>(), inherited_counts = List<Int>()
@@ -157,7 +159,7 @@ fn date_grains(specimen: Specimen) -> GrainByGrain {
     invariant census.is_of(tracks_of(specimen.crystals[..at]))
     invariant grain_ages.size == at and inherited_counts.size == at
     invariant every i in 0..at {
-      inherited_counts[i] == count_inherited(specimen.crystals[i].detectable_tracks())
+      inherited_counts[i] == count_inherited(detectable_tracks(specimen.crystals[i]))
     }
 
     own = take_census(crystal)
@@ -227,16 +229,16 @@ fn bin_tracks(
     invariant histogram.is_of(earlier) and count_of(earlier) <= 5_000_000_000_000 * grain
 
     for at, generation in crystal.generations {
-      invariant histogram.is_of(earlier + crystal.seen_before(at))
+      invariant histogram.is_of(earlier + seen_before(crystal, at))
 
       for kind in 0..crystal.kinds() {
-        spec counted = earlier + crystal.seen_before(at) + crystal.seen_in(generation, kind)
+        spec counted = earlier + seen_before(crystal, at) + seen_in(crystal, generation, kind)
 
         invariant histogram.is_of(counted)
 
         proof seen_can_be_counted(crystal, at, kind + 1)
 
-        tracks = crystal.detectable(generation, kind) else continue
+        tracks = detectable(crystal, generation, kind) else continue
         histogram.add(tracks, proof_only(counted))
         shares[histogram.bin_of(tracks.length)] += tracks.weight() / census.weight
       }

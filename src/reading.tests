@@ -1,5 +1,5 @@
-import ./crystal { Mineral }
 import ./fixtures { apatite, blank, from_source, myr, unfading }
+import ./mineral { Mineral }
 import ./units { Nanometers }
 
 fn unfading_grain(fresh_lengths: List<Nanometers>, rate: Int) -> Crystal {

@@ -2,8 +2,9 @@
 // mineral's longest fresh length. Trial tracks are only followed when a sample is read, so that a
 // run doesn't have to fade one for every step.
 
-import ./crystal { Kinetics, Tracks, no_track_lengthens_or_returns }
+import ./mineral { Kinetics }
 import ./specimen { Specimen, Step, are_in_order }
+import ./tracks { Tracks, detectable_tracks, no_track_lengthens_or_returns }
 import ./units { Span, Years }
 
 // A time step that reset a sample.
@@ -110,7 +111,7 @@ pub proof fn a_reset_lasts(reset: Reset, before: Specimen, after: Specimen) {
   }
 
   prove every i, crystal in after.crystals {
-    every tracks in crystal.detectable_tracks() {
+    every tracks in detectable_tracks(crystal) {
       tracks.formed_at >= before.crystals[0].age - reset.years
     }
   } by {

@@ -1,6 +1,7 @@
-import ./crystal { Crystal, Mineral }
+import ./crystal { Crystal }
 import ./fading { Curve }
 import ./fixtures { apatite, blank, durango, from_source, myr, tracks_in }
+import ./mineral { Mineral }
 import ./units { Nanometers }
 
 // This survives about 100 degrees more than apatite does.

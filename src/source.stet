@@ -1,7 +1,8 @@
 // The rock that a grain came from, and the tracks that it formed there.
 
-import ./crystal { Crystal, Kinetics }
+import ./crystal { Crystal }
 import ./history { even_step }
+import ./mineral { Kinetics }
 import ./problem { Problem }
 import ./units { Span, SurfaceTemperature, TracksPerMyr, Years, max_years }
 

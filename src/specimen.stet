@@ -1,7 +1,8 @@
 // One rock sample: when its grains start to record, and what they've been through.
 
-import ./crystal { Crystal, Tracks, count_of }
+import ./crystal { Crystal }
 import ./history { Period, is_deposit }
+import ./tracks { Tracks, count_of, detectable_tracks }
 import ./units { Height, Years, max_grains, max_years }
 
 // A time step as one sample spent it. `start` and `end` are the sample's ages.
@@ -108,18 +109,18 @@ pub spec fn Specimen.detectable_tracks(self) -> [Tracks] { tracks_of(@crystals) 
 pub spec fn tracks_of(crystals: [Crystal]) -> [Tracks] {
   // They're each grain's tracks, once, and no others.
   claim every tracks in result {
-    any crystal in crystals { crystal.detectable_tracks().has(tracks) }
+    any crystal in crystals { detectable_tracks(crystal).has(tracks) }
   }
 
   claim every crystal in crystals {
-    every tracks in crystal.detectable_tracks() { result.has(tracks) }
+    every tracks in detectable_tracks(crystal) { result.has(tracks) }
   }
 
-  claim count_of(result) == crystals.sum(crystal => count_of(crystal.detectable_tracks()))
+  claim count_of(result) == crystals.sum(crystal => count_of(detectable_tracks(crystal)))
 
   // They can be counted in 64 bits.
   claim count_of(result) <= 5_000_000_000_000 * crystals.size
 
   last = crystals.last() else return []
-  tracks_of(crystals[..crystals.size - 1]) + last.detectable_tracks()
+  tracks_of(crystals[..crystals.size - 1]) + detectable_tracks(last)
 }

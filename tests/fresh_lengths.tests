@@ -2,8 +2,8 @@
 
 import random
 import ../fission { Study }
-import ../src/crystal { Mineral }
 import ../src/fixtures { apatite, myr, rest, unfading }
+import ../src/mineral { Mineral }
 import ../src/reading { Reading }
 import ../src/units { Nanometers }
 import ./helpers { finished, study_of }

@@ -3,9 +3,9 @@
 
 import ../fission { Grain, Model, Sample, Study }
 import ../src/column { Layer }
-import ../src/crystal { Mineral }
 import ../src/fixtures { apatite, myr, ramp, rest, sandstone, steady }
 import ../src/history { Event, Resolution }
+import ../src/mineral { Mineral }
 import ../src/reading { Reading }
 import ../src/source { Source }
 

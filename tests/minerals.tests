@@ -2,10 +2,10 @@
 
 import random { Rng }
 import ../fission { Model, Study }
-import ../src/crystal { Mineral }
 import ../src/fading { Curve }
 import ../src/fixtures { apatite, durango, fluorapatite, myr, rest, rest_at }
 import ../src/history { Event }
+import ../src/mineral { Mineral }
 import ./helpers { expect_age, readings, study_of }
 import ./plain_tracks { length_after_a_cold_year }
 

@@ -2,8 +2,8 @@
 // solves each curve for a length or a time, where the library counts down a table of doses.
 
 import ../fission { Grain, Study }
-import ../src/crystal { Mineral }
 import ../src/fading { Curve }
+import ../src/mineral { Mineral }
 import ../src/source { Stage }
 import ../src/units { Nanometers }
 import ./plain_heat { deposit_of, period_ending, seconds_per_year }

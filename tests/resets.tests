@@ -2,10 +2,10 @@
 
 import random
 import ../fission { Grain, Model, Sample, Study }
-import ../src/crystal { Mineral }
 import ../src/fading { Curve }
 import ../src/fixtures { apatite, bury, durango, erode, lava, myr, rest, rest_at }
 import ../src/history { Event }
+import ../src/mineral { Mineral }
 import ../src/reading { Reading }
 import ../src/reset { Reset }
 import ../src/units { Span }

@@ -4,10 +4,10 @@
 import random
 import ../fission { Grain, Model, Sample, Study }
 import ../src/column { Layer }
-import ../src/crystal { Kinetics, Mineral }
 import ../src/fixtures { apatite, bury, fluorapatite, mild, myr, sandstone }
 import ../src/histogram { Bins }
 import ../src/history { Event, Motion, Resolution }
+import ../src/mineral { Kinetics, Mineral }
 import ../src/reading { Reading }
 import ../src/source { Source, Stage }
 import ../src/units { Span }

@@ -4,11 +4,11 @@
 import random { Rng }
 import ../fission { Grain, Sample, Study }
 import ../src/column { Boundary, Layer, Rock }
-import ../src/crystal { Mineral }
 import ../src/fading { Curve }
 import ../src/fixtures { apatite, durango, fluorapatite, myr, ramp, rest_at, sandstone }
 import ../src/histogram { Bins }
 import ../src/history { Event, Motion, Resolution }
+import ../src/mineral { Mineral }
 import ../src/source { Source, Stage }
 
 const rocks = [
