@@ -320,14 +320,15 @@ export fn Model.position(self, sample: Size) -> Position? fails Problem {
   }
 }
 
-// Returns the tracks that a sample shows now, which are none until it's laid down.
-spec fn Model.tracks_of(self, specimen: Specimen) -> [Tracks] {
+// Returns the tracks that a reading measures: none until the sample is laid down, and then all of
+// its detectable ones.
+spec fn Model.tracks_to_measure(self, specimen: Specimen) -> [Tracks] {
   if @time < specimen.deposit { [] } else { specimen.detectable_tracks() }
 }
 
-// Whether this is what a sample shows now, on any bins.
+// Whether this is the right reading of a sample now, on any bins.
 spec fn Model.is_reading_of(self, specimen: Specimen, reading: Reading) -> Bool {
-  reading.is_of(@tracks_of(specimen))
+  reading.is_of(@tracks_to_measure(specimen))
     and reading.histogram.counts.size == @period_count
     and @has_deposit_of(specimen, reading)
     and (if reading.reset is some(reset) { @is_reset_of(specimen, reset) })
@@ -370,7 +371,7 @@ export fn Model.read(self, sample: Size, bin_width: Nanometers) -> Reading fails
   claim fails == (sample >= @specimens.size)
   claim if succeeds {
     @is_reading_of(@specimens[sample], result)
-      and result.histogram.has_bins(:to_longest(bin_width), @tracks_of(@specimens[sample]))
+      and result.histogram.has_bins(:to_longest(bin_width), @tracks_to_measure(@specimens[sample]))
   }
 
   @read_by(sample, :to_longest(bin_width))
@@ -382,7 +383,7 @@ export fn Model.read_on(self, sample: Size, bins: Bins) -> Reading fails Problem
   claim fails == (sample >= @specimens.size)
   claim if succeeds {
     @is_reading_of(@specimens[sample], result)
-      and result.histogram.has_bins(:given(bins), @tracks_of(@specimens[sample]))
+      and result.histogram.has_bins(:given(bins), @tracks_to_measure(@specimens[sample]))
   }
 
   @read_by(sample, :given(bins))

@@ -1,10 +1,12 @@
-// What some detectable tracks add up to. A sample can have one kind of track for each grain, step
-// and fresh length, which is too many to list, so a reading sums them up as it goes through them.
+// What some detectable tracks add up to. A sample can have a `Tracks` for each grain, step and
+// fresh length, which is too many to list, so a reading sums them up as it goes through them.
 
-import ./counting { seen_can_be_counted }
+import ./counting { detectable_can_be_counted }
 import ./crystal { Crystal }
 import ./histogram { is_longest }
-import ./tracks { Tracks, count_of, detectable, detectable_tracks, seen_before, seen_in }
+import ./tracks {
+  Tracks, count_of, detectable, detectable_before, detectable_in, detectable_tracks,
+}
 import ./units { Length }
 
 pub data Census {
@@ -89,14 +91,16 @@ pub fn take_census(crystal: Crystal) -> Census {
 
   var census = Census {}
   for at, generation in crystal.generations {
-    invariant census.is_of(seen_before(crystal, at))
+    invariant census.is_of(detectable_before(crystal, at))
 
-    for kind in 0..crystal.kinds() {
-      invariant census.is_of(seen_before(crystal, at) + seen_in(crystal, generation, kind))
+    for turn in 0..crystal.turns() {
+      invariant census.is_of(
+        detectable_before(crystal, at) + detectable_in(crystal, generation, turn)
+      )
 
-      proof seen_can_be_counted(crystal, at, kind + 1)
+      proof detectable_can_be_counted(crystal, at, turn + 1)
 
-      if detectable(crystal, generation, kind) is some(tracks) { census.add(census_of(tracks)) }
+      if detectable(crystal, generation, turn) is some(tracks) { census.add(census_of(tracks)) }
     }
   }
 

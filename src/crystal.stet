@@ -109,5 +109,5 @@ pub fn Crystal.first_track_at(self) -> Age {
   (years_per_myr / 2).ceil_div(@rate) - @source_years
 }
 
-// Returns how many fresh lengths the grain's mineral has.
-pub fn Crystal.kinds(self) -> Size { @kinetics.mineral.fresh_lengths.size }
+// Returns how many fresh lengths the grain's tracks take turns at.
+pub fn Crystal.turns(self) -> Size { @kinetics.mineral.fresh_lengths.size }

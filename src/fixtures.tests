@@ -91,7 +91,7 @@ pub fn from_source(celsius: F64, years: Int, rate: Int = 100, period: Size = 9) 
 pub fn tracks_in(crystal: Crystal) -> List<Tracks> {
   crystal.generations.flat_map(generation => {
     List
-      .filled_by(crystal.kinds(), kind => kind)
-      .filter_map(kind => detectable(crystal, generation, kind))
+      .filled_by(crystal.turns(), turn => turn)
+      .filter_map(turn => detectable(crystal, generation, turn))
   })
 }

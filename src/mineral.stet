@@ -14,7 +14,7 @@ pub data Mineral {
   // make it more common. Their order makes no difference.
   fresh_lengths: FreshLengths,
 
-  // A track that's shorter than this can't be seen, and counts as erased.
+  // A track that's shorter than this isn't detectable, and counts as erased.
   detection_limit: Nanometers,
 
   // The mean track length in the laboratory's age standard. A grain whose tracks are all this long
@@ -43,13 +43,13 @@ pub fn Kinetics.new(mineral: Mineral) -> Kinetics {
   }
 }
 
-// Whether a track of the longest fresh length can be seen, once it has faded so far.
-pub fn Kinetics.shows_longest(self, fade: Fade) -> Bool {
+// Whether a track of the longest fresh length is detectable, once it has faded so far.
+pub fn Kinetics.is_longest_detectable(self, fade: Fade) -> Bool {
   @longest * fade.retained / whole >= @mineral.detection_limit
 }
 
 // Whether its longest track outlasts a year at 0 degrees. One that doesn't has been mistyped, and
 // would make any rock look as if it had just been reset.
 pub fn Kinetics.keeps_a_cold_track(self) -> Bool {
-  @shows_longest(@annealing.first_fade(@annealing.exposure(celsius: 0.0, years: 1.0)))
+  @is_longest_detectable(@annealing.first_fade(@annealing.exposure(celsius: 0.0, years: 1.0)))
 }

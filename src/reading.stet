@@ -2,12 +2,14 @@
 
 import math
 import ./census { Census, count_inherited, take_census }
-import ./counting { seen_can_be_counted }
+import ./counting { detectable_can_be_counted }
 import ./crystal { Crystal }
 import ./histogram { Binning, Histogram }
 import ./reset { Reset, last_reset }
-import ./specimen { Specimen, tracks_of }
-import ./tracks { Tracks, count_of, detectable, detectable_tracks, seen_before, seen_in }
+import ./specimen { Specimen, detectable_among }
+import ./tracks {
+  Tracks, count_of, detectable, detectable_before, detectable_in, detectable_tracks,
+}
 import ./units { Span, Years, max_years }
 
 // How far back a sample's detectable tracks go.
@@ -156,7 +158,7 @@ fn date_grains(specimen: Specimen) -> GrainByGrain {
 
   var census = Census {}, grain_ages = List<F64>(), inherited_counts = List<Int>()
   for at, crystal in specimen.crystals {
-    invariant census.is_of(tracks_of(specimen.crystals[..at]))
+    invariant census.is_of(detectable_among(specimen.crystals[..at]))
     invariant grain_ages.size == at and inherited_counts.size == at
     invariant every i in 0..at {
       inherited_counts[i] == count_inherited(detectable_tracks(specimen.crystals[i]))
@@ -224,21 +226,22 @@ fn bin_tracks(
   if census.longest is none { return (histogram, shares) }
 
   for grain, crystal in specimen.crystals {
-    spec earlier = tracks_of(specimen.crystals[..grain])
+    spec earlier = detectable_among(specimen.crystals[..grain])
 
     invariant histogram.is_of(earlier) and count_of(earlier) <= 5_000_000_000_000 * grain
 
     for at, generation in crystal.generations {
-      invariant histogram.is_of(earlier + seen_before(crystal, at))
+      invariant histogram.is_of(earlier + detectable_before(crystal, at))
 
-      for kind in 0..crystal.kinds() {
-        spec counted = earlier + seen_before(crystal, at) + seen_in(crystal, generation, kind)
+      for turn in 0..crystal.turns() {
+        spec counted =
+          earlier + detectable_before(crystal, at) + detectable_in(crystal, generation, turn)
 
         invariant histogram.is_of(counted)
 
-        proof seen_can_be_counted(crystal, at, kind + 1)
+        proof detectable_can_be_counted(crystal, at, turn + 1)
 
-        tracks = detectable(crystal, generation, kind) else continue
+        tracks = detectable(crystal, generation, turn) else continue
         histogram.add(tracks, proof_only(counted))
         shares[histogram.bin_of(tracks.length)] += tracks.weight() / census.weight
       }

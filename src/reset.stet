@@ -70,7 +70,7 @@ fn outlasts(kinetics: Kinetics, steps: [Step]) -> Bool {
   annealing = kinetics.annealing
   var fade = annealing.first_fade(annealing.exposure(steps[0].celsius, steps[0].years() / 2.0))
   var done = 1
-  while kinetics.shows_longest(fade) {
+  while kinetics.is_longest_detectable(fade) {
     step = steps.get(done) else return true
     fade = annealing.fade_further(fade, annealing.exposure(step.celsius, step.years()))
     done += 1

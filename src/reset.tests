@@ -73,7 +73,7 @@ test "the longest fresh length has to go, even if no track has taken it" {
   expect (reset is none) == fresh_lengths.has(20_000)
 }
 
-test "a grain that shows no track even when it's cold doesn't stop a reset" {
+test "a grain that has no detectable track even when it's cold doesn't stop a reset" {
   blind = blank(Mineral { ..apatite, detection_limit: 17_001 })
   expect reset_after([blind, blank(apatite)], [20.0, 150.0, 20.0]) == ago(10, period: 1)
   expect reset_after([blind], [20.0, 20.0]) == ago(0, period: 1)

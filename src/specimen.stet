@@ -103,10 +103,10 @@ pub fn Specimen.hold_until(edit self, time: Years, celsius: F64, period: Size) {
   for edit crystal in @crystals { crystal.grow_to(time - @deposit, celsius, period) }
 }
 
-pub spec fn Specimen.detectable_tracks(self) -> [Tracks] { tracks_of(@crystals) }
+pub spec fn Specimen.detectable_tracks(self) -> [Tracks] { detectable_among(@crystals) }
 
 // The detectable tracks of some grains.
-pub spec fn tracks_of(crystals: [Crystal]) -> [Tracks] {
+pub spec fn detectable_among(crystals: [Crystal]) -> [Tracks] {
   // They're each grain's tracks, once, and no others.
   claim every tracks in result {
     any crystal in crystals { detectable_tracks(crystal).has(tracks) }
@@ -122,5 +122,5 @@ pub spec fn tracks_of(crystals: [Crystal]) -> [Tracks] {
   claim count_of(result) <= 5_000_000_000_000 * crystals.size
 
   last = crystals.last() else return []
-  tracks_of(crystals[..crystals.size - 1]) + detectable_tracks(last)
+  detectable_among(crystals[..crystals.size - 1]) + detectable_tracks(last)
 }

@@ -110,7 +110,7 @@ fn exact_reading(study: Study, path: [(Int, Warmth)], jump: F64) -> (F64, Bool) 
     start = end
   }
 
-  age = F64(sample.seen().sum(track => track.length)) / F64(rate * apatite.standard_length)
+  age = F64(sample.detectable().sum(track => track.length)) / F64(rate * apatite.standard_length)
   (age, sample.reset_at(study.reset_span) is not none)
 }
 

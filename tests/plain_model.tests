@@ -8,7 +8,7 @@ import ../src/histogram { Bins }
 import ../src/reading { Reading }
 import ./helpers { finished }
 import ./plain_heat { PlainColumn, deposit_of, height_of, period_ending, start_of, surface_at }
-import ./plain_tracks { PlainSample, Seen }
+import ./plain_tracks { PlainSample, Detectable }
 import ./studies { deep_basin, simmering_study, some_bins, varied_study, with_sources }
 
 // How many degrees the two models may differ by, since their grids do.
@@ -27,7 +27,9 @@ fn expect_position(model: Model, study: Study, sample: Size, column: PlainColumn
 }
 
 // Adds up a power of the tracks' lengths.
-fn total(tracks: [Seen], power: Int) -> F64 { F64(tracks.sum(track => track.length.pow(power))) }
+fn total(tracks: [Detectable], power: Int) -> F64 {
+  F64(tracks.sum(track => track.length.pow(power)))
+}
 
 // A small change of temperature can push many tracks past a bin's edge or the detection limit at
 // once. So each answer has to lie between those of a plain sample that was always warmer by the
@@ -37,7 +39,7 @@ fn expect_between(low: F64, found: F64, high: F64) {
 }
 
 // Returns each grain's age, and last the pooled age.
-fn plain_ages(study: Study, sample: Size, tracks: [Seen]) -> List<F64> {
+fn plain_ages(study: Study, sample: Size, tracks: [Detectable]) -> List<F64> {
   grains = study.samples[sample].grains
   var ages = List<F64>(), pooled = 0.0
   for index, grain in grains {
@@ -58,7 +60,7 @@ fn expect_ages(reading: Reading, warm: [F64], cool: [F64]) {
 
 // Compares each bin together with the longer ones, since warmth only takes tracks out of those.
 // `edges` has the shortest length that each bin takes, and then one that's too long for the last.
-fn expect_bins(reading: Reading, edges: [Int], warm: [Seen], cool: [Seen]) {
+fn expect_bins(reading: Reading, edges: [Int], warm: [Detectable], cool: [Detectable]) {
   expect reading.measured_shares.size == edges.size - 1
   expect reading.histogram.counts.all(row => row.size == edges.size - 1)
   for bin, edge in edges {
@@ -91,7 +93,7 @@ fn edges_of(bins: Bins) -> List<Int> {
   edges + [Int.max_value()]
 }
 
-fn expect_lengths(reading: Reading, warm: [Seen], cool: [Seen]) {
+fn expect_lengths(reading: Reading, warm: [Detectable], cool: [Detectable]) {
   expect warm.size <= reading.track_count <= cool.size
   expect (reading.lengths is none) == (reading.track_count == 0)
   if reading.lengths is some(lengths) and not warm.is_empty() {
@@ -102,17 +104,17 @@ fn expect_lengths(reading: Reading, warm: [Seen], cool: [Seen]) {
 }
 
 // Returns the years and the period that a sample remembers, in a form that's less for less memory.
-fn plain_memory(tracks: [Seen], time: Int) -> (Int, Int) {
+fn plain_memory(tracks: [Detectable], time: Int) -> (Int, Int) {
   oldest = tracks.min_by(track => (track.since, track.period)) else return (0, 0)
   (time - oldest.since, -oldest.period)
 }
 
-fn expect_memory(reading: Reading, warm: [Seen], cool: [Seen], time: Int) {
+fn expect_memory(reading: Reading, warm: [Detectable], cool: [Detectable], time: Int) {
   found = reading.memory.map(memory => (Int(memory.years), -memory.period)) else (0, 0)
   expect plain_memory(warm, time) <= found <= plain_memory(cool, time)
 }
 
-fn expect_inherited(reading: Reading, warm: [Seen], cool: [Seen], deposit: Int) {
+fn expect_inherited(reading: Reading, warm: [Detectable], cool: [Detectable], deposit: Int) {
   expect reading.inherited_counts.size == reading.grain_ages.size
   for grain, count in reading.inherited_counts {
     fewest = warm.count(track => track.grain == grain and track.since < deposit)
@@ -131,8 +133,11 @@ fn expect_reading(model: Model, study: Study, sample: Size, bounds: Bounds, time
   expect reading.histogram.counts.size
     == study.events.size + study.sources.sum(source => source.stages.size)
 
-  var warm = List<Seen>(), cool = List<Seen>()
-  if time >= deposit { (warm, cool) = (bounds.warmer.seen(), bounds.cooler.seen()) }
+  var warm = List<Detectable>(), cool = List<Detectable>()
+  if time >= deposit {
+    (warm, cool) = (bounds.warmer.detectable(), bounds.cooler.detectable())
+  }
+
   expect_inherited(reading, warm, cool, deposit)
   expect_ages(reading, plain_ages(study, sample, warm), plain_ages(study, sample, cool))
   expect_lengths(reading, warm, cool)

@@ -122,7 +122,7 @@ fn PlainGrain.new(study: Study, given: Grain, deposit: Int) -> PlainGrain {
   grain
 }
 
-pub data Seen { grain: Int, period: Int, since: Int, length: Int }
+pub data Detectable { grain: Int, period: Int, since: Int, length: Int }
 
 pub type PlainSample { deposit: Int, grains: List<PlainGrain>, step_ends: List<Int> = [] }
 
@@ -161,11 +161,11 @@ pub fn PlainSample.hold(edit self, study: Study, start: Int, end: Int, celsius: 
 
 // Returns when the latest step that reset the sample ended.
 pub fn PlainSample.reset_at(self, span: Int) -> Int? {
-  seen = @seen()
+  detectable = @detectable()
   for step, end in reverse @step_ends {
     if @grains.all(grain => grain.trials[step].lost_at is some(lost) and lost - end <= span)
         and @grains.any(grain => grain.tracks.any(track => track.since < end))
-        and not seen.any(track => track.since < end) {
+        and not detectable.any(track => track.since < end) {
       return end
     }
   }
@@ -174,13 +174,13 @@ pub fn PlainSample.reset_at(self, span: Int) -> Int? {
 }
 
 // Returns the detectable tracks.
-pub fn PlainSample.seen(self) -> List<Seen> {
-  var found = List<Seen>()
+pub fn PlainSample.detectable(self) -> List<Detectable> {
+  var found = List<Detectable>()
   for index, grain in @grains {
     for track in grain.tracks {
       length = track.length(grain.mineral.curve)
       if length >= grain.mineral.detection_limit {
-        found.push(Seen { grain: index, period: track.period, since: track.since, length })
+        found.push(Detectable { grain: index, period: track.period, since: track.since, length })
       }
     }
   }
