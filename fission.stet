@@ -346,7 +346,7 @@ spec fn Model.has_deposit_of(self, specimen: Specimen, reading: Reading) -> Bool
 // A sample is called reset only if it had formed a track by then, and none of those is detectable.
 // That time is within the period that it names. One with an inherited track is never called reset.
 spec fn Model.is_reset_of(self, specimen: Specimen, reset: Reset) -> Bool {
-  reset.is_of(specimen, specimen.detectable_tracks())
+  reset.is_of(specimen)
     and reset.period < @periods.size
     and @periods[reset.period].start < @time - reset.years <= @periods[reset.period].end
     and every tracks in specimen.detectable_tracks() { not tracks.is_inherited() }

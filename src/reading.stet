@@ -93,26 +93,26 @@ pub spec fn Memory.is_dated_by(self, all: [Tracks], age: Int) -> Bool {
 // Reads a sample, with a row in its histogram for each formation period.
 pub fn measure(specimen: Specimen, periods: Size, binning: Binning, reset_span: Span) -> Reading {
   proved require every crystal in specimen.crystals {
-    crystal.age == specimen.crystals[0].age
-      and every generation in crystal.generations { generation.period < periods }
+    every generation in crystal.generations { generation.period < periods }
   }
 
   claim result.is_of(specimen.detectable_tracks())
-  claim if result.reset is some(reset) { reset.is_of(specimen, specimen.detectable_tracks()) }
+  claim if result.reset is some(reset) { reset.is_of(specimen) }
   claim if result.memory is some(memory) {
-    memory.is_dated_by(specimen.detectable_tracks(), specimen.crystals[0].age)
+    memory.is_dated_by(specimen.detectable_tracks(), specimen.age)
   }
 
   claim result.histogram.counts.size == periods
   claim result.histogram.has_bins(binning, specimen.detectable_tracks())
   claim result.counts_inherited(specimen.crystals)
-  claim result.years_since_deposit is some(years) and years == specimen.crystals[0].age
+  claim result.years_since_deposit is some(years) and years == specimen.age
 
   GrainByGrain { census, grain_ages, inherited_counts } = date_grains(specimen)
-  age = specimen.crystals[0].age
 
   // No track is from the future, or from before the Earth.
-  prove every tracks in specimen.detectable_tracks() { 0 < age - tracks.formed_at <= max_years }
+  prove every tracks in specimen.detectable_tracks() {
+    0 < specimen.age - tracks.formed_at <= max_years
+  }
 
   (histogram, measured_shares) = bin_tracks(specimen, census, periods, binning)
   Reading {
@@ -120,12 +120,12 @@ pub fn measure(specimen: Specimen, periods: Size, binning: Binning, reset_span: 
     grain_ages,
     track_count: census.count,
     lengths: measured_lengths(census),
-    memory: memory_of(census, age),
+    memory: memory_of(census, specimen.age),
     reset: last_reset(specimen, census.oldest, reset_span),
     histogram,
     measured_shares,
     inherited_counts,
-    years_since_deposit: age,
+    years_since_deposit: specimen.age,
   }
 }
 

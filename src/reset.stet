@@ -18,13 +18,13 @@ pub data Reset {
 
 // **Reset.** Whether the sample had formed a track by the end of this step, and all of its
 // detectable tracks are from later.
-pub spec fn Reset.is_of(self, specimen: Specimen, all: [Tracks]) -> Bool {
-  end = specimen.crystals[0].age - @years
+pub spec fn Reset.is_of(self, specimen: Specimen) -> Bool {
+  end = specimen.age - @years
   (any step in specimen.steps { step.period == @period and step.end == end })
     and (any crystal in specimen.crystals {
       crystal.rate * (crystal.source_years + end) >= 500_000
     })
-    and every tracks in all { tracks.formed_at >= end }
+    and every tracks in specimen.detectable_tracks() { tracks.formed_at >= end }
 }
 
 // Returns the latest step that reset a sample, given its oldest detectable tracks.
@@ -33,21 +33,20 @@ pub fn last_reset(specimen: Specimen, oldest: Tracks?, span: Span) -> Reset? {
     oldest is some(first) and first.formed_at <= tracks.formed_at
   }
 
-  claim if result is some(reset) { reset.is_of(specimen, specimen.detectable_tracks()) }
+  claim if result is some(reset) { reset.is_of(specimen) }
 
   // Only the steps from the sample's first track until its oldest detectable one can have reset it.
   // An inherited track is older than every step, so it leaves none.
-  age = specimen.crystals[0].age
   earliest =
     specimen.crystals.min_by(crystal => crystal.first_track_at()) else panic("a sample has a grain")
   steps = specimen.steps[count_until(specimen.steps, earliest.first_track_at() - 1)..]
-  var left = count_until(steps, oldest?.formed_at else age)
+  var left = count_until(steps, oldest?.formed_at else specimen.age)
 
   while left > 0 {
     step = steps[left - 1]
     trial = steps[left - 1..count_until(steps, step.end + span)]
     keeper = specimen.crystals.first_where(crystal => outlasts(crystal.kinetics, trial))
-      else return Reset { period: step.period, years: age - step.end }
+      else return Reset { period: step.period, years: specimen.age - step.end }
     left = skip_back(keeper.kinetics, steps, left - 1, span)
   }
 
@@ -103,17 +102,12 @@ fn skip_back(kinetics: Kinetics, steps: [Step], count: Size, span: Span) -> Size
 
 // **A reset lasts.** No track from before it is ever detectable again.
 pub proof fn a_reset_lasts(reset: Reset, before: Specimen, after: Specimen) {
-  require reset.is_of(before, before.detectable_tracks()) and after.has_only_faded_since(before)
-  require every crystal in before.crystals { crystal.age == before.crystals[0].age }
+  require reset.is_of(before) and after.has_only_faded_since(before)
 
-  claim every tracks in after.detectable_tracks() {
-    tracks.formed_at >= before.crystals[0].age - reset.years
-  }
+  claim every tracks in after.detectable_tracks() { tracks.formed_at >= before.age - reset.years }
 
   prove every i, crystal in after.crystals {
-    every tracks in detectable_tracks(crystal) {
-      tracks.formed_at >= before.crystals[0].age - reset.years
-    }
+    every tracks in detectable_tracks(crystal) { tracks.formed_at >= before.age - reset.years }
   } by {
     no_track_lengthens_or_returns(before.crystals[i], crystal)
   }

@@ -21,6 +21,9 @@ pub type Specimen {
 
   // When its rock is laid down, in years since the history began.
   pub readonly deposit: Years,
+
+  // How many years it has spent since then. This isn't the apparent age that a reading gives.
+  pub readonly age: Years = 0,
   pub readonly crystals: List<Crystal>,
 
   // Its steps since it was laid down, oldest first.
@@ -28,11 +31,11 @@ pub type Specimen {
 }
   claim 1 <= @crystals.size <= max_grains
 
-  // Its grains have come to the end of their sources.
-  claim every crystal in @crystals { crystal.age >= 0 }
+  // Its grains have come to the end of their sources, and keep time with it.
+  claim every crystal in @crystals { crystal.age == @age }
 
   // The steps are in order, and none is in the sample's future.
-  claim are_in_order(@steps) and every step in @steps { step.end <= @crystals[0].age }
+  claim are_in_order(@steps) and every step in @steps { step.end <= @age }
 
 pub fn Specimen.new(height: Height, deposit: Years, take crystals: List<Crystal>) -> Specimen {
   require 1 <= crystals.size <= max_grains
@@ -52,9 +55,9 @@ pub spec fn Specimen.has_only_faded_since(self, before: Specimen) -> Bool {
 // after the history's, up to `period_count`.
 pub spec fn Specimen.has_lived(self, periods: [Period], period_count: Int, time: Int) -> Bool {
   is_deposit(periods, @height, @deposit)
+    and @age == max(0, time - @deposit)
     and every crystal in @crystals {
-      crystal.age == max(0, time - @deposit)
-        and crystal.source_years + periods[periods.size - 1].end <= 5_000_000_000
+      crystal.source_years + periods[periods.size - 1].end <= 5_000_000_000
         and every generation in crystal.generations {
           if generation.formed_at < 0 {
             periods.size <= generation.period < period_count
@@ -80,13 +83,11 @@ pub fn Specimen.hold_until(edit self, time: Years, celsius: F64, period: Size) {
 
   claim @has_only_faded_since(old self)
   claim if time <= @deposit { identical(self, old self) }
-  claim if time > @deposit {
-    every crystal in @crystals { crystal.age == time - @deposit }
-  }
+  claim if time > @deposit { @age == time - @deposit }
 
   // The step is added to the sample's past.
   claim if time > @deposit {
-    step = Step { period, start: (old @crystals)[0].age, end: time - @deposit, celsius }
+    step = Step { period, start: old @age, end: time - @deposit, celsius }
     identical(@steps, old @steps + [step])
   }
 
@@ -99,8 +100,10 @@ pub fn Specimen.hold_until(edit self, time: Years, celsius: F64, period: Size) {
   }
 
   if time <= @deposit { return }
-  @steps.push(Step { period, start: @crystals[0].age, end: time - @deposit, celsius })
-  for edit crystal in @crystals { crystal.grow_to(time - @deposit, celsius, period) }
+  age = time - @deposit
+  @steps.push(Step { period, start: @age, end: age, celsius })
+  for edit crystal in @crystals { crystal.grow_to(age, celsius, period) }
+  @age = age
 }
 
 pub spec fn Specimen.detectable_tracks(self) -> [Tracks] { detectable_among(@crystals) }
