@@ -16,6 +16,7 @@ import ./src/reading { Memory, Reading, measure, measure_nothing }
 import ./src/reset { Reset }
 import ./src/source { Origin, Source, lay_out_sources, stage_count }
 import ./src/specimen { Specimen }
+import ./src/stated
 import ./src/tracks { Tracks, detectable_tracks }
 import ./src/units {
   Height, Nanometers, Span, TracksPerMyr, Years, max_grains, millimeters_per_meter,
@@ -50,17 +51,19 @@ pub data Study {
   sources: List<Source> = [],
 }
 
-spec fn Study.first_surface(self) -> Int { 1000 * @layers.sum(layer => layer.thickness) }
+spec fn Study.first_surface(self) -> Int {
+  stated.millimeters(@layers.sum(layer => layer.thickness))
+}
 
 spec fn Study.height_of(self, sample: Sample) -> Int {
-  surface_after(@events, @first_surface()) - 1000 * sample.depth
+  surface_after(@events, @first_surface()) - stated.millimeters(sample.depth)
 }
 
 // Whether the history can happen after each source, each mineral can keep a track, and each sample
 // is in the column and has grains of known minerals and sources.
 spec fn Study.is_possible(self) -> Bool {
   @layers.size > 0
-    and @first_surface() <= 1 << 56
+    and @first_surface() <= stated.thickest_column
     and can_happen(@events, @first_surface())
     and (every source in @sources { source.can_precede(@events.sum(event => event.duration)) })
     and (every mineral in @minerals { Kinetics.new(mineral).keeps_a_cold_track() })
@@ -69,7 +72,7 @@ spec fn Study.is_possible(self) -> Bool {
 
 spec fn Study.can_have(self, sample: Sample) -> Bool {
   @height_of(sample) >= 0
-    and 1 <= sample.grains.size <= 1_000_000
+    and 1 <= sample.grains.size <= stated.most_grains
     and every grain in sample.grains {
       grain.mineral < @minerals.size and if grain.source is some(index) { index < @sources.size }
     }
@@ -170,7 +173,7 @@ export fn Model.new(study: Study) -> Model fails Problem {
   if study.layers.is_empty() { fail :no_layers }
   var surface: Height = 0
   for at, layer in study.layers {
-    invariant surface == 1000 * study.layers[..at].sum(each => each.thickness)
+    invariant surface == stated.millimeters(study.layers[..at].sum(each => each.thickness))
 
     surface = Height.of(surface + layer.thickness * millimeters_per_meter) else fail :too_thick
   }
@@ -229,7 +232,7 @@ fn Study.grow(self, grain: Grain, take kinetics: Frozen<Kinetics>, origins: [Ori
   proved require if grain.source is some(source) {
     source < origins.size
       and origins[source].is_of(@sources, source, @events.size)
-      and origins[source].first_period + origins[source].source.stages.size <= 1 << 56
+      and origins[source].first_period + origins[source].source.stages.size <= stated.largest_size
   }
 
   claim @has_grown(grain, result) and identical(result.kinetics, old kinetics)

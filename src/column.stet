@@ -2,6 +2,7 @@
 // moves, so buried or uplifted rock carries its heat with it.
 
 import ./shock { Aftermath, finest_detail }
+import ./stated
 import ./units { HeatFlow, Height, Meters, Span, SurfaceTemperature, Years }
 import ./units { millimeters_per_meter, seconds_per_year }
 
@@ -60,9 +61,10 @@ spec fn are_in_order(cells: [Cell]) -> Bool {
 
 // Makes a column that has had this boundary forever. The layers are in order from the top down.
 pub fn Column.new(layers: [Layer], cell_size: Meters, boundary: Boundary) -> Column {
-  proved require layers.size > 0 and 1000 * layers.sum(layer => layer.thickness) <= 1 << 56
+  proved require layers.size > 0
+    and stated.millimeters(layers.sum(layer => layer.thickness)) <= stated.thickest_column
 
-  claim result.surface == 1000 * layers.sum(layer => layer.thickness)
+  claim result.surface == stated.millimeters(layers.sum(layer => layer.thickness))
 
   var column = Column { cells: [], grid: Grid { cell_size }, surface: 0, surface_celsius: 0.0 }
   for layer in reverse layers {
@@ -111,7 +113,8 @@ fn Column.fill_to(edit self, height: Height, rock: Rock, celsius: F64) {
 
 // Returns how many millimeters thick a cell may be, given its base.
 fn Grid.thickest_from(self, base: Height) -> Int {
-  claim 50 <= result <= 1000 * @cell_size
+  // It's never under the 5 cm that NOTES.md gives for a cell at the surface.
+  claim 50 <= result <= stated.millimeters(@cell_size)
 
   size = @cell_size * millimeters_per_meter
   aftermath = @aftermath else return size
@@ -205,6 +208,7 @@ pub fn Column.erode_to(edit self, height: Height) {
 pub fn Column.parts_for(self, years: Span, height: Height) -> Int {
   require @surface > 0
 
+  // NOTES.md allows up to 100 parts.
   claim 1 <= result <= 100
 
   aftermath = @grid.aftermath else return 1

@@ -2,6 +2,7 @@
 // overflow. None of this is ever run.
 
 import ./crystal { Crystal, Generation }
+import ./stated
 import ./tracks { count_of, detectable_before, detectable_in }
 
 // Counts the first `formed` tracks that take one turn, by dealing them out one by one.
@@ -64,7 +65,7 @@ pub proof fn detectable_can_be_counted(crystal: Crystal, at: Int, few: Int) {
 
   claim count_of(detectable_before(crystal, at))
       + count_of(detectable_in(crystal, crystal.generations[at], few))
-    <= 5_000_000_000_000
+    <= stated.most_tracks_in_a_grain
 
   detectable_fit_generation(crystal, crystal.generations[at], few)
 }

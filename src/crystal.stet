@@ -2,6 +2,7 @@
 
 import ./fading { Annealing, Exposure, Fade }
 import ./mineral { Kinetics }
+import ./stated
 import ./units { Age, TracksPerMyr, Years, max_years, years_per_myr }
 
 // The tracks of one time step. A grain's tracks are numbered as they form, and these are the
@@ -22,9 +23,9 @@ pub type Crystal {
 
   // **Steady rate.** The generations add up to the rate times the grain's whole life, to the
   // nearest track.
-  claim -500_000
-    < @generations.sum(each => each.count) * 1_000_000 - @rate * (@source_years + @age)
-    <= 500_000
+  claim -stated.half_a_track
+    < @generations.sum(each => each.count) * stated.one_track - @rate * (@source_years + @age)
+    <= stated.half_a_track
 
   // No track is from the grain's future, so a track that forms later can't be taken for an old one.
   claim every generation in @generations { -@source_years <= generation.formed_at < @age }
@@ -103,7 +104,7 @@ fn tracks_formed(rate: TracksPerMyr, years: Years) -> Size {
 // Returns the age at which the grain forms its first track.
 pub fn Crystal.first_track_at(self) -> Age {
   claim every age: Int {
-    (age >= result) == (@rate * (@source_years + age) >= 500_000)
+    (age >= result) == (@rate * (@source_years + age) >= stated.half_a_track)
   }
 
   (years_per_myr / 2).ceil_div(@rate) - @source_years

@@ -4,6 +4,7 @@
 import ./column { Boundary, Layer }
 import ./problem { Problem }
 import ./shock { Climate, Shock, first_step_years }
+import ./stated
 import ./units { Height, Meters, Span, Years, max_years, millimeters_per_meter }
 
 // What happens at the surface, at a steady speed.
@@ -35,8 +36,8 @@ pub data Period {
 pub spec fn millimeters_added(event: Event) -> Int {
   match event.motion {
     :rest => 0
-    :bury(layer) => 1000 * layer.thickness
-    :erode(thickness) => -1000 * thickness
+    :bury(layer) => stated.millimeters(layer.thickness)
+    :erode(thickness) => -stated.millimeters(thickness)
   }
 }
 
@@ -48,8 +49,10 @@ pub spec fn surface_after(events: [Event], surface: Int) -> Int {
 // measure.
 pub spec fn can_happen(events: [Event], surface: Int) -> Bool {
   events.size > 0
-    and events.sum(event => event.duration) <= 5_000_000_000
-    and every i in 0..events.size { 0 < surface_after(events[..i + 1], surface) <= 1 << 56 }
+    and events.sum(event => event.duration) <= stated.most_years
+    and every i in 0..events.size {
+      0 < surface_after(events[..i + 1], surface) <= stated.thickest_column
+    }
 }
 
 // Whether the period does what its event says, and has some rock throughout.
@@ -98,7 +101,10 @@ pub fn lay_out(events: [Event], surface: Height) -> List<Period> fails Problem {
   for index, event in events {
     invariant start == events[..index].sum(each => each.duration)
     invariant first_surface == surface_after(events[..index], surface)
-    invariant every i in 0..index { 0 < surface_after(events[..i + 1], surface) <= 1 << 56 }
+    invariant every i in 0..index {
+      0 < surface_after(events[..i + 1], surface) <= stated.thickest_column
+    }
+
     invariant periods.size == index
     invariant if index > 0 {
       is_history_of(periods, events[..index], surface) and periods[index - 1].end == start
@@ -209,7 +215,8 @@ pub fn Period.end_of_step(self, time: Years, last_step: Span, resolution: Resolu
 
   // It moves the surface by at most one cell, unless it's a single year.
   claim result == time + 1
-    or (result - time) * millimeters_added(@event).abs() <= 1000 * resolution.cell * @event.duration
+    or (result - time) * millimeters_added(@event).abs()
+      <= stated.millimeters(resolution.cell) * @event.duration
 
   if @shock_at(time) is not none { return time + first_step_years }
 

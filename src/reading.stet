@@ -7,6 +7,7 @@ import ./crystal { Crystal }
 import ./histogram { Binning, Histogram }
 import ./reset { Reset, last_reset }
 import ./specimen { Specimen, detectable_among }
+import ./stated
 import ./tracks {
   Tracks, count_of, detectable, detectable_before, detectable_in, detectable_tracks,
 }
@@ -228,7 +229,8 @@ fn bin_tracks(
   for grain, crystal in specimen.crystals {
     spec earlier = detectable_among(specimen.crystals[..grain])
 
-    invariant histogram.is_of(earlier) and count_of(earlier) <= 5_000_000_000_000 * grain
+    invariant histogram.is_of(earlier)
+      and count_of(earlier) <= stated.most_tracks_in_a_grain * grain
 
     for at, generation in crystal.generations {
       invariant histogram.is_of(earlier + detectable_before(crystal, at))

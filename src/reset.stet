@@ -4,6 +4,7 @@
 
 import ./mineral { Kinetics }
 import ./specimen { Specimen, Step, are_in_order }
+import ./stated
 import ./tracks { Tracks, detectable_tracks, no_track_lengthens_or_returns }
 import ./units { Span, Years }
 
@@ -22,7 +23,7 @@ pub spec fn Reset.is_of(self, specimen: Specimen) -> Bool {
   end = specimen.age - @years
   (any step in specimen.steps { step.period == @period and step.end == end })
     and (any crystal in specimen.crystals {
-      crystal.rate * (crystal.source_years + end) >= 500_000
+      crystal.rate * (crystal.source_years + end) >= stated.half_a_track
     })
     and every tracks in specimen.detectable_tracks() { tracks.formed_at >= end }
 }

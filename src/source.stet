@@ -4,6 +4,7 @@ import ./crystal { Crystal }
 import ./history { even_step }
 import ./mineral { Kinetics }
 import ./problem { Problem }
+import ./stated
 import ./units { Span, SurfaceTemperature, TracksPerMyr, Years, max_years }
 
 // One stretch of a source's past, whose duration is in years. Its temperature changes at a steady
@@ -21,7 +22,7 @@ pub spec fn Source.years(self) -> Int { @stages.sum(stage => stage.duration) }
 
 // Whether it has a stage, and fits in the Earth's lifetime together with a history.
 pub spec fn Source.can_precede(self, history_years: Int) -> Bool {
-  @stages.size > 0 and @years() + history_years <= 5_000_000_000
+  @stages.size > 0 and @years() + history_years <= stated.most_years
 }
 
 // Whether a grain from this source was in one of its stages at some age.
@@ -49,7 +50,7 @@ pub fn lay_out_sources(
   event_count: Size,
   history_years: Years,
 ) -> (List<Origin>, Size) fails Problem {
-  proved require event_count <= 1 << 48
+  proved require event_count <= stated.longest_list
 
   claim succeeds == every source in sources { source.can_precede(history_years) }
   claim if succeeds {
@@ -91,7 +92,8 @@ pub fn Origin.grow(
   rate: TracksPerMyr,
   step: Span,
 ) -> Crystal {
-  proved require @years == @source.years() and @first_period + @source.stages.size <= 1 << 56
+  proved require @years == @source.years()
+    and @first_period + @source.stages.size <= stated.largest_size
 
   claim identical(result.kinetics, old kinetics) and result.rate == rate
   claim result.source_years == @years and result.age == 0

@@ -2,6 +2,7 @@
 
 import ./crystal { Crystal }
 import ./history { Period, is_deposit }
+import ./stated
 import ./tracks { Tracks, count_of, detectable_tracks }
 import ./units { Height, Years, max_grains, max_years }
 
@@ -57,7 +58,7 @@ pub spec fn Specimen.has_lived(self, periods: [Period], period_count: Int, time:
   is_deposit(periods, @height, @deposit)
     and @age == max(0, time - @deposit)
     and every crystal in @crystals {
-      crystal.source_years + periods[periods.size - 1].end <= 5_000_000_000
+      crystal.source_years + periods[periods.size - 1].end <= stated.most_years
         and every generation in crystal.generations {
           if generation.formed_at < 0 {
             periods.size <= generation.period < period_count
@@ -122,7 +123,7 @@ pub spec fn detectable_among(crystals: [Crystal]) -> [Tracks] {
   claim count_of(result) == crystals.sum(crystal => count_of(detectable_tracks(crystal)))
 
   // They can be counted in 64 bits.
-  claim count_of(result) <= 5_000_000_000_000 * crystals.size
+  claim count_of(result) <= stated.most_tracks_in_a_grain * crystals.size
 
   last = crystals.last() else return []
   detectable_among(crystals[..crystals.size - 1]) + detectable_tracks(last)

@@ -6,6 +6,7 @@
 import ./counting { detectable_fit_generation, numbered_of_turn }
 import ./crystal { Crystal, Generation }
 import ./fading { whole }
+import ./stated
 import ./units { Age, Length, Nanometers }
 
 // The tracks of one generation that have the same length, in nanometers.
@@ -25,7 +26,7 @@ pub fn tracks_of_turn(generation: Generation, fresh_lengths: [Nanometers], turn:
   require turn < fresh_lengths.size
 
   claim result.period == generation.period and result.formed_at == generation.formed_at
-  claim result.length == fresh_lengths[turn] * generation.fade.retained / 1000
+  claim result.length == fresh_lengths[turn] * generation.fade.retained / stated.whole_length
   claim result.count
     == numbered_of_turn(generation.first + generation.count, fresh_lengths.size, turn)
       - numbered_of_turn(generation.first, fresh_lengths.size, turn)
@@ -123,7 +124,7 @@ pub spec fn detectable_tracks(crystal: Crystal) -> [Tracks] {
 
   // No more are listed than were formed, which is at most the highest rate for the longest time.
   claim count_of(result) <= crystal.generations.sum(each => each.count)
-  claim count_of(result) <= 5_000_000_000_000
+  claim count_of(result) <= stated.most_tracks_in_a_grain
 
   detectable_before(crystal, crystal.generations.size)
 }
