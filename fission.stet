@@ -4,110 +4,18 @@
 // A panic would abort a C caller, so each index, sum and `require` has to be proved.
 must not panic
 
-import ./src/column { Column, Layer }
-import ./src/crystal { Crystal }
+import ./src/column { Column }
 import ./src/heating { advance, celsius_in_step }
 import ./src/histogram { Binning, Bins }
-import ./src/history { Event, Period, Resolution, lay_out, time_of_deposit }
-import ./src/history { can_happen, is_history, is_history_of, is_moment, surface_after }
-import ./src/mineral { Kinetics, Mineral }
+import ./src/history { Period, Resolution, is_history, is_history_of, is_moment }
 import ./src/problem { Problem }
 import ./src/reading { Memory, Reading, measure, measure_nothing }
 import ./src/reset { Reset }
-import ./src/source { Origin, Source, lay_out_sources, stage_count }
+import ./src/source { stage_count }
 import ./src/specimen { Specimen }
-import ./src/stated
+import ./src/study { Study }
 import ./src/tracks { Tracks, detectable_tracks }
-import ./src/units {
-  Height, Nanometers, Span, TracksPerMyr, Years, max_grains, millimeters_per_meter,
-}
-
-// `mineral` is an index into the study's minerals. `rate` is how many tracks form in a million
-// years. `source` is an index into the study's sources, or none for a grain that starts blank.
-pub data Grain { mineral: Size, rate: TracksPerMyr, source: Size? = none }
-
-pub type Depth = Int where 0 <= it <= 1_000_000_000
-
-// `depth` is where the sample is collected, in meters, when the history is over.
-pub data Sample { depth: Depth, grains: List<Grain> }
-
-pub data Study {
-  // The column when the history begins, from the top down.
-  layers: List<Layer>,
-
-  // The history, oldest event first. The last one ends today.
-  events: List<Event>,
-  minerals: List<Mineral>,
-  samples: List<Sample>,
-  resolution: Resolution,
-
-  // How quickly heat has to erase a new track to count as a reset, in years. A time step resets a
-  // sample if, in every grain, a track that formed in it with the longest fresh length would be
-  // undetectable within this long of its end.
-  reset_span: Span,
-
-  // Where grains were before their rock was laid down. As periods, the first source's stages follow
-  // the events, then the second's, and so on.
-  sources: List<Source> = [],
-}
-
-spec fn Study.first_surface(self) -> Int {
-  stated.millimeters(@layers.sum(layer => layer.thickness))
-}
-
-spec fn Study.height_of(self, sample: Sample) -> Int {
-  surface_after(@events, @first_surface()) - stated.millimeters(sample.depth)
-}
-
-// Whether the history can happen after each source, each mineral can keep a track, and each sample
-// is in the column and has grains of known minerals and sources.
-spec fn Study.is_possible(self) -> Bool {
-  @layers.size > 0
-    and @first_surface() <= stated.thickest_column
-    and can_happen(@events, @first_surface())
-    and (every source in @sources { source.can_precede(@events.sum(event => event.duration)) })
-    and (every mineral in @minerals { Kinetics.new(mineral).keeps_a_cold_track() })
-    and every sample in @samples { @can_have(sample) }
-}
-
-spec fn Study.can_have(self, sample: Sample) -> Bool {
-  @height_of(sample) >= 0
-    and 1 <= sample.grains.size <= stated.most_grains
-    and every grain in sample.grains {
-      grain.mineral < @minerals.size and if grain.source is some(index) { index < @sources.size }
-    }
-}
-
-// Whether a period is the stage of a grain's own source that it was in at some age.
-spec fn Study.was_in_stage(self, grain: Grain, period: Int, age: Int) -> Bool {
-  grain.source is some(source)
-    and source < @sources.size
-    and @sources[source].was_in(period - @events.size - stage_count(@sources[..source]), age)
-}
-
-// Whether a crystal has been through a grain's source and no further, at the grain's rate.
-spec fn Study.has_grown(self, grain: Grain, crystal: Crystal) -> Bool {
-  crystal.rate == grain.rate
-    and crystal.age == 0
-    and match grain.source {
-      none => crystal.source_years == 0
-      some(source) => source < @sources.size and crystal.source_years == @sources[source].years()
-    }
-    and every generation in crystal.generations {
-      @was_in_stage(grain, generation.period, generation.formed_at)
-    }
-}
-
-// Whether a specimen is at a sample's depth, and has each of its grains, in order.
-spec fn Study.describes(self, sample: Sample, specimen: Specimen) -> Bool {
-  specimen.height == @height_of(sample)
-    and specimen.crystals.size == sample.grains.size
-    and every i, grain in sample.grains {
-      @has_grown(grain, specimen.crystals[i])
-        and grain.mineral < @minerals.size
-        and specimen.crystals[i].kinetics.is_of(@minerals[grain.mineral])
-    }
-}
+import ./src/units { Nanometers, Span, Years, millimeters_per_meter }
 
 // Where a sample is at one moment, in meters below the surface, and how hot.
 pub data Position { depth: F64, celsius: F64 }
@@ -170,75 +78,23 @@ export fn Model.new(study: Study) -> Model fails Problem {
   // The model has the study's events, resolution, reset span, sources, samples and grains.
   claim if succeeds { result.is_start_of(study) }
 
-  if study.layers.is_empty() { fail :no_layers }
-  var surface: Height = 0
-  for at, layer in study.layers {
-    invariant surface == stated.millimeters(study.layers[..at].sum(each => each.thickness))
-
-    surface = Height.of(surface + layer.thickness * millimeters_per_meter) else fail :too_thick
-  }
-
-  periods = lay_out(study.events, surface)
-  last = periods[periods.size - 1]
-  (origins, period_count) = lay_out_sources(study.sources, periods.size, last.end)
-
-  // A source can take a long time, so every sample is checked before any grain goes through one.
-  for index, sample in study.samples {
-    if sample.depth * millimeters_per_meter > last.last_surface { fail :below_column(index) }
-    if sample.grains.is_empty() { fail :no_grains(index) }
-    if sample.grains.size > max_grains { fail :too_many_grains(index) }
-    if sample.grains.any(grain => grain.mineral >= study.minerals.size) {
-      fail :unknown_mineral(index)
-    }
-
-    if sample.grains.any(grain => grain.source is some(source) and source >= origins.size) {
-      fail :unknown_source(index)
-    }
-  }
-
-  kinetics = study.minerals.map(mineral => Frozen.of(Kinetics.new(mineral)))
-  if kinetics.find_where(each => not each.keeps_a_cold_track()) is some(index) {
-    fail :keeps_no_track(index)
-  }
-
-  var specimens = List<Specimen>()
-  for index, sample in study.samples {
-    invariant specimens.size == index
-    invariant every i in 0..index { study.describes(study.samples[i], specimens[i]) }
-
-    height: Height = last.last_surface - sample.depth * millimeters_per_meter
-    crystals = sample.grains.map(grain => study.grow(grain, kinetics[grain.mineral], origins))
-    specimens.push(Specimen.new(height, time_of_deposit(periods, height), crystals))
-  }
-
+  // A source can take a long time, so the whole study is checked before any grain goes through one.
+  plan = study.accept()
+  specimens = study.specimens(plan)
   column = Column.new(study.layers, study.resolution.cell, study.events[0].boundary)
 
   // The column and the history agree on where the surface starts.
-  prove periods[0].has_surface(0, column.surface)
+  prove plan.periods[0].has_surface(0, column.surface)
 
   Model {
-    periods,
-    period_count,
+    periods: plan.periods,
+    period_count: plan.period_count,
     resolution: study.resolution,
     reset_span: study.reset_span,
     column,
     specimens,
     last_step: study.resolution.step,
   }
-}
-
-// Returns a grain as it is when it's laid down.
-fn Study.grow(self, grain: Grain, take kinetics: Frozen<Kinetics>, origins: [Origin]) -> Crystal {
-  proved require if grain.source is some(source) {
-    source < origins.size
-      and origins[source].is_of(@sources, source, @events.size)
-      and origins[source].first_period + origins[source].source.stages.size <= stated.largest_size
-  }
-
-  claim @has_grown(grain, result) and identical(result.kinetics, old kinetics)
-
-  source = grain.source else return Crystal.new(kinetics, grain.rate)
-  origins[source].grow(kinetics, grain.rate, @resolution.step)
 }
 
 // Takes one time step. Returns false, and does nothing, if the history was already over.

@@ -1,7 +1,11 @@
 import math { pi }
-import ./src/column { Boundary, Rock }
+import ./src/column { Boundary, Layer, Rock }
 import ./src/fading { Curve }
 import ./src/fixtures { apatite, bury, durango, erode, mild, myr, rest, sandstone, unfading }
+import ./src/history { Event }
+import ./src/mineral { Mineral }
+import ./src/source { Source }
+import ./src/study { Grain, Sample }
 import ./tests/helpers { cool, finished, readings, study_of }
 
 fn outcrop_age(years: Int) -> F64 { readings(study_of([rest(years)], step: myr))[0].age }

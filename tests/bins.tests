@@ -1,10 +1,11 @@
 // Checks readings on a laboratory's own bins, through the calls that C makes.
 
-import ../fission { Model, Study }
+import ../fission { Model }
 import ../src/fixtures { bury, myr, rest }
 import ../src/histogram { BinCount, Bins }
 import ../src/reading { Memory }
 import ../src/reset { Reset }
+import ../src/study { Study }
 import ../src/units { Length, Nanometers }
 import ./helpers { expect_age, finished, mixed_sand, study_of, three_tracks }
 

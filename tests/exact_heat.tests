@@ -6,10 +6,10 @@
 
 import math { pi }
 import random
-import ../fission { Study }
 import ../src/column { Layer, Rock }
 import ../src/fixtures { apatite, mild, myr, rest, rest_at }
 import ../src/history { Event, Motion }
+import ../src/study { Study }
 import ./helpers { expect_age_between, readings, study_of }
 import ./plain_heat { seconds_per_year }
 import ./plain_tracks { PlainSample }

@@ -1,10 +1,10 @@
 // Checks which fresh lengths a grain's tracks take, through the calls that C makes.
 
 import random
-import ../fission { Study }
 import ../src/fixtures { apatite, myr, rest, unfading }
 import ../src/mineral { Mineral }
 import ../src/reading { Reading }
+import ../src/study { Study }
 import ../src/units { Nanometers }
 import ./helpers { finished, study_of }
 

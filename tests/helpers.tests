@@ -1,13 +1,14 @@
 // The usual study, and how to run one and check its ages. A test gives only what it does
 // differently.
 
-import ../fission { Grain, Model, Sample, Study }
+import ../fission { Model }
 import ../src/column { Layer }
 import ../src/fixtures { apatite, myr, ramp, rest, sandstone, steady }
 import ../src/history { Event, Resolution }
 import ../src/mineral { Mineral }
 import ../src/reading { Reading }
 import ../src/source { Source }
+import ../src/study { Grain, Sample, Study }
 
 // A column of sandstone that's `crust` meters thick, with one grain of apatite in a sample at each
 // depth.

@@ -2,11 +2,12 @@
 // are given as numbers come from the exact solution for a half-space.
 
 import random { Rng }
-import ../fission { Model, Study }
+import ../fission { Model }
 import ../src/column { Boundary, Layer, Rock }
 import ../src/fixtures { bury, erode, lava, myr, rest, rest_at, sandstone }
 import ../src/history { Event }
 import ../src/reading { Reading }
+import ../src/study { Study }
 import ./helpers { cool, expect_age, expect_age_between, fed_by, readings, study_of }
 
 // Expects a reset 10 million years ago.

@@ -1,11 +1,12 @@
 // Checks which minerals are refused, through the calls that C makes.
 
 import random { Rng }
-import ../fission { Model, Study }
+import ../fission { Model }
 import ../src/fading { Curve }
 import ../src/fixtures { apatite, durango, fluorapatite, myr, rest, rest_at }
 import ../src/history { Event }
 import ../src/mineral { Mineral }
+import ../src/study { Study }
 import ./helpers { expect_age, readings, study_of }
 import ./plain_tracks { length_after_a_cold_year }
 

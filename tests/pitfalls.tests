@@ -1,10 +1,11 @@
 // Shows the answers that README.md warns of, each beside the one that a user would expect.
 
-import ../fission { Grain, Model, Sample, Study }
+import ../fission { Model }
 import ../src/column { Boundary, Layer, Rock }
 import ../src/fixtures { bury, erode, lava, mild, myr, ramp, rest, rest_at, sandstone, steady }
 import ../src/history { Event }
 import ../src/source { Source }
+import ../src/study { Grain, Sample, Study }
 import ./helpers { expect_age, fed_by, readings, study_of }
 
 test "a history that opens with lava starts with the whole crust hot, unless it rests first" {

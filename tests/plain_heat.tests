@@ -2,9 +2,9 @@
 // slabs with a temperature at their middle, where the library has one at each cell's base. Heights
 // are in meters above the column's base, and times in years since the history began.
 
-import ../fission { Study }
 import ../src/column { Boundary, Rock }
 import ../src/history { Event }
+import ../src/study { Study }
 
 pub const seconds_per_year = 365.25 * 86_400.0
 

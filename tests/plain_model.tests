@@ -3,9 +3,10 @@
 
 import math
 import random
-import ../fission { Model, Study }
+import ../fission { Model }
 import ../src/histogram { Bins }
 import ../src/reading { Reading }
+import ../src/study { Study }
 import ./helpers { finished }
 import ./plain_heat { PlainColumn, deposit_of, height_of, period_ending, start_of, surface_at }
 import ./plain_tracks { PlainSample, Detectable }

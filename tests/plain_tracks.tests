@@ -1,10 +1,10 @@
 // The plain model's tracks, each followed by itself. It calls none of the library's code, and it
 // solves each curve for a length or a time, where the library counts down a table of doses.
 
-import ../fission { Grain, Study }
 import ../src/fading { Curve }
 import ../src/mineral { Mineral }
 import ../src/source { Stage }
+import ../src/study { Grain, Study }
 import ../src/units { Nanometers }
 import ./plain_heat { deposit_of, period_ending, seconds_per_year }
 

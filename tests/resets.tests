@@ -1,13 +1,14 @@
 // Checks when samples are called reset, through the calls that C makes.
 
 import random
-import ../fission { Grain, Model, Sample, Study }
+import ../fission { Model }
 import ../src/fading { Curve }
 import ../src/fixtures { apatite, bury, durango, erode, lava, myr, rest, rest_at }
 import ../src/history { Event }
 import ../src/mineral { Mineral }
 import ../src/reading { Reading }
 import ../src/reset { Reset }
+import ../src/study { Grain, Sample, Study }
 import ../src/units { Span }
 import ./helpers { readings, study_of }
 

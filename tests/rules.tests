@@ -2,7 +2,7 @@
 // studies.
 
 import random
-import ../fission { Grain, Model, Sample, Study }
+import ../fission { Model }
 import ../src/column { Layer }
 import ../src/fixtures { apatite, bury, fluorapatite, mild, myr, sandstone }
 import ../src/histogram { Bins }
@@ -10,6 +10,7 @@ import ../src/history { Event, Motion, Resolution }
 import ../src/mineral { Kinetics, Mineral }
 import ../src/reading { Reading }
 import ../src/source { Source, Stage }
+import ../src/study { Grain, Sample, Study }
 import ../src/units { Span }
 import ./helpers { finished, study_of }
 import ./studies { simmering_study, some_bins, varied_study, with_sources }

@@ -1,10 +1,11 @@
 // Checks the tracks that grains inherit from their sources, through the calls that C makes.
 
-import ../fission { Grain, Model, Sample, Study }
+import ../fission { Model }
 import ../src/fixtures { bury, erode, myr, ramp, rest, rest_at, steady }
 import ../src/reading { Memory, Reading }
 import ../src/reset { Reset }
 import ../src/source { Source }
+import ../src/study { Grain, Sample, Study }
 import ./helpers { cool, expect_age, fed_by, mixed_sand, readings, study_of, three_tracks }
 
 fn expect_ages(found: [F64], expected: [F64]) {

@@ -2,10 +2,10 @@
 // library's code. The rock here stores almost no heat, so this model can use the steady gradient.
 // Unlike the one in plain_model.tests, it isn't told when the library's steps end.
 
-import ../fission { Study }
 import ../src/column { Layer, Rock }
 import ../src/fixtures { mild, sandstone }
 import ../src/history { Event, Motion }
+import ../src/study { Study }
 import ./helpers { readings, study_of }
 
 // The plain model's unit of time is a tick, in which a grain forms one track.

@@ -2,7 +2,6 @@
 // track at a time, and their thicknesses and depths are whole hundreds of meters.
 
 import random { Rng }
-import ../fission { Grain, Sample, Study }
 import ../src/column { Boundary, Layer, Rock }
 import ../src/fading { Curve }
 import ../src/fixtures { apatite, durango, fluorapatite, myr, ramp, rest_at, sandstone }
@@ -10,6 +9,7 @@ import ../src/histogram { Bins }
 import ../src/history { Event, Motion, Resolution }
 import ../src/mineral { Mineral }
 import ../src/source { Source, Stage }
+import ../src/study { Grain, Sample, Study }
 
 const rocks = [
   sandstone,
