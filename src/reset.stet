@@ -110,6 +110,11 @@ pub proof fn a_reset_lasts(reset: Reset, before: Specimen, after: Specimen) {
   prove every i, crystal in after.crystals {
     every tracks in detectable_tracks(crystal) { tracks.formed_at >= before.age - reset.years }
   } by {
+    prove before.crystals[i].age == before.age
+    prove every was in detectable_tracks(before.crystals[i]) {
+      was.formed_at >= before.age - reset.years
+    }
+
     no_track_lengthens_or_returns(before.crystals[i], crystal)
   }
 }

@@ -60,7 +60,7 @@ pub spec fn Study.is_possible(self) -> Bool {
     and every sample in @samples { @can_have(sample) }
 }
 
-spec fn Study.can_have(self, sample: Sample) -> Bool {
+pub spec fn Study.can_have(self, sample: Sample) -> Bool {
   @height_of(sample) >= 0
     and 1 <= sample.grains.size <= stated.most_grains
     and every grain in sample.grains {
@@ -110,21 +110,26 @@ pub data Plan {
 
 pub spec fn Plan.is_of(self, study: Study) -> Bool {
   is_history_of(@periods, study.events, study.first_surface())
-    and @periods[@periods.size - 1].end == study.events.sum(event => event.duration)
     and @period_count == study.events.size + stage_count(study.sources)
     and @origins.size == study.sources.size
     and (every i, origin in @origins {
       origin.is_of(study.sources, i, study.events.size)
         and origin.first_period + origin.source.stages.size <= @period_count
+        and origin.source.can_precede(@periods[@periods.size - 1].end)
     })
     and @kinetics.size == study.minerals.size
+}
+
+// This is apart from `is_of` because the prover can't read `Kinetics.is_of` in a `require`.
+pub spec fn Plan.has_minerals_of(self, study: Study) -> Bool {
+  @kinetics.size == study.minerals.size
     and every i, mineral in study.minerals { @kinetics[i].is_of(mineral) }
 }
 
 // Refuses a study for its first fault. Callers can tell the order of these checks, so keep it.
 pub fn Study.accept(self) -> Plan fails Problem {
   claim succeeds == @is_possible()
-  claim if succeeds { result.is_of(self) }
+  claim if succeeds { result.is_of(self) and result.has_minerals_of(self) }
 
   surface = stack_layers(@layers)
   periods = lay_out(@events, surface)
@@ -182,24 +187,27 @@ fn prepare_minerals(minerals: [Mineral]) -> List<Frozen<Kinetics>> fails Problem
 // Returns each sample as it is when the history begins, with its grains at the end of their
 // sources.
 pub fn Study.specimens(self, plan: Plan) -> List<Specimen> {
-  proved require @is_possible() and plan.is_of(self)
+  proved require plan.is_of(self) and every sample in @samples { @can_have(sample) }
 
   claim result.size == @samples.size
-  claim every i, sample in @samples { @describes(sample, result[i]) }
   claim every specimen in result { specimen.has_lived(plan.periods, plan.period_count, 0) }
-
-  last_surface = plan.periods[plan.periods.size - 1].last_surface
-  var specimens = List<Specimen>()
-  for index, sample in @samples {
-    invariant specimens.size == index
-    invariant every i in 0..index { @describes(@samples[i], specimens[i]) }
-
-    height: Height = last_surface - sample.depth * millimeters_per_meter
-    crystals = sample.grains.map(grain => @grow(grain, plan.kinetics[grain.mineral], plan.origins))
-    specimens.push(Specimen.new(height, time_of_deposit(plan.periods, height), crystals))
+  claim if plan.has_minerals_of(self) {
+    every i, sample in @samples { @describes(sample, result[i]) }
   }
 
-  specimens
+  @samples.map(sample => @specimen(sample, plan))
+}
+
+fn Study.specimen(self, sample: Sample, plan: Plan) -> Specimen {
+  proved require plan.is_of(self) and @can_have(sample)
+
+  claim result.has_lived(plan.periods, plan.period_count, 0)
+  claim if plan.has_minerals_of(self) { @describes(sample, result) }
+
+  last = plan.periods[plan.periods.size - 1]
+  height: Height = last.last_surface - sample.depth * millimeters_per_meter
+  crystals = sample.grains.map(grain => @grow(grain, plan.kinetics[grain.mineral], plan.origins))
+  Specimen.new(height, time_of_deposit(plan.periods, height), crystals)
 }
 
 // Returns a grain as it is when it's laid down.
