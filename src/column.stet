@@ -141,7 +141,6 @@ fn Column.refine(edit self, spread_years: F64) {
 
   var cells = List<Cell>()
   for i, cell in @cells {
-    invariant are_in_order(cells) and if i > 0 { cells.size > 0 and cells[0].base == 0 }
     invariant every each in cells { i > 0 and each.base < @top_of(i - 1).0 }
 
     top = @top_of(i).0

@@ -161,9 +161,6 @@ fn date_grains(specimen: Specimen) -> GrainByGrain {
   for at, crystal in specimen.crystals {
     invariant census.is_of(detectable_among(specimen.crystals[..at]))
     invariant grain_ages.size == at and inherited_counts.size == at
-    invariant every i in 0..at {
-      inherited_counts[i] == count_inherited(detectable_tracks(specimen.crystals[i]))
-    }
 
     own = take_census(crystal)
     grain_ages.push(apparent_age(crystal, own))

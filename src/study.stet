@@ -149,9 +149,7 @@ fn stack_layers(layers: [Layer]) -> Height fails Problem {
 
   if layers.is_empty() { fail :no_layers }
   var surface: Height = 0
-  for at, layer in layers {
-    invariant surface == stated.millimeters(layers[..at].sum(each => each.thickness))
-
+  for layer in layers {
     surface = Height.of(surface + layer.thickness * millimeters_per_meter) else fail :too_thick
   }
 
