@@ -127,18 +127,19 @@ pub fn Column.brace_for_shock(edit self, time: Years) {
   require @surface > 0
 
   // The heat that's already there has spread since the shock before, or for the whole history.
-  spread_years = @grid.aftermath?.years else F64(time)
+  @refine(@grid.aftermath?.years else F64(time))
   @grid.aftermath = Aftermath { focus: @surface, years: 0.0 }
-  @refine(spread_years)
 }
 
-// Divides the cells that are too thick for the grid. Thin ones from earlier shocks are joined again
+// Makes the cells get thinner toward the surface. Thin ones from earlier shocks are joined again
 // once their heat has spread, or else each lava flow would slow all the later steps.
 fn Column.refine(edit self, spread_years: F64) {
   require @surface > 0
 
   claim @surface == old @surface
 
+  // Setting the focus here, and not in the callers, spares the loop a test for it on each cell.
+  @grid.aftermath = Aftermath { focus: @surface, years: spread_years }
   var cells = List<Cell>()
   for i, cell in @cells {
     invariant every each in cells { i > 0 and each.base < @top_of(i - 1).0 }
@@ -197,10 +198,7 @@ pub fn Column.erode_to(edit self, height: Height) {
   @surface = height
 
   // The surface would otherwise leave its thin cells behind, while the rock may still be hot.
-  if @grid.aftermath is some(last) {
-    @grid.aftermath = Aftermath { ..last, focus: height }
-    @refine(last.years)
-  }
+  if @grid.aftermath is some(aftermath) { @refine(aftermath.years) }
 }
 
 // Returns how many equal parts to conduct some years in, while the surface moves to a height.

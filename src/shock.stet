@@ -46,7 +46,8 @@ const distance_per_thickness = 20
 // Returns how many millimeters thick a cell may be, given its base. The extra meter stops cells
 // from thinning far below what a sample's depth, in whole meters, can show.
 pub fn Aftermath.thickest_from(self, base: Height) -> Int {
-  ((base - @focus).abs() + millimeters_per_meter) / distance_per_thickness
+  distance: Size = (base - @focus).abs()
+  (distance + millimeters_per_meter) / distance_per_thickness
 }
 
 // Heat that has spread over some distance has this many details that matter.
